@@ -48,4 +48,12 @@ pub fn accounts(_: Staff<Text>) -> sql.Writable<Accounts, sql.Everyone> { Accoun
 pub type Regions {}
 Regions is tables.Shared { name = "region" }
 
+pub fn regions() -> sql.Rows<Regions> { Regions.rows().read_only() }
 pub fn regions_to_edit(_: Staff<Text>) -> sql.Writable<Regions, sql.Everyone> { Regions.rows() }
+
+// Each border has a row for each direction.
+pub type Borders {}
+Borders is tables.Shared { name = "border" }
+
+pub fn borders() -> sql.Rows<Borders> { Borders.rows().read_only() }
+pub fn borders_to_edit(_: Staff<Text>) -> sql.Writable<Borders, sql.Everyone> { Borders.rows() }

@@ -25,5 +25,15 @@ pub Migrations is db.Schema {
         """,
     ),
     db.step("create_region", "create table region (code text primary key, name text not null)"),
+    db.step(
+      "create_border",
+      """
+        create table border (
+          region text not null references region,
+          neighbor text not null references region,
+          primary key (region, neighbor),
+          check (region <> neighbor))
+        """,
+    ),
   ]
 }

@@ -1,12 +1,17 @@
-// The regions that tax fuel. A clerk supplies them.
+// The regions that tax fuel, and the borders between them. A clerk supplies both.
+import error
 import json { Json }
+import sql { Row }
 import server/db { Tx }
-import server/http { Staff }
+import server/http { SignedIn, Staff }
 import server/verbs { Verbs }
 import ./access
 
 pub fn add_routes(edit router: http.Router<Text>) {
+  router.read("GET /regions", list_regions)
   router.change("PUT /regions/:code", put_region)
+  router.change("PUT /borders/:one/:other", add_border)
+  router.change("DELETE /borders/:one/:other", remove_border)
 }
 
 // Capitals only, so that a region has one spelling.
@@ -23,5 +28,40 @@ fn put_region(clerk: Staff<Text>, edit tx: Tx, code: Code, new: NewRegion) {
   tx.execute("""
     insert into {access.regions_to_edit(clerk)} (code, name) values ({code}, {new.name})
     on conflict (code) do update set name = excluded.name
+    """)
+}
+
+data Region is Json, Row { code: Code, name: Text, neighbors: List<Code> }
+data RegionList is Json { items: List<Region> }
+
+fn list_regions(_: SignedIn<Text>) -> RegionList {
+  items = db.all<Region>("""
+    select code, name,
+      array(select neighbor from {access.borders()} where border.region = region.code order by 1)
+        as neighbors
+    from {access.regions()} order by code
+    """)
+  RegionList { items }
+}
+
+pub fn exists(edit tx: Tx, code: Code) -> Bool {
+  tx.one<Text>("select code from {access.regions()} where code = {code}") is not none
+}
+
+fn add_border(clerk: Staff<Text>, edit tx: Tx, one: Code, other: Code) {
+  if not (exists(edit tx, one) and exists(edit tx, other)) { fail error.not_found() }
+  if one == other { fail error.bad_request("a region can't border itself") }
+  for (region, neighbor) in [(one, other), (other, one)] {
+    tx.execute("""
+      insert into {access.borders_to_edit(clerk)} (region, neighbor) values ({region}, {neighbor})
+      on conflict do nothing
+      """)
+  }
+}
+
+fn remove_border(clerk: Staff<Text>, edit tx: Tx, one: Code, other: Code) {
+  tx.must_change("""
+    delete from {access.borders_to_edit(clerk)}
+    where (region, neighbor) in (({one}, {other}), ({other}, {one}))
     """)
 }

@@ -28,3 +28,13 @@ pub fn add_driver(name: Str) -> TestClient {
   id = clerk().post("/accounts", body).int_at("id")
   with_token(name, clerk().post("/accounts/{id}/token", "").text_at("token"))
 }
+
+// Texas borders Oklahoma, which borders Kansas.
+pub fn add_map() {
+  for code in ["TX", "OK", "KS"] {
+    expect clerk().put("/regions/{code}", json.object().put("name", code).finish()).status() == 204
+  }
+
+  expect clerk().put("/borders/TX/OK", "").status() == 204
+  expect clerk().put("/borders/OK/KS", "").status() == 204
+}
