@@ -6,6 +6,7 @@ import keys
 import sql { Row }
 import server/auth
 import server/http { MaybeStaff, SignedIn, Staff }
+import server/row_ids
 import server/tables
 
 // ## Callers
@@ -57,3 +58,14 @@ Borders is tables.Shared { name = "border" }
 
 pub fn borders() -> sql.Rows<Borders> { Borders.rows().read_only() }
 pub fn borders_to_edit(_: Staff<Text>) -> sql.Writable<Borders, sql.Everyone> { Borders.rows() }
+
+pub type Trucks {}
+Trucks is tables.Shared { name = "truck" }
+
+pub Trucks is row_ids.Table {
+  Key = Int
+  fn column() -> row_ids.Column { Trucks.whole().ids_in("id") }
+}
+
+pub fn trucks() -> sql.Rows<Trucks> { Trucks.rows().read_only() }
+pub fn trucks_to_edit(_: Staff<Text>) -> sql.Writable<Trucks, sql.Everyone> { Trucks.rows() }

@@ -35,5 +35,16 @@ pub Migrations is db.Schema {
           check (region <> neighbor))
         """,
     ),
+    db.step(
+      "create_truck",
+      """
+        create table truck (
+          id bigserial primary key,
+          unit text not null unique,
+          tank_gallons numeric(9, 3) not null,
+          reefer_tank_gallons numeric(9, 3) not null,
+          worst_mpg numeric(5, 2) not null)
+        """,
+    ),
   ]
 }

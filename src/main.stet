@@ -12,10 +12,12 @@ import ./access { Role }
 import ./accounts
 import ./database
 import ./regions
+import ./trucks
 
 fn add_routes(edit router: http.Router<Text>) {
   accounts.add_routes(edit router)
   regions.add_routes(edit router)
+  trucks.add_routes(edit router)
   router.health("/healthz", () => true)
 }
 

@@ -1,0 +1,10 @@
+// Every quantity is an exact decimal.
+
+pub type Miles = Decimal(1)
+pub type Gallons = Decimal(3)
+pub type Mpg = Decimal(2)
+
+// These are the ranges of what comes in. A purchase may be far larger than any tank, since it has
+// to be recorded before it can be flagged.
+pub type Capacity = Gallons where 0 <= it <= 100_000
+pub type WorstMpg = Mpg where 0.1 <= it <= 100
