@@ -5,9 +5,11 @@ import json { Json }
 import keys
 import sql { Row }
 import server/auth
+import server/db { Tx }
 import server/http { MaybeStaff, SignedIn, Staff }
 import server/row_ids
 import server/tables
+import ./units { Odometer }
 
 // ## Callers
 // A handler that takes a Staff is for clerks alone.
@@ -36,6 +38,10 @@ pub fn sign_in(request: http.SignInRequest, admin_token: keys.Key) -> auth.SignI
     owner = Accounts.whole().find_by_token<TokenOwner>("token_hash", hash) else return :unknown
     :found("{owner.id}", Int(owner.role))
   })
+}
+
+pub fn account_id(user: MaybeStaff<Text>) -> Int {
+  user.caller.id.to_int() else panic("sign_in names each caller by their account's id")
 }
 
 // ## Tables
@@ -69,3 +75,35 @@ pub Trucks is row_ids.Table {
 
 pub fn trucks() -> sql.Rows<Trucks> { Trucks.rows().read_only() }
 pub fn trucks_to_edit(_: Staff<Text>) -> sql.Writable<Trucks, sql.Everyone> { Trucks.rows() }
+
+pub type Entries {}
+
+// An entry can be voided, but never edited.
+Entries is tables.Shared {
+  name = "entry"
+  fixed = ["truck_id", "submitted_by", "kind", "at", "odometer", "region", "to_region", "gallons"]
+}
+
+pub Entries is row_ids.Table {
+  Key = Int
+  fn column() -> row_ids.Column { Entries.whole().ids_in("id") }
+}
+
+// A clerk reaches everyone's entries, and a driver only their own.
+pub fn entries_of(user: MaybeStaff<Text>) -> sql.Writable<Entries, sql.Everyone> {
+  if user.staff is not none { return Entries.rows() }
+  Entries.rows().restrict_to("submitted_by = {account_id(user)}")
+}
+
+fn live_entries() -> sql.Rows<Entries> { Entries.rows().where("voided_at is null").read_only() }
+
+// Whether a reading fits between the truck's earlier and later ones, whoever submitted those.
+pub fn keeps_odometer_rising(edit tx: Tx, truck_id: Int, at: Moment, odometer: Odometer) -> Bool {
+  log = live_entries().where("truck_id = {truck_id}")
+  earlier = tx.one<Odometer>(
+    "select odometer from {log} where at < {at} order by at desc, odometer desc limit 1"
+  )
+  later =
+    tx.one<Odometer>("select odometer from {log} where at > {at} order by at, odometer limit 1")
+  (earlier else odometer) <= odometer <= (later else odometer)
+}

@@ -46,5 +46,28 @@ pub Migrations is db.Schema {
           worst_mpg numeric(5, 2) not null)
         """,
     ),
+    db.step(
+      "create_entry",
+      """
+        create table entry (
+          id bigserial primary key,
+          truck_id bigint not null references truck,
+          submitted_by bigint not null references account,
+          kind text not null,
+          at timestamptz not null,
+          odometer numeric(8, 1) not null,
+          region text not null references region,
+          to_region text references region,
+          gallons numeric(9, 3),
+          voided_at timestamptz,
+          voided_by bigint references account,
+          check ((to_region is not null) = (kind = 'border')),
+          check ((gallons is not null) = (kind in ('partial_fill', 'full_fill', 'reefer_fill'))));
+        create index entry_in_order on entry (truck_id, at, odometer, id);
+        create unique index entry_once
+          on entry (truck_id, at, odometer, kind, region, coalesce(to_region, ''), coalesce(gallons, 0))
+          where voided_at is null
+        """,
+    ),
   ]
 }

@@ -38,3 +38,23 @@ pub fn add_map() {
   expect clerk().put("/borders/TX/OK", "").status() == 204
   expect clerk().put("/borders/OK/KS", "").status() == 204
 }
+
+// Returns the path of the truck's log.
+pub fn add_truck(unit: Str) -> Text {
+  body = json.object().put("unit", unit).put("tank_gallons", 200).put("reefer_tank_gallons", 50)
+  "/trucks/{clerk().post("/trucks", body.finish()).int_at("id")}/entries"
+}
+
+// These make an entry's body.
+
+pub fn reading(kind: Str, at: Str, odometer: Str, region: Str, more: Str = "") -> Text {
+  "\{\"kind\":\"{kind}\",\"at\":\"{at}\",\"odometer\":{odometer},\"region\":\"{region}\"{more}}"
+}
+
+pub fn crossing(at: Str, odometer: Str, from: Str, to: Str) -> Text {
+  reading("border", at, odometer, from, ",\"to_region\":\"{to}\"")
+}
+
+pub fn fill(kind: Str, at: Str, odometer: Str, region: Str, gallons: Str) -> Text {
+  reading(kind, at, odometer, region, ",\"gallons\":{gallons}")
+}

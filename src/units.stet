@@ -6,5 +6,7 @@ pub type Mpg = Decimal(2)
 
 // These are the ranges of what comes in. A purchase may be far larger than any tank, since it has
 // to be recorded before it can be flagged.
+pub type Odometer = Miles where 0 <= it < 10_000_000
+pub type Purchase = Gallons where 0 < it <= 100_000
 pub type Capacity = Gallons where 0 <= it <= 100_000
 pub type WorstMpg = Mpg where 0.1 <= it <= 100

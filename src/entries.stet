@@ -1,0 +1,98 @@
+// Drivers add odometer readings and fill-ups to a truck's log, in any order.
+import error
+import format
+import json { Json }
+import sql { Row }
+import server/db { Page, Tx }
+import server/http { Created, MaybeStaff }
+import server/owned
+import server/verbs { Verbs }
+import ./access
+import ./logbook { Entry, Kind }
+import ./regions { Code }
+import ./trucks { Truck }
+import ./units { Odometer, Purchase }
+
+pub fn add_routes(edit router: http.Router<Text>) {
+  router.query("GET /trucks/:truck_id/entries", list_entries)
+  router.change("POST /trucks/:truck_id/entries", add_entry)
+  router.change("DELETE /entries/:id", void_entry)
+}
+
+// How far ahead of the server's a driver's clock may be.
+const clock_allowance = 10m
+
+data NewEntry is Json {
+  kind: Kind,
+  at: Moment,
+  odometer: Odometer,
+  region: Code,
+  to_region: Code? = none,
+  gallons: Purchase? = none,
+}
+
+fn NewEntry.validate(self, now: Moment) {
+  error.check(@at >= Moment.epoch(), "at can't be before 1970")
+  error.check(@at <= now + clock_allowance, "at can't be in the future")
+  error.check(
+    (@gallons is not none) == @kind.is_purchase,
+    "a fill needs gallons, and a reading can't have them",
+  )
+  error.check(
+    (@to_region is not none) == (@kind is :border),
+    "a border needs a to_region, and no other kind can have one",
+  )
+  error.check(@to_region != some(@region), "a border is between two different regions")
+}
+
+// A crossing between regions with no border is still recorded, so that the report can show it.
+fn add_entry(user: MaybeStaff<Text>, edit tx: Tx, truck_id: Int, new: NewEntry) -> Created<Entry> {
+  _ = error.found(tx.find<Truck>(access.trucks(), truck_id))
+  new.validate(Clock.now())
+  error.check(regions.exists(edit tx, new.region), "region is unknown", code: "unknown_region")
+  if new.to_region is some(code) {
+    error.check(regions.exists(edit tx, code), "to_region is unknown", code: "unknown_region")
+  }
+
+  if not access.keeps_odometer_rising(edit tx, truck_id, new.at, new.odometer) {
+    fail error.conflict("the truck's odometer would run backward", code: "odometer_backward")
+  }
+
+  added = tx.execute_one<Entry>("""
+    insert into {access.entries_of(user)}
+      (truck_id, submitted_by, kind, at, odometer, region, to_region, gallons)
+    values ({truck_id}, {access.account_id(user)}, {new.kind}, {new.at}, {new.odometer},
+      {new.region}, {new.to_region}, {new.gallons})
+    on conflict do nothing returning *
+    """)
+  Created(added else fail error.conflict("that is already in the log", code: "duplicate"))
+}
+
+// A voided entry counts for nothing, but is kept for an audit.
+fn void_entry(user: MaybeStaff<Text>, edit tx: Tx, id: Int) {
+  tx.must_change("""
+    update {access.entries_of(user)} set voided_at = now(), voided_by = {access.account_id(user)}
+    where id = {id} and voided_at is null
+    """)
+}
+
+data Listed is Json, Row {
+  entry: format.Flat<Entry>,
+  submitted_by: Int,
+  voided_at: Moment?,
+  voided_by: Int?,
+}
+
+data Filter is http.Query { since: Moment = Moment.epoch() }
+
+fn list_entries(
+  user: MaybeStaff<Text>,
+  edit tx: Tx,
+  truck_id: Int,
+  filter: Filter,
+  paging: owned.Wanted<100>,
+) -> Page<Listed> {
+  _ = error.found(tx.find<Truck>(access.trucks(), truck_id))
+  rows = access.entries_of(user).where("truck_id = {truck_id} and at >= {filter.since}")
+  tx.page<Listed>(rows, "at, odometer, id", paging.page())
+}

@@ -1,0 +1,96 @@
+import keys { KeyChecks }
+import tasks
+import server/scenarios
+import ./scenes { add_driver, add_map, add_truck, clerk, crossing, fill, reading, with_server }
+
+with scenarios
+with Keys, KeyChecks = scenes.fake_keys()
+
+test "an entry has to make sense" {
+  with_server(() => {
+    add_map()
+    (ann, log) = (add_driver("ann"), add_truck("T1"))
+    for body in [
+      reading("full_fill", "2027-01-05T08:00:00Z", "100", "TX"),
+      reading("border", "2027-01-05T08:00:00Z", "100", "TX"),
+      reading("checkpoint", "2027-01-05T08:00:00Z", "-1", "TX"),
+      reading("checkpoint", "2027-01-05T08:00:00Z", "100.05", "TX"),
+      reading("checkpoint", "2027-01-05T08:00:00Z", "100", "ZZ"),
+      reading("checkpoint", "2027-03-01T10:00:00Z", "100", "TX"),
+      reading("checkpoint", "0027-01-05T08:00:00Z", "100", "TX"),
+      crossing("2027-01-05T08:00:00Z", "100", "TX", "TX"),
+      crossing("2027-01-05T08:00:00Z", "100", "TX", "ZZ"),
+      fill("checkpoint", "2027-01-05T08:00:00Z", "100", "TX", "50"),
+      fill("fill", "2027-01-05T08:00:00Z", "100", "TX", "50"),
+      fill("full_fill", "2027-01-05T08:00:00Z", "100", "TX", "0"),
+    ] {
+      expect ann.post(log, body).status() == 400
+    }
+
+    receipt = fill("full_fill", "2027-01-05T02:00:00-06:00", "100", "TX", "50")
+    expect ann.post("/trucks/9/entries", receipt).status() == 404
+    expect ann.post(log, receipt).text_at("at").starts_with("2027-01-05T08:00:00")
+    expect clerk().post(log, receipt).text_at("code") == "duplicate"
+    expect clerk().get(log).int_at("items.size") == 1
+  })
+}
+
+test "entries arrive in any order, but an odometer never runs backward" {
+  with_server(() => {
+    add_map()
+    (ann, bo, log) = (add_driver("ann"), add_driver("bo"), add_truck("T1"))
+    expect ann.post(log, reading("trip_end", "2027-01-07T08:00:00Z", "300", "TX")).status() == 201
+    expect ann.post(log, reading("trip_start", "2027-01-05T08:00:00Z", "100", "TX")).status() == 201
+    for (odometer, status) in [("99.9", 409), ("300.1", 409), ("300", 201), ("100", 201)] {
+      reply = bo.post(log, reading("checkpoint", "2027-01-06T08:00:00Z", odometer, "TX"))
+      expect reply.status() == status
+    }
+
+    expect clerk().get(log).text_at("items.0.kind") == "trip_start"
+    expect clerk().get("{log}?since=2027-01-06T00:00:00Z").int_at("items.size") == 3
+    next = clerk().get("{log}?limit=3").text_at("next")
+    expect clerk().get("{log}?after={next}").text_at("items.0.kind") == "trip_end"
+  })
+}
+
+test "of two readings at once that contradict each other, only one is kept" {
+  with_server(() => {
+    add_map()
+    (drivers, log) = ([add_driver("ann"), add_driver("bo")], add_truck("T1"))
+    bodies = [
+      reading("checkpoint", "2027-01-05T08:00:00Z", "900", "TX"),
+      reading("checkpoint", "2027-01-06T08:00:00Z", "100", "TX"),
+    ]
+    statuses = tasks.map_index(2, i => drivers[i].post(log, bodies[i]).status())
+    expect statuses.sorted() == [201, 409]
+  })
+}
+
+test "a driver sees and voids only their own entries, and a voided one blocks nothing" {
+  with_server(() => {
+    add_map()
+    (ann, bo, log) = (add_driver("ann"), add_driver("bo"), add_truck("T1"))
+    id = ann.post(log, reading("checkpoint", "2027-01-05T08:00:00Z", "9000", "TX")).int_at("id")
+    later = reading("checkpoint", "2027-01-06T08:00:00Z", "950", "TX")
+    expect bo.post(log, later).text_at("code") == "odometer_backward"
+    expect bo.get(log).int_at("items.size") == 0
+    expect bo.delete("/entries/{id}").status() == 404
+
+    expect ann.delete("/entries/{id}").status() == 204
+    expect ann.delete("/entries/{id}").status() == 404
+    expect clerk().get(log).int_at("items.0.voided_by") == 2
+    expect clerk().delete("/entries/{bo.post(log, later).int_at("id")}").status() == 204
+    expect bo.post(log, later).status() == 201
+  })
+}
+
+test "a retry doesn't record a purchase twice, even if a reply is lost" {
+  with_server(() => {
+    add_map()
+    (ann, log) = (add_driver("ann").with_header("idempotency-key", "k"), add_truck("T1"))
+    receipt = fill("full_fill", "2027-01-05T08:00:00Z", "100", "TX", "50")
+    _ = simulate(only: [:lost_reply], () => ann.post(log, receipt))
+    expect ann.post(log, receipt).status() == 201
+    expect ann.get(log).int_at("items.size") == 1
+  })
+}

@@ -1,0 +1,31 @@
+// A truck's log: every reading and purchase that its drivers have reported, oldest first.
+import json { Json }
+import sql { Row }
+import server/row_ids { Id }
+import ./access { Entries }
+import ./regions { Code }
+import ./units { Odometer, Purchase }
+
+// How full a tank was left is part of the kind, so it has no default.
+pub table Kind | is_purchase: Bool {
+  trip_start   | false
+  border       | false
+  checkpoint   | false
+  trip_end     | false
+  partial_fill | true
+  full_fill    | true
+  reefer_fill  | true
+}
+
+pub Kind is Json
+pub Kind is Row
+
+pub data Entry is Json, Row {
+  id: Id<Entries>,
+  kind: Kind,
+  at: Moment,
+  odometer: Odometer,
+  region: Code,  // At a border, this is the region that the truck is leaving.
+  to_region: Code? = none,
+  gallons: Purchase? = none,
+}
