@@ -29,3 +29,5 @@ pub data Entry is Json, Row {
   to_region: Code? = none,
   gallons: Purchase? = none,
 }
+
+pub fn Entry.region_after(self) -> Code { @to_region else @region }

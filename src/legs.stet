@@ -1,0 +1,59 @@
+// A leg is the road between two neighboring entries of a truck's log.
+import json { Json }
+import ./logbook { Entry }
+import ./regions { Code }
+import ./tally { Tally }
+import ./units { Miles }
+
+// Returns where a leg was driven, or none if the log doesn't say: the truck turned up in another
+// region with no reading at the border, or it moved between trips.
+pub fn region_of(from: Entry, to: Entry) -> Code? {
+  if from.kind is :trip_end or to.kind is :trip_start { return none }
+  if from.region_after() == to.region { to.region } else { none }
+}
+
+pub fn length(from: Entry, to: Entry) -> Miles { to.odometer - from.odometer }
+
+// The tenths of a mile, on the legs before `end`, that `region_of` places in this region.
+spec fn driven_in(region: Code?, log: [Entry], end: Int) -> Int {
+  if end <= 1 or end > log.size { return 0 }
+  (from, to) = (log[end - 2], log[end - 1])
+  here = if region_of(from, to) == region { to.odometer.units - from.odometer.units } else { 0 }
+  driven_in(region, log, end - 1) + here
+}
+
+pub fn miles_by_region(log: [Entry]) -> Tally<Miles> {
+  claim every region: Code? { result.of(region).units == driven_in(region, log, log.size) }
+
+  // Regional miles plus unexplained miles equal the odometer difference.
+  claim result.total()
+    == if log.is_empty() { 0 } else { log[log.size - 1].odometer.units - log[0].odometer.units }
+
+  var miles = tally.empty<Miles>()
+  if log.is_empty() { return miles }
+  for at in 1..log.size {
+    invariant miles.total() == log[at - 1].odometer.units - log[0].odometer.units
+
+    invariant every region: Code? { miles.of(region).units == driven_in(region, log, at) }
+
+    miles.add(region_of(log[at - 1], log[at]), length(log[at - 1], log[at]))
+  }
+
+  miles
+}
+
+pub data MissingLeg is Json { miles: Miles, from: Entry, to: Entry }
+
+// A truck that stood still between two trips isn't missing a leg.
+pub fn missing(log: [Entry]) -> List<MissingLeg> {
+  var found = List<MissingLeg>()
+  for at, to in log {
+    from = log.get(at - 1) else continue
+    has_moved = length(from, to) > 0 or from.region_after() != to.region
+    if has_moved and region_of(from, to) is none {
+      found.push(MissingLeg { miles: length(from, to), from, to })
+    }
+  }
+
+  found
+}

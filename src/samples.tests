@@ -1,0 +1,18 @@
+// Short ways to write a log in a test.
+import server/row_ids { Id }
+import ./access { Entries }
+import ./logbook { Entry, Kind }
+import ./regions { Code }
+import ./units { Odometer, Purchase }
+
+pub fn seen(kind: Kind, odometer: Odometer, region: Code) -> Entry {
+  Entry { id: Id<Entries>(1), kind, at: Moment.epoch(), odometer, region }
+}
+
+pub fn crossed(odometer: Odometer, from: Code, to: Code) -> Entry {
+  Entry { ..seen(:border, odometer, from), to_region: to }
+}
+
+pub fn bought(kind: Kind, odometer: Odometer, region: Code, gallons: Purchase) -> Entry {
+  Entry { ..seen(kind, odometer, region), gallons }
+}

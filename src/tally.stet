@@ -1,0 +1,26 @@
+// Miles or gallons, added up by region.
+import ./regions { Code }
+
+pub data Tally<D: Decimal> { regions: Map<Code, D>, unexplained: D }
+
+pub fn empty<D: Decimal>() -> Tally<D> { Tally { regions: Map(), unexplained: D.units(0) } }
+
+// In the smallest unit, such as tenths of a mile.
+pub spec fn Tally.total(self) -> Int {
+  @regions.values().sum(amount => amount.units) + @unexplained.units
+}
+
+// Here and in `add`, no region stands for what's unexplained.
+pub fn Tally.of(self, region: Code?) -> D {
+  code = region else return @unexplained
+  @regions.get(code) else D.units(0)
+}
+
+pub fn Tally.add(edit self, region: Code?, amount: D) {
+  claim @total() == (old self).total() + amount.units
+  claim every other: Code? {
+    @of(other).units == (old self).of(other).units + if other == region { amount.units } else { 0 }
+  }
+
+  if region is some(code) { @regions[code] = @of(region) + amount } else { @unexplained += amount }
+}
