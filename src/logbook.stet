@@ -4,7 +4,7 @@ import sql { Row }
 import server/row_ids { Id }
 import ./access { Entries }
 import ./regions { Code }
-import ./units { Odometer, Purchase }
+import ./units { Gallons, Odometer, Purchase }
 
 // How full a tank was left is part of the kind, so it has no default.
 pub table Kind | is_purchase: Bool {
@@ -31,3 +31,8 @@ pub data Entry is Json, Row {
 }
 
 pub fn Entry.region_after(self) -> Code { @to_region else @region }
+
+// What this entry put in the tractor's tank. Refrigeration fuel goes in the trailer's.
+pub fn Entry.tractor_gallons(self) -> Gallons {
+  if @kind is :partial_fill | :full_fill { @gallons else 0 } else { 0 }
+}
