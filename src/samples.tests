@@ -1,8 +1,9 @@
 // Short ways to write a log in a test.
 import server/row_ids { Id }
-import ./access { Entries }
+import ./access { Entries, Trucks }
 import ./logbook { Entry, Kind }
 import ./regions { Code }
+import ./trucks { Truck }
 import ./units { Odometer, Purchase }
 
 pub fn seen(kind: Kind, odometer: Odometer, region: Code) -> Entry {
@@ -15,4 +16,8 @@ pub fn crossed(odometer: Odometer, from: Code, to: Code) -> Entry {
 
 pub fn bought(kind: Kind, odometer: Odometer, region: Code, gallons: Purchase) -> Entry {
   Entry { ..seen(kind, odometer, region), gallons }
+}
+
+pub fn truck() -> Truck {
+  Truck { id: Id<Trucks>(1), unit: "T1", tank_gallons: 200, reefer_tank_gallons: 50, worst_mpg: 4 }
 }
