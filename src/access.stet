@@ -107,3 +107,8 @@ pub fn keeps_odometer_rising(edit tx: Tx, truck_id: Int, at: Moment, odometer: O
     tx.one<Odometer>("select odometer from {log} where at > {at} order by at, odometer limit 1")
   (earlier else odometer) <= odometer <= (later else odometer)
 }
+
+pub type Rates {}
+Rates is tables.Shared { name = "rate" }
+
+pub fn rates(_: Staff<Text>) -> sql.Writable<Rates, sql.Everyone> { Rates.rows() }

@@ -69,5 +69,15 @@ pub Migrations is db.Schema {
           where voided_at is null
         """,
     ),
+    db.step(
+      "create_rate",
+      """
+        create table rate (
+          quarter text not null,
+          region text not null references region,
+          per_gallon numeric(7, 4) not null,
+          primary key (quarter, region))
+        """,
+    ),
   ]
 }

@@ -12,6 +12,7 @@ import ./access { Role }
 import ./accounts
 import ./database
 import ./entries
+import ./rates
 import ./regions
 import ./trucks
 
@@ -20,6 +21,7 @@ fn add_routes(edit router: http.Router<Text>) {
   regions.add_routes(edit router)
   trucks.add_routes(edit router)
   entries.add_routes(edit router)
+  rates.add_routes(edit router)
   router.health("/healthz", () => true)
 }
 

@@ -1,0 +1,36 @@
+// Each region's tax on a gallon, which a clerk supplies for each quarter.
+import error
+import json { Json }
+import sql { Row }
+import server/db { Tx }
+import server/http { Staff }
+import server/verbs { Verbs }
+import ./access
+import ./quarter { Quarter }
+import ./regions { Code }
+import ./units { TaxRate }
+
+pub fn add_routes(edit router: http.Router<Text>) {
+  router.query("GET /quarters/:quarter/rates", list_rates)
+  router.change("PUT /quarters/:quarter/rates/:region", put_rate)
+}
+
+data NewRate is Json { per_gallon: TaxRate }
+
+fn put_rate(clerk: Staff<Text>, edit tx: Tx, quarter: Quarter, region: Code, new: NewRate) {
+  if not regions.exists(edit tx, region) { fail error.not_found() }
+  tx.execute("""
+    insert into {access.rates(clerk)} (quarter, region, per_gallon)
+    values ({quarter}, {region}, {new.per_gallon})
+    on conflict (quarter, region) do update set per_gallon = excluded.per_gallon
+    """)
+}
+
+data Rate is Row { region: Code, per_gallon: TaxRate }
+
+pub fn list_rates(clerk: Staff<Text>, edit tx: Tx, quarter: Quarter) -> Map<Code, TaxRate> {
+  rates = tx.all<Rate>(
+    "select region, per_gallon from {access.rates(clerk)} where quarter = {quarter} order by region"
+  )
+  Map.of(rates, rate => (rate.region, rate.per_gallon))
+}
