@@ -1,6 +1,8 @@
 // Short ways to write a log in a test.
+import time { Date }
 import server/row_ids { Id }
 import ./access { Entries, Trucks }
+import ./jumps { Borders }
 import ./logbook { Entry, Kind }
 import ./regions { Code }
 import ./trucks { Truck }
@@ -20,4 +22,14 @@ pub fn bought(kind: Kind, odometer: Odometer, region: Code, gallons: Purchase) -
 
 pub fn truck() -> Truck {
   Truck { id: Id<Trucks>(1), unit: "T1", tank_gallons: 200, reefer_tank_gallons: 50, worst_mpg: 4 }
+}
+
+pub fn on(day: Str, entry: Entry) -> Entry {
+  Entry { ..entry, at: (Date.parse(day) else panic("that's no date")).start_of_day() }
+}
+
+// Texas borders Oklahoma, which borders Kansas.
+pub fn borders() -> Borders {
+  pairs: List<(Code, Code)> = [("TX", "OK"), ("OK", "TX"), ("OK", "KS"), ("KS", "OK")]
+  Set.of(pairs)
 }
