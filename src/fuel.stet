@@ -4,6 +4,7 @@
 // all that was put in after the first, up to and including the second.
 import ./legs
 import ./logbook { Entry }
+import ./regions { Code }
 import ./tally { Tally }
 import ./units { Gallons, Miles }
 
@@ -99,4 +100,35 @@ fn share(gallons: Gallons, driven: Miles, distance: Miles) -> Gallons {
 
   if distance == 0 { return 0 }
   gallons.mul_div(driven.units, distance.units, :half_up) else panic("a share is at most the whole")
+}
+
+pub spec fn pumped_in(region: Code, entries: [Entry]) -> Int {
+  pumped(entries.filter(entry => entry.region == region))
+}
+
+pub fn bought_by_region(entries: [Entry]) -> Map<Code, Gallons> {
+  claim every code: Code { (result.get(code) else 0).units == pumped_in(code, entries) }
+
+  var bought = Map<Code, Gallons>()
+  for at, entry in entries {
+    invariant every code: Code {
+      (bought.get(code) else 0).units == pumped_in(code, entries[..at])
+    }
+
+    gallons = entry.tractor_gallons()
+    if gallons > 0 { bought.get_or_insert(entry.region, 0) += gallons }
+  }
+
+  bought
+}
+
+pub fn reefer_by_region(entries: [Entry]) -> Map<Code, Gallons> {
+  var bought = Map<Code, Gallons>()
+  for entry in entries {
+    if entry.kind is :reefer_fill and entry.gallons is some(gallons) {
+      bought.get_or_insert(entry.region, 0) += gallons
+    }
+  }
+
+  bought
 }

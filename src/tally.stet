@@ -1,7 +1,9 @@
 // Miles or gallons, added up by region.
+import json { Json }
 import ./regions { Code }
 
 pub data Tally<D: Decimal> { regions: Map<Code, D>, unexplained: D }
+pub Tally<D: Decimal + Json> is Json
 
 pub fn empty<D: Decimal>() -> Tally<D> { Tally { regions: Map(), unexplained: D.units(0) } }
 

@@ -1,0 +1,90 @@
+// One truck's miles and fuel for one quarter.
+import json { Json }
+import server/row_ids { Id }
+import ./access { Trucks }
+import ./fuel
+import ./legs
+import ./logbook { Entry }
+import ./quarter { Quarter }
+import ./regions { Code }
+import ./tally { Tally }
+import ./trucks { Truck }
+import ./units { Gallons, Miles, Mpg }
+
+pub data Summary {
+  truck_id: Id<Trucks>,
+  unit: Text,
+  start_odometer: Miles?,  // These two are none until the truck has an entry.
+  end_odometer: Miles?,
+  miles: Tally<Miles>,
+  unmeasured_miles: Miles,  // Those that weren't between two full tanks by the quarter's end.
+  mpg: Mpg?,
+  consumed_gallons: Gallons,
+  burned_gallons: Tally<Gallons>,
+  bought_gallons: Map<Code, Gallons>,
+  reefer_gallons: Map<Code, Gallons>,
+}
+
+pub Summary is Json { writes_null = true }
+
+// The parts of a log that a quarter's figures come from.
+pub data Window {
+  entries: [Entry],  // The quarter's own.
+  driven: [Entry],   // Those and the one before, since a leg counts in the quarter where it ends.
+  fueled: [Entry],   // Those and all since the last full tank, which the next one is measured from.
+}
+
+pub fn window(log: [Entry], quarter: Quarter) -> Window {
+  (start, end) = (quarter.start(), quarter.end())
+  until = log.partition_point(entry => entry.at < end)
+  first = log[..until].partition_point(entry => entry.at < start)
+  last_full = log[..first].find_last_where(entry => entry.kind is :full_fill) else 0
+  Window {
+    entries: log[first..until],
+    driven: log[max(first - 1, 0)..until],
+    fueled: log[last_full..until],
+  }
+}
+
+pub fn summarize(truck: Truck, part: Window) -> Summary {
+  // Regional miles plus unexplained miles equal the odometer difference.
+  claim result.miles.total()
+    == (result.end_odometer else 0).units - (result.start_odometer else 0).units
+
+  // Assigned fuel equals fuel consumed.
+  claim result.burned_gallons.total() == result.consumed_gallons.units
+  claim result.consumed_gallons.units == fuel.consumption(part.fueled)
+
+  // Only the tractor's fuel is credited, in the region where it was bought.
+  claim every code: Code {
+    (result.bought_gallons.get(code) else 0).units == fuel.pumped_in(code, part.entries)
+  }
+
+  measured = fuel.measured_part(part.fueled)
+  consumed = fuel.consumed(part.fueled)
+  Summary {
+    truck_id: truck.id,
+    unit: truck.unit,
+    start_odometer: part.driven.first()?.odometer,
+    end_odometer: part.driven.last()?.odometer,
+    miles: legs.miles_by_region(part.driven),
+    unmeasured_miles: distance(part.driven) - overlap(part.driven, measured),
+    mpg: Mpg.from_ratio(distance(measured).units * 100, consumed.units, :half_up),
+    consumed_gallons: consumed,
+    burned_gallons: fuel.burned_by_region(part.fueled),
+    bought_gallons: fuel.bought_by_region(part.entries),
+    reefer_gallons: fuel.reefer_by_region(part.entries),
+  }
+}
+
+fn distance(log: [Entry]) -> Miles {
+  if log.is_empty() { 0 } else { legs.length(log[0], log[log.size - 1]) }
+}
+
+// The miles that two parts of one log have in common.
+fn overlap(one: [Entry], other: [Entry]) -> Miles {
+  if one.is_empty() or other.is_empty() { return 0 }
+  from = max(one[0].odometer, other[0].odometer)
+  to = min(one[one.size - 1].odometer, other[other.size - 1].odometer)
+  if to > from { to - from } else { 0 }
+}
