@@ -3,6 +3,7 @@
 pub type Miles = Decimal(1)
 pub type Gallons = Decimal(3)
 pub type Mpg = Decimal(2)
+pub type Usd = Decimal(2)
 pub type DollarsPerGallon = Decimal(4)
 
 // These are the ranges of what comes in. A purchase may be far larger than any tank, since it has
