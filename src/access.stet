@@ -97,6 +97,8 @@ pub fn entries_of(user: MaybeStaff<Text>) -> sql.Writable<Entries, sql.Everyone>
 
 fn live_entries() -> sql.Rows<Entries> { Entries.rows().where("voided_at is null").read_only() }
 
+pub fn fleet_log(_: Staff<Text>) -> sql.Rows<Entries> { live_entries() }
+
 // Whether a reading fits between the truck's earlier and later ones, whoever submitted those.
 pub fn keeps_odometer_rising(edit tx: Tx, truck_id: Int, at: Moment, odometer: Odometer) -> Bool {
   log = live_entries().where("truck_id = {truck_id}")

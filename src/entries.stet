@@ -4,11 +4,13 @@ import format
 import json { Json }
 import sql { Row }
 import server/db { Page, Tx }
-import server/http { Created, MaybeStaff }
+import server/http { Created, MaybeStaff, Staff }
 import server/owned
+import server/row_ids { Id }
 import server/verbs { Verbs }
-import ./access
+import ./access { Trucks }
 import ./logbook { Entry, Kind }
+import ./quarter { Quarter }
 import ./regions { Code }
 import ./trucks { Truck }
 import ./units { Odometer, Purchase }
@@ -95,4 +97,23 @@ fn list_entries(
   _ = error.found(tx.find<Truck>(access.trucks(), truck_id))
   rows = access.entries_of(user).where("truck_id = {truck_id} and at >= {filter.since}")
   tx.page<Listed>(rows, "at, odometer, id", paging.page())
+}
+
+// Returns a truck's log from its last full tank before the quarter to its first entry after it.
+pub fn log_around(
+  clerk: Staff<Text>,
+  edit tx: Tx,
+  truck_id: Id<Trucks>,
+  quarter: Quarter,
+) -> List<Entry> {
+  log = access.fleet_log(clerk).where("truck_id = {truck_id}")
+  last_full = tx.one<Moment>("""
+    select at from {log} where at < {quarter.start()} and kind = {Kind.full_fill}
+    order by at desc limit 1
+    """)
+  next = tx.one<Moment>("select at from {log} where at >= {quarter.end()} order by at limit 1")
+  tx.all<Entry>("""
+    select * from {log} where at between {last_full else Moment.epoch()} and {next else quarter.end()}
+    order by at, odometer, id
+    """)
 }

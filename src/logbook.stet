@@ -2,7 +2,7 @@
 import json { Json }
 import sql { Row }
 import server/row_ids { Id }
-import ./access { Entries }
+import ./access { Entries, Trucks }
 import ./regions { Code }
 import ./units { Gallons, Odometer, Purchase }
 
@@ -22,6 +22,7 @@ pub Kind is Row
 
 pub data Entry is Json, Row {
   id: Id<Entries>,
+  truck_id: Id<Trucks>,
   kind: Kind,
   at: Moment,
   odometer: Odometer,

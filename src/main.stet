@@ -12,6 +12,7 @@ import ./access { Role }
 import ./accounts
 import ./database
 import ./entries
+import ./filing
 import ./rates
 import ./regions
 import ./trucks
@@ -22,6 +23,7 @@ fn add_routes(edit router: http.Router<Text>) {
   trucks.add_routes(edit router)
   entries.add_routes(edit router)
   rates.add_routes(edit router)
+  filing.add_routes(edit router)
   router.health("/healthz", () => true)
 }
 

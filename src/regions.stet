@@ -65,3 +65,10 @@ fn remove_border(clerk: Staff<Text>, edit tx: Tx, one: Code, other: Code) {
     where (region, neighbor) in (({one}, {other}), ({other}, {one}))
     """)
 }
+
+data Border is Row { region: Code, neighbor: Code }
+
+pub fn all_borders(edit tx: Tx) -> Set<(Code, Code)> {
+  borders = tx.all<Border>("select region, neighbor from {access.borders()}")
+  Set.of(borders.map(border => (border.region, border.neighbor)))
+}

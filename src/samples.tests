@@ -9,7 +9,7 @@ import ./trucks { Truck }
 import ./units { Odometer, Purchase }
 
 pub fn seen(kind: Kind, odometer: Odometer, region: Code) -> Entry {
-  Entry { id: Id<Entries>(1), kind, at: Moment.epoch(), odometer, region }
+  Entry { id: Id<Entries>(1), truck_id: truck().id, kind, at: Moment.epoch(), odometer, region }
 }
 
 pub fn crossed(odometer: Odometer, from: Code, to: Code) -> Entry {

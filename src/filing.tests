@@ -1,0 +1,64 @@
+import keys { KeyChecks }
+import server/scenarios
+import ./scenes { add_driver, add_map, add_truck, clerk, crossing, fill, reading, with_server }
+
+with scenarios
+with Keys, KeyChecks = scenes.fake_keys()
+
+fn submit(log: Str, bodies: [Text]) {
+  for body in bodies { expect clerk().post(log, body).status() == 201 }
+}
+
+fn set_rate(quarter: Str, region: Str, rate: Str) -> Int {
+  clerk().put("/quarters/{quarter}/rates/{region}", "\{\"per_gallon\":{rate}}").status()
+}
+
+// 600 miles on 100 gallons, all bought in Texas, and 360 of those miles in Oklahoma.
+fn round_trip() -> List<Text> {
+  [
+    fill("full_fill", "2026-09-30T20:00:00Z", "1000", "TX", "150"),
+    reading("trip_start", "2026-10-05T08:00:00Z", "1000", "TX"),
+    crossing("2026-10-05T10:00:00Z", "1120", "TX", "OK"),
+    fill("reefer_fill", "2026-10-05T13:00:00Z", "1300", "OK", "40"),
+    crossing("2026-10-05T16:00:00Z", "1480", "OK", "TX"),
+    fill("full_fill", "2026-10-05T18:00:00Z", "1600", "TX", "100"),
+    reading("trip_end", "2026-10-05T18:30:00Z", "1600", "TX"),
+  ]
+}
+
+test "fuel bought here and burned there is refunded here and owed there" {
+  with_server(() => {
+    add_map()
+    for unit in ["T1", "T2"] { submit(add_truck(unit), round_trip().reversed()) }
+    expect set_rate("2026-Q4", "TX", "0.20") == 204
+    unpriced = clerk().get("/quarters/2026-Q4")
+    expect unpriced.json_at("missing_rates") == `["OK"]` and unpriced.json_at("owed") == "null"
+
+    expect set_rate("2026-Q4", "OK", "0.19") == 204
+    priced = clerk().get("/quarters/2026-Q4")
+    expect priced.json_at("regions.0")
+      == `{"region":"OK","miles":720.0,"burned_gallons":120.000,"bought_gallons":0.000,`
+        + `"reefer_gallons":80.000,"rate":0.1900,"owed":22.80,"refundable":0.00}`
+    expect priced.json_at("owed") == "22.80" and priced.json_at("refundable") == "24.00"
+    expect priced.json_at("trucks.1.mpg") == "6.00"
+    expect add_driver("ann").get("/quarters/2026-Q4").status() == 403
+  })
+}
+
+test "a report lists what to investigate, until it's voided" {
+  with_server(() => {
+    add_map()
+    log = add_truck("T1")
+    submit(log, round_trip())
+    bad = clerk().post(log, fill("partial_fill", "2026-10-05T09:00:00Z", "1060", "KS", "180"))
+    found = clerk().get("/quarters/2026-Q4")
+    expect found.int_at("implausible_purchases.0.purchase.id") == bad.int_at("id")
+    expect found.json_at("implausible_purchases.0.room") == "30.000"
+    expect found.int_at("missing_legs.size") == 2 and found.json_at("unexplained_miles") == "120.0"
+    expect found.int_at("jumps.size") == 2 and found.int_at("jumps.0.to.truck_id") == 1
+
+    expect clerk().delete("/entries/{bad.int_at("id")}").status() == 204
+    clean = clerk().get("/quarters/2026-Q4")
+    expect clean.json_at(each("implausible_purchases", "missing_legs", "jumps")) == "[]"
+  })
+}
