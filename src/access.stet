@@ -40,8 +40,8 @@ pub fn sign_in(request: http.SignInRequest, admin_token: keys.Key) -> auth.SignI
   })
 }
 
-pub fn account_id(user: MaybeStaff<Text>) -> Int {
-  user.caller.id.to_int() else panic("sign_in names each caller by their account's id")
+pub fn account_id(caller_id: Str) -> Int {
+  caller_id.to_int() else panic("sign_in names each caller by their account's id")
 }
 
 // ## Tables
@@ -92,7 +92,7 @@ pub Entries is row_ids.Table {
 // A clerk reaches everyone's entries, and a driver only their own.
 pub fn entries_of(user: MaybeStaff<Text>) -> sql.Writable<Entries, sql.Everyone> {
   if user.staff is not none { return Entries.rows() }
-  Entries.rows().restrict_to("submitted_by = {account_id(user)}")
+  Entries.rows().restrict_to("submitted_by = {account_id(user.caller.id)}")
 }
 
 fn live_entries() -> sql.Rows<Entries> { Entries.rows().where("voided_at is null").read_only() }
@@ -100,7 +100,9 @@ fn live_entries() -> sql.Rows<Entries> { Entries.rows().where("voided_at is null
 pub fn fleet_log(_: Staff<Text>) -> sql.Rows<Entries> { live_entries() }
 
 // Whether a reading fits between the truck's earlier and later ones, whoever submitted those.
+// This locks the truck, so the answer holds until the transaction ends.
 pub fn keeps_odometer_rising(edit tx: Tx, truck_id: Int, at: Moment, odometer: Odometer) -> Bool {
+  tx.execute("select id from {Trucks.rows()} where id = {truck_id} for update")
   log = live_entries().where("truck_id = {truck_id}")
   earlier = tx.one<Odometer>(
     "select odometer from {log} where at < {at} order by at desc, odometer desc limit 1"
@@ -114,3 +116,15 @@ pub type Rates {}
 Rates is tables.Shared { name = "rate" }
 
 pub fn rates(_: Staff<Text>) -> sql.Writable<Rates, sql.Everyone> { Rates.rows() }
+
+pub type ClosedQuarters {}
+ClosedQuarters is tables.Shared { name = "closed_quarter" }
+
+pub fn closed_quarters(_: Staff<Text>) -> sql.Writable<ClosedQuarters, sql.Everyone> {
+  ClosedQuarters.rows()
+}
+
+// A driver's write needs to know what's closed, but not what the reports say.
+pub data Closing is Row { ends_at: Moment }
+
+pub fn closings() -> sql.Rows<Closing> { "select ends_at from {ClosedQuarters.rows()}" }

@@ -1,5 +1,6 @@
 // The tables. `stet test` checks every statement in the program against them.
 import server/db
+import server/db_rules
 import server/idempotency_sql
 
 pub type Migrations {}
@@ -79,5 +80,17 @@ pub Migrations is db.Schema {
           primary key (quarter, region))
         """,
     ),
+    db.step(
+      "create_closed_quarter",
+      """
+        create table closed_quarter (
+          quarter text primary key,
+          ends_at timestamptz not null,
+          closed_by bigint not null references account,
+          report text not null)
+        """,
+    ),
+    db_rules.on_update("closed_quarter_is_final", "closed_quarter", "false"),
+    db_rules.on_delete("closed_quarter_is_kept", "closed_quarter", "false"),
   ]
 }

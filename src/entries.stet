@@ -9,6 +9,7 @@ import server/owned
 import server/row_ids { Id }
 import server/verbs { Verbs }
 import ./access { Trucks }
+import ./books
 import ./logbook { Entry, Kind }
 import ./quarter { Quarter }
 import ./regions { Code }
@@ -56,6 +57,7 @@ fn add_entry(user: MaybeStaff<Text>, edit tx: Tx, truck_id: Int, new: NewEntry) 
     error.check(regions.exists(edit tx, code), "to_region is unknown", code: "unknown_region")
   }
 
+  books.hold_open(edit tx, new.at)
   if not access.keeps_odometer_rising(edit tx, truck_id, new.at, new.odometer) {
     fail error.conflict("the truck's odometer would run backward", code: "odometer_backward")
   }
@@ -63,7 +65,7 @@ fn add_entry(user: MaybeStaff<Text>, edit tx: Tx, truck_id: Int, new: NewEntry) 
   added = tx.execute_one<Entry>("""
     insert into {access.entries_of(user)}
       (truck_id, submitted_by, kind, at, odometer, region, to_region, gallons)
-    values ({truck_id}, {access.account_id(user)}, {new.kind}, {new.at}, {new.odometer},
+    values ({truck_id}, {access.account_id(user.caller.id)}, {new.kind}, {new.at}, {new.odometer},
       {new.region}, {new.to_region}, {new.gallons})
     on conflict do nothing returning *
     """)
@@ -72,8 +74,11 @@ fn add_entry(user: MaybeStaff<Text>, edit tx: Tx, truck_id: Int, new: NewEntry) 
 
 // A voided entry counts for nothing, but is kept for an audit.
 fn void_entry(user: MaybeStaff<Text>, edit tx: Tx, id: Int) {
+  entry = error.found(tx.find<Entry>(access.entries_of(user), id))
+  books.hold_open(edit tx, entry.at)
   tx.must_change("""
-    update {access.entries_of(user)} set voided_at = now(), voided_by = {access.account_id(user)}
+    update {access.entries_of(user)}
+    set voided_at = now(), voided_by = {access.account_id(user.caller.id)}
     where id = {id} and voided_at is null
     """)
 }

@@ -1,8 +1,12 @@
-// A clerk reads a quarter's report.
+// A clerk reads a quarter's report, and closes the quarter.
+import error
+import format
+import json { Json }
 import server/db { Tx }
 import server/http { Staff }
 import server/verbs { Verbs }
 import ./access
+import ./books
 import ./entries
 import ./quarter { Quarter }
 import ./rates
@@ -10,7 +14,76 @@ import ./regions
 import ./report { Report, Review }
 import ./trucks { Truck }
 
-pub fn add_routes(edit router: http.Router<Text>) { router.query("GET /quarters/:quarter", draft) }
+pub fn add_routes(edit router: http.Router<Text>) {
+  router.query("GET /quarters/:quarter", show)
+  router.change("POST /quarters/:quarter/close", close, key: :ignored)
+}
+
+type Status = open | closed
+data Filing { status: Status, closed_at: Moment?, report: format.Flat<Report> }
+Filing is Json { writes_null = true }
+
+fn show(clerk: Staff<Text>, edit tx: Tx, quarter: Quarter) -> http.Response {
+  if filed(clerk, edit tx, quarter) is some(text) { return http.json(200, text) }
+  so_far = format.Flat(draft(clerk, edit tx, quarter))
+  http.json(200, json.encode(Filing { status: :open, closed_at: none, report: so_far }))
+}
+
+// Closing a quarter again returns the same report, so it's safe to retry.
+fn close(clerk: Staff<Text>, edit tx: Tx, quarter: Quarter) -> http.Response {
+  now = Clock.now()
+  if now < quarter.end() {
+    fail error.conflict("the quarter isn't over", code: "quarter_not_over")
+  }
+
+  books.lock_for_closing(edit tx)
+  if filed(clerk, edit tx, quarter) is some(text) { return http.json(200, text) }
+  if has_open_entries_before(clerk, edit tx, quarter) {
+    fail error.conflict(
+      "an earlier quarter has entries and isn't closed",
+      code: "earlier_quarter_open",
+    )
+  }
+
+  final = draft(clerk, edit tx, quarter)
+  if not final.jumps.is_empty() {
+    fail error.conflict("a trip jumps between regions that share no border", code: "region_jump")
+  }
+
+  if not final.missing_rates.is_empty() {
+    fail error.conflict("a region has no rate for the quarter", code: "missing_rate")
+  }
+
+  http.json(200, file(clerk, edit tx, final, now))
+}
+
+// The report is kept as it was sent, so no later change to a truck, a border or this program can
+// alter it.
+fn file(clerk: Staff<Text>, edit tx: Tx, take final: Report, now: Moment) -> Text {
+  // A quarter can't close while a trip jumps between regions that share no border.
+  proved require final.jumps.is_empty()
+  proved require final.owed is not none and final.refundable is not none
+
+  quarter = final.quarter
+  text = json.encode(Filing { status: :closed, closed_at: now, report: format.Flat(final) })
+  tx.execute("""
+    insert into {access.closed_quarters(clerk)} (quarter, ends_at, closed_by, report)
+    values ({quarter}, {quarter.end()}, {access.account_id(clerk.id)}, {text})
+    """)
+  text
+}
+
+fn filed(clerk: Staff<Text>, edit tx: Tx, quarter: Quarter) -> Text? {
+  tx.one<Text>("select report from {access.closed_quarters(clerk)} where quarter = {quarter}")
+}
+
+fn has_open_entries_before(clerk: Staff<Text>, edit tx: Tx, quarter: Quarter) -> Bool {
+  since = books.open_since(edit tx)
+  found = tx.one<Int>("""
+    select id from {access.fleet_log(clerk)} where at >= {since} and at < {quarter.start()} limit 1
+    """)
+  found is not none
+}
 
 // Only one truck's log is in memory at a time.
 fn draft(clerk: Staff<Text>, edit tx: Tx, quarter: Quarter) -> Report {

@@ -1,5 +1,6 @@
 import keys { KeyChecks }
-import server/scenarios
+import tasks
+import server/scenarios { Reply, kill, start }
 import ./scenes { add_driver, add_map, add_truck, clerk, crossing, fill, reading, with_server }
 
 with scenarios
@@ -60,5 +61,83 @@ test "a report lists what to investigate, until it's voided" {
     expect clerk().delete("/entries/{bad.int_at("id")}").status() == 204
     clean = clerk().get("/quarters/2026-Q4")
     expect clean.json_at(each("implausible_purchases", "missing_legs", "jumps")) == "[]"
+  })
+}
+
+fn close_quarter(quarter: Str) -> Reply { clerk().post("/quarters/{quarter}/close", "") }
+
+// Returns the truck's log, with 2026-Q4 ready to close.
+fn ready_to_close() -> Text {
+  add_map()
+  log = add_truck("T1")
+  submit(log, round_trip())
+  for quarter in ["2026-Q3", "2026-Q4"] {
+    for region in ["TX", "OK", "KS"] { expect set_rate(quarter, region, "0.20") == 204 }
+  }
+
+  expect close_quarter("2026-Q3").status() == 200
+  log
+}
+
+test "quarters close in order, once they're over and have their rates" {
+  with_server(() => {
+    add_map()
+    submit(add_truck("T1"), round_trip())
+    expect close_quarter("2027-Q1").text_at("code") == "quarter_not_over"
+    expect close_quarter("2026-Q4").text_at("code") == "earlier_quarter_open"
+    expect close_quarter("2026-Q3").text_at("code") == "missing_rate"
+    expect set_rate("2026-Q3", "TX", "0.20") == 204
+    expect add_driver("ann").post("/quarters/2026-Q3/close", "").status() == 403
+    expect clerk().get("/quarters/2026-Q3").text_at("status") == "open"
+    expect close_quarter("2026-Q3").text_at("status") == "closed"
+  })
+}
+
+test "a jump stops the close until the missing crossings are entered, even over the quarter's end" {
+  arrival = each("2026-12-31T20:00:00Z", "2027-01-02T00:00:00Z")
+  with_server(() => {
+    log = ready_to_close()
+    submit(log, [
+      reading("trip_start", "2026-12-31T08:00:00Z", "1600", "TX"),
+      reading("trip_end", arrival, "2000", "KS"),
+    ])
+    expect close_quarter("2026-Q4").text_at("code") == "region_jump"
+
+    submit(log, [
+      crossing("2026-12-31T10:00:00Z", "1700", "TX", "OK"),
+      crossing("2026-12-31T15:00:00Z", "1950", "OK", "KS"),
+    ])
+    expect close_quarter("2026-Q4").json_at("unexplained_miles") == "0.0"
+  })
+}
+
+test "a closed quarter never changes" {
+  with_server(() => {
+    log = ready_to_close()
+    closed = close_quarter("2026-Q4").body
+    late = fill("full_fill", "2026-12-31T23:59:59.999999Z", "1600", "TX", "5")
+    expect clerk().post(log, late).text_at("code") == "quarter_closed"
+    expect clerk().delete("/entries/2").text_at("code") == "quarter_closed"
+    expect set_rate("2026-Q4", "TX", "0.50") == 409
+
+    submit(log, [fill("full_fill", "2027-01-01T00:00:00Z", "2000", "KS", "5")])
+    expect clerk().delete("/borders/TX/OK").status() == 204
+    expect clerk().patch("/trucks/1", `{"tank_gallons":10}`).status() == 200
+    kill()
+    start([])
+    expect clerk().get("/quarters/2026-Q4").body == closed
+      and close_quarter("2026-Q4").body == closed
+  })
+}
+
+test "a jump that races the close either stops it or is refused" {
+  with_server(() => {
+    (log, ann) = (ready_to_close(), add_driver("ann"))
+    jump = crossing("2026-12-01T00:00:00Z", "1600", "TX", "KS")
+    statuses = simulate(only: [], () => tasks.map_index(2, i => {
+      if i == 0 { close_quarter("2026-Q4").status() } else { ann.post(log, jump).status() }
+    }))
+
+    expect statuses == [200, 409] or statuses == [409, 201]
   })
 }

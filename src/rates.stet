@@ -6,6 +6,7 @@ import server/db { Tx }
 import server/http { Staff }
 import server/verbs { Verbs }
 import ./access
+import ./books
 import ./quarter { Quarter }
 import ./regions { Code }
 import ./units { TaxRate }
@@ -19,6 +20,7 @@ data NewRate is Json { per_gallon: TaxRate }
 
 fn put_rate(clerk: Staff<Text>, edit tx: Tx, quarter: Quarter, region: Code, new: NewRate) {
   if not regions.exists(edit tx, region) { fail error.not_found() }
+  books.hold_open(edit tx, quarter.start())
   tx.execute("""
     insert into {access.rates(clerk)} (quarter, region, per_gallon)
     values ({quarter}, {region}, {new.per_gallon})

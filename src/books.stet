@@ -1,0 +1,25 @@
+// Closing a quarter freezes everything that's dated before its end.
+//
+// Writes to entries and rates share one lock, and a close takes it alone. So a write either is in
+// the closed report or is refused. It's an advisory lock because those are granted in turn, while
+// a steady stream of drivers could keep a close from ever locking a row.
+import error
+import server/db { Tx }
+import ./access
+
+const lock_key = 1
+
+// Call this before changing anything that's dated `at`. It stays open until the transaction ends.
+pub fn hold_open(edit tx: Tx, at: Moment) {
+  tx.execute("select pg_advisory_xact_lock_shared({lock_key})")
+  if at < open_since(edit tx) {
+    fail error.conflict("that quarter, or a later one, is closed", code: "quarter_closed")
+  }
+}
+
+pub fn lock_for_closing(edit tx: Tx) { tx.execute("select pg_advisory_xact_lock({lock_key})") }
+
+pub fn open_since(edit tx: Tx) -> Moment {
+  tx.one<Moment>("select ends_at from {access.closings()} order by ends_at desc limit 1")
+    else Moment.epoch()
+}
