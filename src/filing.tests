@@ -141,3 +141,22 @@ test "a jump that races the close either stops it or is refused" {
     expect statuses == [200, 409] or statuses == [409, 201]
   })
 }
+
+test "a tank that's burned across the quarter's end is taxed once, where it was burned" {
+  with_server(() => {
+    log = ready_to_close()
+    submit(log, [
+      reading("trip_start", "2026-12-30T08:00:00Z", "1600", "TX"),
+      crossing("2026-12-30T10:00:00Z", "1700", "TX", "OK"),
+      fill("partial_fill", "2026-12-31T10:00:00Z", "1900", "OK", "20"),
+    ])
+    closed = close_quarter("2026-Q4")
+    expect closed.json_at("unmeasured_miles") == "300.0"
+    expect closed.json_at("trucks.0.consumed_gallons") == "100.000"
+
+    submit(log, [fill("full_fill", "2027-01-01T10:00:00Z", "2000", "OK", "60")])
+    next = clerk().get("/quarters/2027-Q1")
+    expect next.json_at("trucks.0.burned_gallons.regions") == `{"TX":20.000,"OK":60.000}`
+    expect next.json_at("trucks.0.miles.regions") == `{"OK":100.0}`
+  })
+}
