@@ -15,8 +15,11 @@ import ./report { Report, Review }
 import ./trucks { Truck }
 
 pub fn add_routes(edit router: http.Router<Text>) {
-  router.query("GET /quarters/:quarter", show)
-  router.change("POST /quarters/:quarter/close", close, key: :ignored)
+  // A report reads the whole fleet's quarter, and if a border is missing, it lists most of it.
+  router.with(http.Options { cpu: 10s, memory: 1 << 30, time_limit: 5m }, group => {
+    group.query("GET /quarters/:quarter", show)
+    group.change("POST /quarters/:quarter/close", close, key: :ignored)
+  })
 }
 
 type Status = open | closed

@@ -1,0 +1,106 @@
+#!/usr/bin/env python3
+# Reports on a large fleet's quarter, and closes it on one copy of the server while drivers write
+# to another.
+import json, os, subprocess, threading, time, urllib.error, urllib.request
+
+TOKEN = "a token for the large fleet"
+PORT = int(os.environ["PORT"])
+TRUCKS, ENTRIES_EACH, BUSIEST = 500, 600, 60_000
+
+
+def call(method, path, body=None, port=PORT):
+    request = urllib.request.Request(
+        f"http://127.0.0.1:{port}{path}", json.dumps(body).encode() if body else None,
+        {"authorization": f"Bearer {TOKEN}", "content-type": "application/json"}, method=method)
+    try:
+        reply = urllib.request.urlopen(request, timeout=120)
+    except urllib.error.HTTPError as refusal:
+        reply = refusal
+    return reply.status, json.loads(reply.read() or "null")
+
+
+def expect(status, method, path, body=None):
+    started = time.time()
+    found, reply = call(method, path, body)
+    assert found == status, (method, path, found, reply)
+    if path.startswith("/quarters") and not body:
+        print(f"{method} {path}: {time.time() - started:.1f} s")
+    return reply
+
+
+def wait_for(port):
+    for _ in range(300):
+        try:
+            return urllib.request.urlopen(f"http://127.0.0.1:{port}/healthz")
+        except OSError:
+            time.sleep(0.1)
+    raise SystemExit("the server didn't start")
+
+
+# Each truck fills up in Texas, drives 100 miles to the border, 100 in Oklahoma and 100 back.
+def load_fleet():
+    subprocess.run(["psql", "-q", "-v", "ON_ERROR_STOP=1", os.environ["DATABASE_URL"], "-c", f"""
+        insert into truck (unit, tank_gallons, reefer_tank_gallons, worst_mpg)
+        select 'T' || n, 200, 0, 3 from generate_series(1, {TRUCKS}) n;
+        insert into entry (truck_id, submitted_by, kind, at, odometer, region, to_region, gallons)
+        select id, 1, case n % 3 when 0 then 'full_fill' else 'border' end,
+          timestamptz '2025-01-01Z' + n * interval '2 minutes', n * 100,
+          (array['TX', 'TX', 'OK'])[n % 3 + 1], (array[null, 'OK', 'TX'])[n % 3 + 1],
+          case n % 3 when 0 then 60 end
+        from truck, generate_series(0, case id when 1 then {BUSIEST} else {ENTRIES_EACH} end) n;
+        analyze entry"""], check=True)
+    return (BUSIEST + (TRUCKS - 1) * ENTRIES_EACH) // 3
+
+
+def buy_until_closed(truck, statuses):
+    for second in range(3000):
+        status, _ = call("POST", f"/trucks/{truck}/entries", {
+            "kind": "reefer_fill", "at": f"2025-03-31T10:{second // 60:02}:{second % 60:02}Z",
+            "odometer": ENTRIES_EACH * 100, "region": "TX", "gallons": 1}, PORT + 1)
+        statuses.append(status)
+        if status != 201:
+            return
+
+
+def main():
+    for region, rate in [("TX", 0.2), ("OK", 0.19)]:
+        expect(204, "PUT", f"/regions/{region}", {"name": region})
+        expect(204, "PUT", f"/quarters/2025-Q1/rates/{region}", {"per_gallon": rate})
+    laps = load_fleet()
+
+    # Until the border is entered, every crossing is a jump, which makes a very large report.
+    assert len(expect(200, "GET", "/quarters/2025-Q1")["jumps"]) == laps * 2
+    assert expect(409, "POST", "/quarters/2025-Q1/close")["code"] == "region_jump"
+    expect(204, "PUT", "/borders/TX/OK")
+
+    statuses = []
+    drivers = [threading.Thread(target=buy_until_closed, args=(truck, statuses)) for truck in range(2, 10)]
+    for driver in drivers:
+        driver.start()
+    time.sleep(0.3)
+    closed = expect(200, "POST", "/quarters/2025-Q1/close")
+    for driver in drivers:
+        driver.join()
+
+    oklahoma, texas = closed["regions"]
+    assert (oklahoma["miles"], oklahoma["burned_gallons"]) == (laps * 100, laps * 20), oklahoma
+    assert oklahoma["owed"] == laps * 380 / 100, oklahoma
+    assert texas["refundable"] == laps * 4 + TRUCKS * 12, texas
+
+    # Every purchase that was accepted is in the closed report, and each driver was then refused.
+    assert texas["reefer_gallons"] == statuses.count(201), texas
+    assert [status for status in statuses if status != 201] == [409] * len(drivers), set(statuses)
+    assert expect(200, "GET", "/quarters/2025-Q1") == closed
+
+
+servers = [
+    subprocess.Popen([os.environ["PROGRAM"]], env={**os.environ, "PORT": str(port), "ADMIN_TOKEN": TOKEN})
+    for port in (PORT, PORT + 1)]
+try:
+    wait_for(PORT)
+    wait_for(PORT + 1)
+    main()
+finally:
+    for server in servers:
+        server.terminate()
+        server.wait()
