@@ -1,6 +1,7 @@
 import keys { KeyChecks }
 import tasks
 import server/scenarios { Reply, kill, start }
+import server/test_db
 import ./scenes { add_driver, add_map, add_truck, clerk, crossing, fill, reading, with_server }
 
 with scenarios
@@ -158,5 +159,17 @@ test "a tank that's burned across the quarter's end is taxed once, where it was 
     next = clerk().get("/quarters/2027-Q1")
     expect next.json_at("trucks.0.burned_gallons.regions") == `{"TX":20.000,"OK":60.000}`
     expect next.json_at("trucks.0.miles.regions") == `{"OK":100.0}`
+  })
+}
+
+test "the database itself refuses to change a closed report" {
+  with_server(() => {
+    _ = ready_to_close()
+    with db.Pool = db.new_pool(), db.Db = test_db.of_scene() {
+      expect db.execute("update closed_quarter set report = ''") fails error.Error { .. }
+      expect db.execute("delete from closed_quarter") fails error.Error { .. }
+    }
+
+    expect clerk().get("/quarters/2026-Q3").text_at("status") == "closed"
   })
 }
