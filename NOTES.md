@@ -25,3 +25,38 @@ The spec is silent on these. Each has the answer that the program gives today.
 5. A quarter can't close while a trip jumps between regions that share no border.
 6. A purchase that couldn't fit the tank is flagged.
 7. Once a quarter is closed, its figures never change.
+
+## Other rules
+The log
+- One database holds one carrier. Any driver may report for any truck.
+- Entries may arrive in any order. They're read by time, then odometer, then order of arrival.
+- An entry is refused if it makes the odometer run backward, repeats another exactly, or is dated
+  before 1970 or over ten minutes ahead. A truck whose odometer is replaced is registered anew.
+- An entry is corrected by voiding it and sending another. A voided one stays listed.
+- An account is shut out by giving it a new token and not handing that over.
+
+Miles
+- A leg is the road between two neighboring entries. It counts in the quarter where it ends.
+- A leg is missing, and its miles are unexplained, if it ends in another region than it began in, or
+  if the truck moved just after a `trip_end` or just before a `trip_start`.
+- A jump is a leg, or a reported crossing, between regions with no border. It needn't have any
+  miles, so a towed truck needs its crossings entered too.
+- A jump that runs over a quarter's end stops both quarters from closing.
+
+Fuel
+- Each tank's fuel is shared among its legs by miles, to a thousandth of a gallon. If the truck
+  didn't move between two full fills, it all goes to the last leg.
+- `unmeasured_miles` are those that weren't between two full tanks by the quarter's end.
+- A purchase is credited in the quarter and region where it was made.
+- After a full fill, a tank has room for 5% of its size, plus what the miles since could have burned
+  at the truck's `worst_mpg`, less the partial fills since that weren't flagged, and never for more
+  than its size. A larger purchase is flagged.
+- Refrigeration fuel is flagged only if one purchase is over `reefer_tank_gallons`.
+
+Closing
+- Each region's amount is rounded once for the whole fleet, with half a cent going away from zero.
+- A region needs a rate only if the gallons burned and bought there differ. Until it has one, its
+  amounts and the totals are null. Rates don't carry over to the next quarter.
+- A close freezes every entry and rate up to the quarter's end, so earlier quarters that have entries
+  close first. Closing a quarter again returns the same report.
+- An open quarter's report uses the borders and tank sizes as they are now.
