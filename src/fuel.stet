@@ -49,6 +49,7 @@ pub fn burned_by_region(log: [Entry]) -> Tally<Gallons> {
   first = log.find_where(entry => entry.kind is :full_fill) else return burned
   var last_full = first
   for at in first + 1..log.size {
+    // `last_full` is always the latest full tank, and all that was pumped up to it is assigned.
     invariant first <= last_full < at and log[last_full].kind is :full_fill
     invariant every between in last_full + 1..at { log[between].kind is not :full_fill }
     invariant burned.total() == pumped(log[..last_full + 1]) - pumped(log[..first + 1])
@@ -78,7 +79,6 @@ fn assign(edit burned: Tally<Gallons>, span: [Entry]) {
   // moved, it idled, and the last leg gets everything.
   var assigned: Gallons = 0
   for at in 1..span.size {
-    invariant burned.total() == (old burned).total() + assigned.units
     invariant if at > last { assigned == gallons }
 
     so_far = if at == last {

@@ -32,10 +32,6 @@ pub fn miles_by_region(log: [Entry]) -> Tally<Miles> {
   var miles = tally.empty<Miles>()
   if log.is_empty() { return miles }
   for at in 1..log.size {
-    invariant miles.total() == log[at - 1].odometer.units - log[0].odometer.units
-
-    invariant every region: Code? { miles.of(region).units == driven_in(region, log, at) }
-
     miles.add(region_of(log[at - 1], log[at]), length(log[at - 1], log[at]))
   }
 

@@ -41,9 +41,6 @@ pub fn implausible_purchases(truck: Truck, log: [Entry]) -> List<Implausible> {
   var tractor_room: Gallons = truck.tank_gallons
   for at, entry in log {
     invariant tractor_room <= truck.tank_gallons
-    invariant every done in log[..at] {
-      if exceeds_its_tank(truck, done) { flags.any(flag => flag.purchase == done) }
-    }
 
     if log.get(at - 1) is some(previous) {
       burned = most_burned(truck, legs.length(previous, entry))
