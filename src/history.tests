@@ -1,0 +1,246 @@
+// Runs generated histories on the server and on a plain list of entries. The list's reports come
+// from the whole log, so they differ from the server's if it loads too little, or out of order.
+import json
+import keys { KeyChecks }
+import time
+import server/row_ids { Id }
+import server/scenarios
+import ./access { Entries }
+import ./logbook { Entry, Kind }
+import ./quarter { Quarter }
+import ./regions { Code }
+import ./report { Report }
+import ./samples
+import ./scenes { add_map, clerk, with_server }
+import ./units { Gallons, Miles, TaxRate }
+
+with scenarios
+with Keys, KeyChecks = scenes.fake_keys()
+
+// There are only a few, so that entries often share a moment, and most are at a quarter's edge.
+table When    | text: Str                     | miles: Int {
+  in_spring   | "2026-05-01T00:00:00Z"        | 0
+  before_july | "2026-06-30T23:59:59.999999Z" | 200
+  start_of_q3 | "2026-07-01T00:00:00Z"        | 400
+  in_summer   | "2026-08-01T00:00:00Z"        | 600
+  end_of_q3   | "2026-09-30T23:59:59.999999Z" | 800
+  start_of_q4 | "2026-10-01T00:00:00Z"        | 1000
+  in_autumn   | "2026-11-01T00:00:00Z"        | 1200
+}
+
+table Place | code: Str | next: Str {
+  texas     | "TX"      | "OK"
+  oklahoma  | "OK"      | "KS"
+  kansas    | "KS"      | "OK"
+}
+
+// The last of these passes the next moment's lowest reading, so some entries run backward.
+table Further | miles: Int {
+  level       | 0
+  near        | 50
+  far         | 200
+  too_far     | 201
+}
+
+type Number = Int where 2 <= it <= 4
+type Pick = Int where 0 <= it < 8
+data Reading { kind: Kind, when: When, further: Further, place: Place, is_large: Bool }
+
+type Action =
+  | submit(Reading)
+  | fill_up(When, Further, Place)
+  | void(Pick)
+  | set_rates(Number, Pick)
+  | close(Number)
+
+type Actions = List<Action> where it.size <= 24
+
+data Model {
+  log: List<Entry> = [],  // In order of arrival, without those that were voided.
+  rates: Map<Int, TaxRate> = Map(),
+  closed: Map<Int, Report> = Map(),
+}
+
+fn in_2026(number: Int) -> Quarter { Quarter { year: 2026, number } }
+
+fn Model.is_frozen(self, at: Moment) -> Bool {
+  @closed.any((number, _) => at < in_2026(number).end())
+}
+
+fn Model.report(self, number: Int) -> Report {
+  if @closed.get(number) is some(filed) { return filed }
+  log = @log.sorted_by(entry => (entry.at, entry.odometer))
+  var rates = Map<Code, TaxRate>()
+  if @rates.get(number) is some(rate) {
+    for place in Place.all { rates[Text(place.code)] = rate }
+  }
+
+  review = report.review(samples.truck(), log, samples.borders(), in_2026(number))
+  report.build(in_2026(number), [review], rates)
+}
+
+fn Model.submit(edit self, reading: Reading) {
+  miles = Miles(reading.when.miles + reading.further.miles)
+  var new = samples.seen(reading.kind, miles, Text(reading.place.code))
+  new.at = time.parse(reading.when.text) else panic("the table has only valid times")
+  var more = ""
+  if reading.kind.is_purchase {
+    gallons: Gallons = if reading.is_large { 120 } else { 30 }
+    new.gallons = gallons
+    more = ",\"gallons\":{gallons}"
+  } else if reading.kind is :border {
+    new.to_region = Text(reading.place.next)
+    more = ",\"to_region\":\"{reading.place.next}\""
+  }
+
+  body = scenes.reading(new.kind.name, reading.when.text, "{miles}", new.region, more)
+  reply = clerk().post("/trucks/1/entries", body)
+  runs_backward = @log.any(other => {
+    (other.at < new.at and other.odometer > new.odometer)
+      or (other.at > new.at and other.odometer < new.odometer)
+  })
+
+  if @is_frozen(new.at) {
+    expect reply.text_at("code") == "quarter_closed"
+  } else if runs_backward {
+    expect reply.text_at("code") == "odometer_backward"
+  } else if @log.any(other => Entry { ..other, id: new.id } == new) {
+    expect reply.text_at("code") == "duplicate"
+  } else {
+    expect reply.status() == 201
+    @log.push(Entry { ..new, id: Id<Entries>(reply.int_at("id")) })
+  }
+}
+
+fn Model.void(edit self, pick: Int) {
+  if @log.is_empty() { return }
+  at = pick % @log.size
+  status = clerk().delete("/entries/{@log[at].id}").status()
+  expect status == if @is_frozen(@log[at].at) { 409 } else { 204 }
+  if status == 204 { _ = @log.remove(at) }
+}
+
+fn Model.set_rates(edit self, number: Int, rate: TaxRate) {
+  is_frozen = @is_frozen(in_2026(number).start())
+  for place in Place.all {
+    reply = clerk().put("/quarters/2026-Q{number}/rates/{place.code}", "\{\"per_gallon\":{rate}}")
+    expect reply.status() == if is_frozen { 409 } else { 204 }
+  }
+
+  if not is_frozen { @rates[number] = rate }
+}
+
+fn Model.close(edit self, number: Int) {
+  reply = clerk().post("/quarters/2026-Q{number}/close", "")
+  draft = @report(number)
+  if @log.any(entry => entry.at < in_2026(number).start() and not @is_frozen(entry.at)) {
+    expect reply.text_at("code") == "earlier_quarter_open"
+  } else if not draft.jumps.is_empty() {
+    expect reply.text_at("code") == "region_jump"
+  } else if draft.owed is none {
+    expect reply.text_at("code") == "missing_rate"
+  } else {
+    expect reply.text_at("status") == "closed"
+    @closed[number] = draft
+  }
+}
+
+// A reply starts with its status and when it closed, and then has the report's own fields.
+fn figures(text: Str) -> Str? { text.cut_text("\"quarter\":").1 }
+
+fn agrees_with_a_list(actions: [Action]) {
+  with_server(() => {
+    add_map()
+    expect clerk()
+        .post("/trucks", `{"unit":"T1","tank_gallons":200,"reefer_tank_gallons":50,"worst_mpg":4}`)
+        .status()
+      == 201
+    var model = Model {}
+    for action in actions {
+      match action {
+        :submit(reading) => model.submit(reading)
+        :fill_up(when, further, place) => {
+          model.submit(Reading { kind: :full_fill, when, further, place, is_large: false })
+        }
+        :void(pick) => model.void(pick)
+        :set_rates(number, pick) => model.set_rates(number, TaxRate.units(pick * 1001))
+        :close(number) => model.close(number)
+      }
+    }
+
+    for number in 2..=4 {
+      reply = clerk().get("/quarters/2026-Q{number}")
+      expect (reply.text_at("status") == "closed") == model.closed.has(number)
+      expect figures(reply.body) == figures(json.encode(model.report(number)))
+    }
+  })
+}
+
+test "the server agrees with a plain list of entries" (actions: Actions) {
+  set_time_limit(5m)
+  agrees_with_a_list(actions)
+}
+
+fn sent(kind: Kind, when: When, further: Further, place: Place) -> Action {
+  :submit(Reading { kind, when, further, place, is_large: true })
+}
+
+test "a full tank at a quarter's first moment is measured from the one before it" {
+  agrees_with_a_list([
+    :fill_up(:start_of_q4, :level, :texas),
+    :fill_up(:start_of_q3, :level, :texas),
+    :fill_up(:in_spring, :level, :texas),
+    sent(:partial_fill, :before_july, :level, :texas),
+  ])
+}
+
+test "entries at one moment are read by odometer, and then as they arrived" {
+  agrees_with_a_list([
+    sent(:partial_fill, :before_july, :far, :texas),
+    :fill_up(:before_july, :near, :texas),
+    sent(:partial_fill, :before_july, :near, :texas),
+    :fill_up(:before_july, :level, :texas),
+    sent(:border, :start_of_q3, :level, :texas),
+    :fill_up(:start_of_q3, :level, :oklahoma),
+    sent(:checkpoint, :start_of_q4, :near, :kansas),
+    sent(:checkpoint, :start_of_q4, :level, :oklahoma),
+  ])
+}
+
+test "when the last full tank is voided, fuel is measured from the one before it" {
+  agrees_with_a_list([
+    :fill_up(:in_spring, :level, :texas),
+    :fill_up(:end_of_q3, :level, :texas),
+    sent(:border, :in_summer, :level, :texas),
+    :fill_up(:in_autumn, :level, :oklahoma),
+    :void(1),
+  ])
+}
+
+test "a voided entry after the quarter doesn't hide a jump over its end" {
+  agrees_with_a_list([
+    sent(:checkpoint, :in_spring, :level, :texas),
+    sent(:checkpoint, :start_of_q3, :level, :texas),
+    sent(:checkpoint, :in_autumn, :level, :kansas),
+    :void(1),
+    :close(2),
+  ])
+}
+
+test "a close freezes the quarter's last moment, and the empty quarters before it" {
+  agrees_with_a_list([
+    :fill_up(:start_of_q3, :level, :texas),
+    :fill_up(:start_of_q4, :level, :texas),
+    :set_rates(3, 2),
+    :close(3),
+    :fill_up(:end_of_q3, :level, :texas),
+    :fill_up(:in_spring, :level, :texas),
+    :fill_up(:start_of_q4, :near, :texas),
+    :set_rates(2, 1),
+    :set_rates(4, 1),
+    :void(0),
+    :void(1),
+    :close(2),
+    :close(4),
+  ])
+}
