@@ -7,9 +7,11 @@ import error
 import server/db { Tx }
 import ./access
 
+// The triggers in database.stet have this number too.
 const lock_key = 1
 
 // Call this before changing anything that's dated `at`. It stays open until the transaction ends.
+// The database makes the same check, but its refusal is a 500.
 pub fn hold_open(edit tx: Tx, at: Moment) {
   tx.execute("select pg_advisory_xact_lock_shared({lock_key})")
   if at < open_since(edit tx) {

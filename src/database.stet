@@ -92,5 +92,54 @@ pub Migrations is db.Schema {
     ),
     db_rules.on_update("closed_quarter_is_final", "closed_quarter", "false"),
     db_rules.on_delete("closed_quarter_is_kept", "closed_quarter", "false"),
+
+    // These triggers take the lock in books.stet, whoever writes. A step from db_rules would let a
+    // write slip in while a close is reading the log, and have all drivers commit one at a time.
+    db.step(
+      "freeze_closed_quarters",
+      """
+        create function hold_open(dated timestamptz) returns void language plpgsql as $$
+        begin
+          -- At another level, the check below wouldn't see a close that it had waited for.
+          if current_setting('transaction_isolation') <> 'read committed' then
+            raise 'entries and rates can only be written at read committed';
+          end if;
+          perform pg_advisory_xact_lock_shared(1);
+          if exists (select 1 from closed_quarter where ends_at > dated) then
+            raise 'that quarter, or a later one, is closed';
+          end if;
+        end $$;
+
+        create function hold_entry_open() returns trigger language plpgsql as $$
+        begin
+          perform hold_open(new.at);
+          return new;
+        end $$;
+        create trigger entry_is_open before insert or update on entry
+          for each row execute function hold_entry_open();
+
+        create function hold_rate_open() returns trigger language plpgsql as $$
+        begin
+          perform hold_open(make_timestamptz(
+              left(quarter, 4)::int, right(quarter, 1)::int * 3 - 2, 1, 0, 0, 0, 'UTC'))
+            from unnest(array[old.quarter, new.quarter]) quarter where quarter is not null;
+          return coalesce(new, old);
+        end $$;
+        create trigger rate_is_open before insert or update or delete on rate
+          for each row execute function hold_rate_open()
+        """,
+    ),
+    db_rules.on_update(
+      "entry_is_only_voided",
+      "entry",
+      """
+        old.voided_at is null
+        and (new.id, new.truck_id, new.submitted_by, new.kind, new.at, new.odometer, new.region,
+            new.to_region, new.gallons)
+          is not distinct from (old.id, old.truck_id, old.submitted_by, old.kind, old.at,
+            old.odometer, old.region, old.to_region, old.gallons)
+        """,
+    ),
+    db_rules.on_delete("entry_is_kept", "entry", "false"),
   ]
 }

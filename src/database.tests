@@ -1,0 +1,107 @@
+// Sends the statements that a careless new route might, with none of the handlers' checks.
+import error
+import keys { KeyChecks }
+import sql { Statement }
+import tasks
+import server/scenarios
+import server/test_db
+import ./scenes { add_map, add_truck, clerk, fill, with_server }
+
+with scenarios
+with Keys, KeyChecks = scenes.fake_keys()
+
+fn is_saved(statement: Statement) -> Bool {
+  with db.Pool = db.new_pool(), db.Db = test_db.of_scene() {
+    db.read_committed(tx => tx.execute(statement)) catch error.Error(_) { return false }
+  }
+
+  true
+}
+
+fn reading(at: Str, odometer: Int) -> Statement {
+  """
+    insert into entry (truck_id, submitted_by, kind, at, odometer, region)
+    values (1, 1, 'checkpoint', {at}::text::timestamptz, {odometer}, 'TX')
+    """
+}
+
+// Entry 1 is at the last moment of 2026-Q3, which is closed, and entry 2 at the first of 2026-Q4.
+fn with_closed_quarter(scene: fn()) {
+  with_server(() => {
+    add_map()
+    log = add_truck("T1")
+    for (quarter, at) in [("Q3", "2026-09-30T23:59:59.999999Z"), ("Q4", "2026-10-01T00:00:00Z")] {
+      expect clerk().post(log, fill("full_fill", at, "100", "TX", "5")).status() == 201
+      expect clerk().put("/quarters/2026-{quarter}/rates/TX", `{"per_gallon":0.2}`).status() == 204
+    }
+
+    expect clerk().post("/quarters/2026-Q3/close", "").status() == 200
+    scene()
+  })
+}
+
+test "no entry is added to a closed quarter, or voided in one" {
+  with_closed_quarter(() => {
+    expect not is_saved(reading("2026-09-30T23:59:59.999999Z", 100))
+    expect not is_saved(reading("2020-01-01T00:00:00Z", 100))
+    expect is_saved(reading("2026-10-01T00:00:00Z", 100))
+    expect not is_saved("update entry set voided_at = now() where id = 1")
+    expect is_saved("update entry set voided_at = now() where id = 2")
+  })
+}
+
+test "an entry is never edited, deleted or restored" {
+  with_closed_quarter(() => {
+    expect not is_saved("update entry set at = '2026-10-01Z' where id = 1")
+    expect not is_saved("update entry set gallons = 6 where id = 2")
+    expect not is_saved("update entry set odometer = 0, voided_at = now() where id = 2")
+    expect not is_saved("delete from entry where id = 2")
+    expect is_saved("update entry set voided_at = now() where id = 2")
+    expect not is_saved("update entry set voided_at = null where id = 2")
+  })
+}
+
+test "a closed quarter's rates never change" {
+  with_closed_quarter(() => {
+    expect not is_saved("insert into rate values ('2026-Q3', 'OK', 1)")
+    expect not is_saved("insert into rate values ('2025-Q4', 'OK', 1)")
+    expect not is_saved("update rate set per_gallon = 1 where quarter = '2026-Q3'")
+    expect not is_saved("update rate set quarter = '2027-Q1' where quarter = '2026-Q3'")
+    expect not is_saved("update rate set quarter = '2026-Q2' where quarter = '2026-Q4'")
+    expect not is_saved("delete from rate where quarter = '2026-Q3'")
+
+    expect is_saved("insert into rate values ('2026-Q4', 'OK', 1)")
+    expect is_saved("delete from rate where quarter = '2026-Q4' and region = 'TX'")
+    expect clerk().get("/quarters/2026-Q3/rates").body == `{"TX":0.2000}`
+    expect clerk().get("/quarters/2026-Q4/rates").body == `{"OK":1.0000}`
+  })
+}
+
+test "a close waits for a write that took no lock of its own" {
+  with_closed_quarter(() => {
+    (_, closed) = tasks.all(
+      () => with db.Pool = db.new_pool(), db.Db = test_db.of_scene() {
+        db.read_committed(tx => {
+          tx.execute(reading("2026-11-01T00:00:00Z", 250))
+
+          // A transaction can't sleep, so these keep it open for longer than a close takes.
+          for _ in 0..200 { _ = tx.one<Int>("select 1") }
+        })
+      },
+      () => {
+        _ = tasks.sleep(100ms)
+        clerk().post("/quarters/2026-Q4/close", "")
+      },
+    )
+
+    expect closed.json_at("regions.0.miles") == "150.0"
+  })
+}
+
+test "a write that couldn't see a recent close is refused" {
+  with_closed_quarter(() => with db.Pool = db.new_pool(), db.Db = test_db.of_scene() {
+    late = reading("2026-11-01T00:00:00Z", 250)
+    expect db.transaction(tx => tx.execute(late)) fails error.Error { .. }  // It's serializable.
+    db.read_committed(tx => tx.execute(late))
+  })
+}
