@@ -100,7 +100,8 @@ fn live_entries() -> sql.Rows<Entries> { Entries.rows().where("voided_at is null
 pub fn fleet_log(_: Staff<Text>) -> sql.Rows<Entries> { live_entries() }
 
 // Whether a reading fits between the truck's earlier and later ones, whoever submitted those.
-// This locks the truck, so the answer holds until the transaction ends.
+// This locks the truck, so the answer holds until the transaction ends. The database makes the same
+// check, but its refusal is a 500.
 pub fn keeps_odometer_rising(edit tx: Tx, truck_id: Int, at: Moment, odometer: Odometer) -> Bool {
   tx.execute("select id from {Trucks.rows()} where id = {truck_id} for update")
   log = live_entries().where("truck_id = {truck_id}")

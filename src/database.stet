@@ -141,5 +141,29 @@ pub Migrations is db.Schema {
         """,
     ),
     db_rules.on_delete("entry_is_kept", "entry", "false"),
+
+    // Only a new entry can break this, since none is ever edited or restored. Triggers run in order
+    // of name, so this takes its lock after the one above, as the handlers do.
+    db.step(
+      "keep_odometer_rising",
+      """
+        create function keep_odometer_rising() returns trigger language plpgsql as $$
+        begin
+          perform from truck where id = new.truck_id for update;
+          if new.odometer < (
+            select odometer from entry where truck_id = new.truck_id and voided_at is null
+              and at < new.at order by at desc, odometer desc limit 1
+          ) or new.odometer > (
+            select odometer from entry where truck_id = new.truck_id and voided_at is null
+              and at > new.at order by at, odometer limit 1
+          ) then
+            raise 'the odometer would run backward';
+          end if;
+          return new;
+        end $$;
+        create trigger entry_keeps_odometer_rising before insert on entry
+          for each row execute function keep_odometer_rising()
+        """,
+    ),
   ]
 }

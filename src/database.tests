@@ -77,22 +77,31 @@ test "a closed quarter's rates never change" {
   })
 }
 
+// Returns what `other` does, which starts after the statement is sent and before it's committed.
+fn while_saving<T: Owned>(statement: Statement, other: concurrent fn() -> T) -> T {
+  (_, result) = tasks.all(
+    () => with db.Pool = db.new_pool(), db.Db = test_db.of_scene() {
+      db.read_committed(tx => {
+        tx.execute(statement)
+
+        // A transaction can't sleep, so these keep it open for longer than a request takes.
+        for _ in 0..200 { _ = tx.one<Int>("select 1") }
+      })
+    },
+    () => {
+      _ = tasks.sleep(100ms)
+      other()
+    },
+  )
+
+  result
+}
+
 test "a close waits for a write that took no lock of its own" {
   with_closed_quarter(() => {
-    (_, closed) = tasks.all(
-      () => with db.Pool = db.new_pool(), db.Db = test_db.of_scene() {
-        db.read_committed(tx => {
-          tx.execute(reading("2026-11-01T00:00:00Z", 250))
-
-          // A transaction can't sleep, so these keep it open for longer than a close takes.
-          for _ in 0..200 { _ = tx.one<Int>("select 1") }
-        })
-      },
-      () => {
-        _ = tasks.sleep(100ms)
-        clerk().post("/quarters/2026-Q4/close", "")
-      },
-    )
+    closed = while_saving(reading("2026-11-01T00:00:00Z", 250), () => {
+      clerk().post("/quarters/2026-Q4/close", "")
+    })
 
     expect closed.json_at("regions.0.miles") == "150.0"
   })
@@ -103,5 +112,35 @@ test "a write that couldn't see a recent close is refused" {
     late = reading("2026-11-01T00:00:00Z", 250)
     expect db.transaction(tx => tx.execute(late)) fails error.Error { .. }  // It's serializable.
     db.read_committed(tx => tx.execute(late))
+  })
+}
+
+test "no entry makes an odometer run backward" {
+  with_closed_quarter(() => {
+    for odometer in [300, 200] { expect is_saved(reading("2026-11-01T00:00:00Z", odometer)) }
+    expect not is_saved(reading("2026-10-15T00:00:00Z", 99))
+    expect not is_saved(reading("2026-10-15T00:00:00Z", 201))
+    expect not is_saved(reading("2026-11-15T00:00:00Z", 299))
+    expect is_saved(reading("2026-10-15T00:00:00Z", 200))
+    expect is_saved(reading("2026-11-15T00:00:00Z", 300))
+
+    // Neither a voided reading nor another truck's is in the way.
+    expect is_saved("update entry set voided_at = now() where odometer = 300")
+    other = add_truck("T2")
+    expect clerk().post(other, fill("full_fill", "2026-11-10T00:00:00Z", "900", "TX", "5")).status()
+      == 201
+    expect is_saved(reading("2026-11-15T00:00:00Z", 299))
+  })
+}
+
+test "two readings can't contradict each other by being saved together" {
+  with_closed_quarter(() => {
+    expect not is_saved("""
+      insert into entry (truck_id, submitted_by, kind, at, odometer, region)
+      values (1, 1, 'checkpoint', '2026-11-01Z', 900, 'TX'), (1, 1, 'checkpoint', '2026-11-02Z', 200, 'TX')
+      """)
+    expect not while_saving(reading("2026-11-01T00:00:00Z", 900), () => {
+      is_saved(reading("2026-11-02T00:00:00Z", 200))
+    })
   })
 }
