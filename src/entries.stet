@@ -111,14 +111,20 @@ pub fn log_around(
   truck_id: Id<Trucks>,
   quarter: Quarter,
 ) -> List<Entry> {
+  claim if succeeds { logbook.is_in_order(result) }
+
   log = access.fleet_log(clerk).where("truck_id = {truck_id}")
   last_full = tx.one<Moment>("""
     select at from {log} where at < {quarter.start()} and kind = {Kind.full_fill}
     order by at desc limit 1
     """)
   next = tx.one<Moment>("select at from {log} where at >= {quarter.end()} order by at limit 1")
-  tx.all<Entry>("""
+  found = tx.all<Entry>("""
     select * from {log} where at between {last_full else Moment.epoch()} and {next else quarter.end()}
     order by at, odometer, id
     """)
+
+  // A proof can't see what a query returns, and every figure in a report relies on this.
+  if logbook.runs_backward(found) { panic("the database keeps each truck's odometer rising") }
+  found
 }

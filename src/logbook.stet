@@ -37,3 +37,25 @@ pub fn Entry.region_after(self) -> Code { @to_region else @region }
 pub fn Entry.tractor_gallons(self) -> Gallons {
   if @kind is :partial_fill | :full_fill { @gallons else 0 } else { 0 }
 }
+
+// Neither time nor the odometer ever runs backward.
+pub spec fn is_in_order(log: [Entry]) -> Bool {
+  every later in 0..log.size {
+    every earlier in 0..later {
+      log[earlier].at <= log[later].at and log[earlier].odometer <= log[later].odometer
+    }
+  }
+}
+
+pub fn runs_backward(log: [Entry]) -> Bool {
+  claim result == not is_in_order(log)
+
+  for at, entry in log {
+    invariant is_in_order(log[..at])
+
+    previous = log.get(at - 1) else continue
+    if entry.at < previous.at or entry.odometer < previous.odometer { return true }
+  }
+
+  false
+}

@@ -21,6 +21,7 @@ pub data Review {
 
 // The log has to reach from the last full tank before the quarter to the first entry after it.
 pub fn review(truck: Truck, log: [Entry], borders: Borders, quarter: Quarter) -> Review {
+  proved require logbook.is_in_order(log)
   claim result.jumps.is_empty()
     == every at in 0..log.size { not jumps.jumps_at(borders, log, at, quarter) }
 

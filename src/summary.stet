@@ -34,7 +34,22 @@ pub data Window {
   fueled: [Entry],   // Those and all since the last full tank, which the next one is measured from.
 }
 
+// How many of the log's entries are dated before this moment.
+pub spec fn count_before(log: [Entry], moment: Moment) -> Int {
+  log.find_where(entry => entry.at >= moment) else log.size
+}
+
 pub fn window(log: [Entry], quarter: Quarter) -> Window {
+  proved require logbook.is_in_order(log)
+
+  spec from = count_before(log, quarter.start())
+  spec to = count_before(log, quarter.end())
+  claim result.entries == log.filter(entry => quarter.has(entry.at))
+  claim from <= to and result.entries == log[from..to]
+  claim result.driven == log[max(from - 1, 0)..to]
+  claim result.fueled
+    == log[(log[..from].find_last_where(entry => entry.kind is :full_fill) else 0)..to]
+
   (start, end) = (quarter.start(), quarter.end())
   until = log.partition_point(entry => entry.at < end)
   first = log[..until].partition_point(entry => entry.at < start)
