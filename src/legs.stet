@@ -14,11 +14,24 @@ pub fn region_of(from: Entry, to: Entry) -> Code? {
 
 pub fn length(from: Entry, to: Entry) -> Miles { to.odometer - from.odometer }
 
-// The tenths of a mile, on the legs before `end`, that `region_of` places in this region.
-spec fn driven_in(region: Code?, log: [Entry], end: Int) -> Int {
+// A leg is in a region if it starts and ends there, during a trip. Any other is unexplained, which
+// is written as no region. Claims use this, so that a slip in `region_of` can't change them too.
+pub spec fn is_in(region: Code?, from: Entry, to: Entry) -> Bool {
+  is_on_trip = from.kind is not :trip_end and to.kind is not :trip_start
+  start = from.to_region else from.region
+  match region {
+    some(code) => is_on_trip and start == code and to.region == code
+    none => not is_on_trip or start != to.region
+  }
+}
+
+// The tenths of a mile that were driven in this region, on the legs before `end`.
+pub spec fn driven_in(region: Code?, log: [Entry], end: Int) -> Int {
+  claim if logbook.is_in_order(log) { result >= 0 }
+
   if end <= 1 or end > log.size { return 0 }
   (from, to) = (log[end - 2], log[end - 1])
-  here = if region_of(from, to) == region { to.odometer.units - from.odometer.units } else { 0 }
+  here = if is_in(region, from, to) { to.odometer.units - from.odometer.units } else { 0 }
   driven_in(region, log, end - 1) + here
 }
 
@@ -42,8 +55,20 @@ pub data MissingLeg is Json { miles: Miles, from: Entry, to: Entry }
 
 // A truck that stood still between two trips isn't missing a leg.
 pub fn missing(log: [Entry]) -> List<MissingLeg> {
+  proved require logbook.is_in_order(log)
+
+  // Missing legs account for all of the unexplained miles.
+  claim result.sum(leg => leg.miles.units) == driven_in(none, log, log.size)
+  claim every leg in result {
+    is_in(none, leg.from, leg.to)
+      and leg.miles.units == leg.to.odometer.units - leg.from.odometer.units
+      and any at in 1..log.size { leg.from == log[at - 1] and leg.to == log[at] }
+  }
+
   var found = List<MissingLeg>()
   for at, to in log {
+    invariant found.sum(leg => leg.miles.units) == driven_in(none, log, at)
+
     from = log.get(at - 1) else continue
     has_moved = length(from, to) > 0 or from.region_after() != to.region
     if has_moved and region_of(from, to) is none {

@@ -25,6 +25,9 @@ pub fn review(truck: Truck, log: [Entry], borders: Borders, quarter: Quarter) ->
   claim result.jumps.is_empty()
     == every at in 0..log.size { not jumps.jumps_at(borders, log, at, quarter) }
 
+  // Missing legs account for all of the unexplained miles.
+  claim result.missing_legs.sum(leg => leg.miles.units) == result.summary.miles.unexplained.units
+
   part = summary.window(log, quarter)
   flags = tank.implausible_purchases(truck, part.fueled)
   Review {

@@ -65,6 +65,9 @@ pub fn summarize(truck: Truck, part: Window) -> Summary {
   // Regional miles plus unexplained miles equal the odometer difference.
   claim result.miles.total()
     == (result.end_odometer else 0).units - (result.start_odometer else 0).units
+  claim every region: Code? {
+    result.miles.of(region).units == legs.driven_in(region, part.driven, part.driven.size)
+  }
 
   // Assigned fuel equals fuel consumed.
   claim result.burned_gallons.total() == result.consumed_gallons.units
