@@ -72,10 +72,14 @@ pub fn summarize(truck: Truck, part: Window) -> Summary {
   // Assigned fuel equals fuel consumed.
   claim result.burned_gallons.total() == result.consumed_gallons.units
   claim result.consumed_gallons.units == fuel.consumption(part.fueled)
+  claim if logbook.is_in_order(part.fueled) {
+    fuel.is_shared_by_miles(result.burned_gallons, part.fueled, part.fueled.size)
+  }
 
   // Only the tractor's fuel is credited, in the region where it was bought.
   claim every code: Code {
     (result.bought_gallons.get(code) else 0).units == fuel.pumped_in(code, part.entries)
+      and (result.reefer_gallons.get(code) else 0).units == fuel.reefer_in(code, part.entries)
   }
 
   measured = fuel.measured_part(part.fueled)
