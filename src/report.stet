@@ -28,13 +28,19 @@ pub fn review(truck: Truck, log: [Entry], borders: Borders, quarter: Quarter) ->
   // Missing legs account for all of the unexplained miles.
   claim result.missing_legs.sum(leg => leg.miles.units) == result.summary.miles.unexplained.units
 
+  // The quarter's purchases are flagged just when they couldn't fit.
+  spec from = summary.count_before(log, quarter.start())
+  spec to = summary.count_before(log, quarter.end())
+  claim tank.are_flags_for(result.implausible_purchases, truck, log, from, to)
+
+  (start, end) = (quarter.start(), quarter.end())
   part = summary.window(log, quarter)
-  flags = tank.implausible_purchases(truck, part.fueled)
+  flags = tank.implausible_purchases(truck, log)
   Review {
     summary: summary.summarize(truck, part),
     jumps: jumps.find(borders, log, quarter),
     missing_legs: legs.missing(part.driven),
-    implausible_purchases: flags.filter(flag => flag.purchase.at >= quarter.start()),
+    implausible_purchases: flags.filter(flag => start <= flag.purchase.at < end),
   }
 }
 
