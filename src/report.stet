@@ -28,13 +28,16 @@ pub fn review(truck: Truck, log: [Entry], borders: Borders, quarter: Quarter) ->
   // Missing legs account for all of the unexplained miles.
   claim result.missing_legs.sum(leg => leg.miles.units) == result.summary.miles.unexplained.units
 
-  // The quarter's purchases are flagged just when they couldn't fit.
+  // The quarter's own entries are those from `from` up to `to`.
   spec from = summary.count_before(log, quarter.start())
   spec to = summary.count_before(log, quarter.end())
+  claim result.summary.truck_id == truck.id and result.summary.adds_up()
+  claim result.summary.covers(log, from, to)
   claim tank.are_flags_for(result.implausible_purchases, truck, log, from, to)
 
   (start, end) = (quarter.start(), quarter.end())
   part = summary.window(log, quarter)
+  proof summary.window_is_enough(log, from, to)
   flags = tank.implausible_purchases(truck, log)
   Review {
     summary: summary.summarize(truck, part),

@@ -1,4 +1,6 @@
 // One truck's miles and fuel for one quarter.
+part proofs/summary
+
 import json { Json }
 import server/row_ids { Id }
 import ./access { Trucks }
@@ -26,6 +28,48 @@ pub data Summary {
 }
 
 pub Summary is Json { writes_null = true }
+
+// Regional miles plus unexplained miles equal the odometer difference, and assigned fuel equals
+// fuel consumed.
+pub spec fn Summary.adds_up(self) -> Bool {
+  @miles.total() == @odometer_difference() and @burned_gallons.total() == @consumed_gallons.units
+}
+
+pub spec fn Summary.odometer_difference(self) -> Int {
+  (@end_odometer else 0).units - (@start_odometer else 0).units
+}
+
+// Whether each figure is what the entries in `from..to` add to the log's running total. So over a
+// run of quarters, nothing is counted twice or left out.
+pub spec fn Summary.covers(self, log: [Entry], from: Int, to: Int) -> Bool {
+  if not (0 <= from <= to <= log.size) { return false }
+  has_ends = if to == 0 {
+    @start_odometer is none and @end_odometer is none
+  } else {
+    @start_odometer == some(log[max(from - 1, 0)].odometer)
+      and @end_odometer == some(log[to - 1].odometer)
+  }
+
+  has_miles = every region: Code? {
+    @miles.of(region).units == legs.driven_in(region, log, to) - legs.driven_in(region, log, from)
+  }
+
+  has_consumed =
+    @consumed_gallons.units == fuel.consumption(log[..to]) - fuel.consumption(log[..from])
+  has_burned = every region: Code? {
+    least =
+      fuel.burned_in(:at_least, region, log, to) - fuel.burned_in(:at_least, region, log, from)
+    most = fuel.burned_in(:at_most, region, log, to) - fuel.burned_in(:at_most, region, log, from)
+    max(least, 0) <= @burned_gallons.of(region).units <= most
+  }
+
+  has_purchases = every code: Code {
+    (@bought_gallons.get(code) else 0).units == fuel.pumped_in(code, log[from..to])
+      and (@reefer_gallons.get(code) else 0).units == fuel.reefer_in(code, log[from..to])
+  }
+
+  has_ends and has_miles and has_consumed and has_burned and has_purchases
+}
 
 // The parts of a log that a quarter's figures come from.
 pub data Window {
