@@ -1,4 +1,6 @@
 // The fleet's report for one quarter.
+part proofs/report
+
 import json { Json }
 import ./jumps { Borders, Jump }
 import ./legs { MissingLeg }
@@ -19,19 +21,23 @@ pub data Review {
   implausible_purchases: List<Implausible>,
 }
 
+// Missing legs account for all of the unexplained miles.
+pub spec fn Review.adds_up(self) -> Bool {
+  @summary.adds_up()
+    and @missing_legs.sum(leg => leg.miles.units) == @summary.miles.unexplained.units
+}
+
 // The log has to reach from the last full tank before the quarter to the first entry after it.
 pub fn review(truck: Truck, log: [Entry], borders: Borders, quarter: Quarter) -> Review {
   proved require logbook.is_in_order(log)
   claim result.jumps.is_empty()
     == every at in 0..log.size { not jumps.jumps_at(borders, log, at, quarter) }
 
-  // Missing legs account for all of the unexplained miles.
-  claim result.missing_legs.sum(leg => leg.miles.units) == result.summary.miles.unexplained.units
+  claim result.summary.truck_id == truck.id and result.adds_up()
 
   // The quarter's own entries are those from `from` up to `to`.
   spec from = summary.count_before(log, quarter.start())
   spec to = summary.count_before(log, quarter.end())
-  claim result.summary.truck_id == truck.id and result.summary.adds_up()
   claim result.summary.covers(log, from, to)
   claim tank.are_flags_for(result.implausible_purchases, truck, log, from, to)
 
@@ -77,11 +83,58 @@ pub data Report {
 pub Line is Json { writes_null = true }
 pub Report is Json { writes_null = true }
 
+// Whether the line has all of the fleet's miles and gallons in its region.
+spec fn Line.sums_up(self, fleet: [Summary]) -> Bool {
+  @miles.units == fleet.sum(truck => truck.miles.of(@region).units)
+    and @burned_gallons.units == fleet.sum(truck => truck.burned_gallons.of(@region).units)
+    and @bought_gallons.units
+      == fleet.sum(truck => (truck.bought_gallons.get(@region) else 0).units)
+    and @reefer_gallons.units
+      == fleet.sum(truck => (truck.reefer_gallons.get(@region) else 0).units)
+}
+
+spec fn has_visited(truck: Summary, code: Code) -> Bool {
+  truck.miles.regions.has(code)
+    or truck.burned_gallons.regions.has(code)
+    or truck.bought_gallons.has(code)
+    or truck.reefer_gallons.has(code)
+}
+
+// Whether each region that the fleet visited is listed, and just once.
+spec fn lists_each_once(codes: [Code], fleet: [Summary]) -> Bool {
+  codes.all_distinct(code => code) and every truck in fleet {
+    every code: Code {
+      if has_visited(truck, code) { codes.has(code) }
+    }
+  }
+}
+
+// No truck's miles or gallons are lost, invented or moved to another region.
+pub spec fn Report.adds_up(self) -> Bool {
+  lists_each_once(@regions.map(each => each.region), @trucks)
+    and (every each in @regions { each.sums_up(@trucks) })
+    and @regions.sum(each => each.miles.units) + @unexplained_miles.units
+      == @trucks.sum(truck => truck.odometer_difference())
+    and @regions.sum(each => each.burned_gallons.units) + @unexplained_gallons.units
+      == @trucks.sum(truck => truck.consumed_gallons.units)
+    and @missing_legs.sum(leg => leg.miles.units) == @unexplained_miles.units
+}
+
 pub fn build(quarter: Quarter, reviews: [Review], rates: Map<Code, TaxRate>) -> Report {
   claim result.jumps.is_empty() == every each in reviews { each.jumps.is_empty() }
+  claim result.quarter == quarter and identical(result.trucks, reviews.map(each => each.summary))
+  claim result.missing_legs == reviews.flat_map(each => each.missing_legs)
+  claim result.implausible_purchases == reviews.flat_map(each => each.implausible_purchases)
+  claim if (every each in reviews { each.adds_up() }) { result.adds_up() }
 
   fleet = reviews.map(each => each.summary)
-  lines = regions_visited(fleet).map(region => line(region, fleet, rates.get(region)))
+  codes = regions_visited(fleet)
+  lines = codes.map(region => line(region, fleet, rates.get(region)))
+  prove lines.map(each => each.region) == codes
+  prove every each in lines { each.sums_up(fleet) }
+  proof lines_add_up(lines, fleet)
+  proof missing_legs_add_up(reviews)
+
   missing_rates = lines.filter(each => each.owed is none).map(each => each.region)
   is_priced = missing_rates.is_empty()
   Report {
@@ -101,8 +154,16 @@ pub fn build(quarter: Quarter, reviews: [Review], rates: Map<Code, TaxRate>) -> 
 }
 
 fn regions_visited(fleet: [Summary]) -> List<Code> {
+  claim lists_each_once(result, fleet)
+
   var visited = Set<Code>()
-  for truck in fleet {
+  for at, truck in fleet {
+    invariant every done in fleet[..at] {
+      every code: Code {
+        if has_visited(done, code) { visited.has(code) }
+      }
+    }
+
     visited.extend(truck.miles.regions.keys())
     visited.extend(truck.burned_gallons.regions.keys())
     visited.extend(truck.bought_gallons.keys())
@@ -114,6 +175,8 @@ fn regions_visited(fleet: [Summary]) -> List<Code> {
 
 // The whole fleet's gallons are added up first, so each region's amount is rounded once.
 fn line(region: Code, fleet: [Summary], rate: TaxRate?) -> Line {
+  claim result.region == region and result.sums_up(fleet)
+
   burned = fleet.sum(truck => truck.burned_gallons.of(region))
   bought = fleet.sum(truck => truck.bought_gallons.get(region) else 0)
   due = tax.settle(burned, bought, rate)

@@ -26,3 +26,31 @@ pub fn Tally.add(edit self, region: Code?, amount: D) {
 
   if region is some(code) { @regions[code] = @of(region) + amount } else { @unexplained += amount }
 }
+
+// Looking up each region once finds all that isn't unexplained.
+pub proof fn regions_add_up<D: Decimal>(tally: Tally<D>, codes: [Code]) {
+  require codes.all_distinct(code => code)
+  require every code: Code {
+    if tally.regions.has(code) { codes.has(code) }
+  }
+
+  claim codes.sum(code => tally.of(code).units) + tally.unexplained.units == tally.total()
+
+  spec entries = tally.regions.entry_list()
+  prove every code in codes {
+    tally.of(code).units
+      == entries.sum(entry => if entry.key == code { entry.value.units } else { 0 })
+  }
+
+  prove every entry in entries {
+    entry.value.units == codes.sum(code => if entry.key == code { entry.value.units } else { 0 })
+  }
+
+  sum_by_rows_or_columns(
+    codes,
+    entries,
+    (code, entry) => if entry.key == code { entry.value.units } else { 0 },
+    code => tally.of(code).units,
+    entry => entry.value.units,
+  )
+}
