@@ -34,6 +34,12 @@ fn show(clerk: Staff<Text>, edit tx: Tx, quarter: Quarter) -> http.Response {
 
 // Closing a quarter again returns the same report, so it's safe to retry.
 fn close(clerk: Staff<Text>, edit tx: Tx, quarter: Quarter) -> http.Response {
+  // What's filed is this quarter's draft, which was read after the last write to it had ended.
+  claim before draft(_, _, _) { books.lock_for_closing returned _ }
+  claim before file(_, _, closing, _) {
+    last draft(_, _, quarter) returned found and identical(found, closing)
+  }
+
   now = Clock.now()
   if now < quarter.end() {
     fail error.conflict("the quarter isn't over", code: "quarter_not_over")
@@ -66,6 +72,7 @@ fn file(clerk: Staff<Text>, edit tx: Tx, take final: Report, now: Moment) -> Tex
   // A quarter can't close while a trip jumps between regions that share no border.
   proved require final.jumps.is_empty()
   proved require final.owed is not none and final.refundable is not none
+  proved require final.adds_up() and final.is_taxed()
 
   quarter = final.quarter
   text = json.encode(Filing { status: :closed, closed_at: now, report: format.Flat(final) })
@@ -90,6 +97,29 @@ fn has_open_entries_before(clerk: Staff<Text>, edit tx: Tx, quarter: Quarter) ->
 
 // Only one truck's log is in memory at a time.
 fn draft(clerk: Staff<Text>, edit tx: Tx, quarter: Quarter) -> Report {
+  claim if succeeds {
+    result.quarter == quarter and result.adds_up() and result.is_taxed()
+  }
+
+  // It has every truck that was loaded, each with its own log, at this quarter's rates.
+  claim if succeeds {
+    any db.Tx.all<Truck>(_, _) returned fleet {
+      result.trucks.map(each => each.truck_id) == fleet.map(truck => truck.id)
+    }
+  }
+
+  claim before report.review(truck, log, _, reviewed) {
+    reviewed == quarter
+      and last entries.log_around(_, _, truck.id, quarter) returned found
+      and found == log
+  }
+
+  claim if succeeds {
+    any rates.list_rates(_, _, asked) returned found {
+      asked == quarter and every line in result.regions { line.rate == found.get(line.region) }
+    }
+  }
+
   borders = regions.all_borders(edit tx)
   var reviews = List<Review>()
   for truck in tx.all<Truck>("select * from {access.trucks()} order by id") {

@@ -120,12 +120,39 @@ pub spec fn Report.adds_up(self) -> Bool {
     and @missing_legs.sum(leg => leg.miles.units) == @unexplained_miles.units
 }
 
+spec fn Line.lacks_rate(self) -> Bool { @rate is none and @burned_gallons != @bought_gallons }
+
+spec fn Line.is_taxed(self) -> Bool {
+  if @lacks_rate() { return @owed is none and @refundable is none }
+  @owed is some(owed)
+    and @refundable is some(refundable)
+    and tax.is_due(owed, refundable, @burned_gallons, @bought_gallons, @rate else 0)
+}
+
+// Each line has the tax on its gallons, and the totals are the sums of the lines.
+pub spec fn Report.is_taxed(self) -> Bool {
+  has_totals = if @regions.any(each => each.lacks_rate()) {
+    @owed is none and @refundable is none
+  } else {
+    @owed is some(owed)
+      and owed.units == @regions.sum(each => (each.owed else 0).units)
+      and @refundable is some(refundable)
+      and refundable.units == @regions.sum(each => (each.refundable else 0).units)
+  }
+
+  has_totals
+    and (every each in @regions { each.is_taxed() })
+    and @missing_rates == @regions.filter(each => each.lacks_rate()).map(each => each.region)
+}
+
 pub fn build(quarter: Quarter, reviews: [Review], rates: Map<Code, TaxRate>) -> Report {
   claim result.jumps.is_empty() == every each in reviews { each.jumps.is_empty() }
   claim result.quarter == quarter and identical(result.trucks, reviews.map(each => each.summary))
   claim result.missing_legs == reviews.flat_map(each => each.missing_legs)
   claim result.implausible_purchases == reviews.flat_map(each => each.implausible_purchases)
   claim if (every each in reviews { each.adds_up() }) { result.adds_up() }
+  claim result.is_taxed()
+  claim every each in result.regions { each.rate == rates.get(each.region) }
 
   fleet = reviews.map(each => each.summary)
   codes = regions_visited(fleet)
@@ -139,8 +166,8 @@ pub fn build(quarter: Quarter, reviews: [Review], rates: Map<Code, TaxRate>) -> 
   is_priced = missing_rates.is_empty()
   Report {
     quarter,
-    owed: if is_priced { lines.filter_map(each => each.owed).sum() } else { none },
-    refundable: if is_priced { lines.filter_map(each => each.refundable).sum() } else { none },
+    owed: if is_priced { lines.sum(each => each.owed else 0) } else { none },
+    refundable: if is_priced { lines.sum(each => each.refundable else 0) } else { none },
     regions: lines,
     unexplained_miles: fleet.sum(truck => truck.miles.unexplained),
     unexplained_gallons: fleet.sum(truck => truck.burned_gallons.unexplained),
@@ -176,6 +203,7 @@ fn regions_visited(fleet: [Summary]) -> List<Code> {
 // The whole fleet's gallons are added up first, so each region's amount is rounded once.
 fn line(region: Code, fleet: [Summary], rate: TaxRate?) -> Line {
   claim result.region == region and result.sums_up(fleet)
+  claim result.rate == rate and result.is_taxed()
 
   burned = fleet.sum(truck => truck.burned_gallons.of(region))
   bought = fleet.sum(truck => truck.bought_gallons.get(region) else 0)

@@ -8,9 +8,26 @@ pub data Settlement is Json { owed: Usd, refundable: Usd }
 // A thousandth of a gallon, at a ten-thousandth of a dollar, is this small a part of a cent.
 const parts_per_cent = 100_000
 
+// Whether these amounts are the rate on what was burned less what was bought, to the nearest cent,
+// with half a cent going away from zero.
+pub spec fn is_due(
+  owed: Usd,
+  refundable: Usd,
+  burned: Gallons,
+  bought: Gallons,
+  rate: TaxRate,
+) -> Bool {
+  exact = (burned.units - bought.units) * rate.units
+  (due, other) = if exact >= 0 { (owed, refundable) } else { (refundable, owed) }
+  other == 0 and -50_000 < due.units * 100_000 - exact.abs() <= 50_000
+}
+
 // Returns none if the answer depends on a rate that hasn't been supplied.
 pub fn settle(burned: Gallons, bought: Gallons, rate: TaxRate?) -> Settlement? {
   claim (result is none) == (rate is none and burned != bought)
+  claim if result is some(due) {
+    is_due(due.owed, due.refundable, burned, bought, rate else 0)
+  }
 
   // It's the rate on what was burned less what was bought, to the nearest cent.
   claim if result is some(due) {
