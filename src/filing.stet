@@ -101,7 +101,7 @@ fn draft(clerk: Staff<Text>, edit tx: Tx, quarter: Quarter) -> Report {
     result.quarter == quarter and result.adds_up() and result.is_taxed()
   }
 
-  // It has every truck that was loaded, each with its own log, at this quarter's rates.
+  // It has every truck that was loaded, each with its own log.
   claim if succeeds {
     any db.Tx.all<Truck>(_, _) returned fleet {
       result.trucks.map(each => each.truck_id) == fleet.map(truck => truck.id)
@@ -114,6 +114,15 @@ fn draft(clerk: Staff<Text>, edit tx: Tx, quarter: Quarter) -> Report {
       and found == log
   }
 
+  // Nothing that a review found is dropped on the way to the report.
+  claim if succeeds {
+    every report.review(_, _, _, _) returned found {
+      (any each in result.trucks { identical(each, found.summary) })
+        and (found.jumps.is_empty() or not result.jumps.is_empty())
+        and every flag in found.implausible_purchases { result.implausible_purchases.has(flag) }
+    }
+  }
+
   claim if succeeds {
     any rates.list_rates(_, _, asked) returned found {
       asked == quarter and every line in result.regions { line.rate == found.get(line.region) }
@@ -123,6 +132,10 @@ fn draft(clerk: Staff<Text>, edit tx: Tx, quarter: Quarter) -> Report {
   borders = regions.all_borders(edit tx)
   var reviews = List<Review>()
   for truck in tx.all<Truck>("select * from {access.trucks()} order by id") {
+    invariant every report.review(_, _, _, _) returned found {
+      any each in reviews { identical(each, found) }
+    }
+
     log = entries.log_around(clerk, edit tx, truck.id, quarter)
     reviews.push(report.review(truck, log, borders, quarter))
   }

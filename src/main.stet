@@ -17,6 +17,9 @@ import ./rates
 import ./regions
 import ./trucks
 
+// Only a close files a report, so none is filed without its lock and its checks.
+claim never uses filing.file except [filing.close]
+
 fn add_routes(edit router: http.Router<Text>) {
   accounts.add_routes(edit router)
   regions.add_routes(edit router)
