@@ -1,6 +1,7 @@
 import keys { KeyChecks }
 import tasks
 import server/scenarios
+import server/two_worlds
 import ./scenes { add_driver, add_map, add_truck, clerk, crossing, fill, reading, with_server }
 
 with scenarios
@@ -93,4 +94,30 @@ test "a retry doesn't record a purchase twice, even if a reply is lost" {
     expect ann.post(log, receipt).status() == 201
     expect ann.get(log).int_at("items.size") == 1
   })
+}
+
+// The two purchases have the same time and odometer, since a refusal can tell any driver those.
+// And Bo adds only the entries below, since repeating Ann's exactly is meant to get `duplicate`.
+test "a driver can't tell what another one bought, or where" {
+  set_time_limit(5m)
+  two_worlds.run(
+    with_server,
+    worlds => {
+      add_map()
+      (ann, bo, log) = (add_driver("ann"), add_driver("bo"), add_truck("T1"))
+      secret = worlds.secretly_either(
+        owner: ann,
+        outsiders: [bo],
+        () => ann.post(log, fill("full_fill", "2027-01-05T08:00:00Z", "100", "TX", "71.125")),
+        () => ann.post(log, fill("reefer_fill", "2027-01-05T08:00:00Z", "100", "OK", "38.875")),
+      )
+
+      expect bo.post(log, reading("checkpoint", "2027-01-06T08:00:00Z", "99", "TX")).status() == 409
+      expect bo.post(log, reading("checkpoint", "2027-01-06T08:00:00Z", "150", "TX")).status()
+        == 201
+      expect bo.delete("/entries/{secret.int_at("id")}").status() == 404
+      worlds.also_get(["{log}?limit=1", "/quarters/2027-Q1"])
+    },
+    except: ["POST /trucks/:truck_id/entries"],
+  )
 }
