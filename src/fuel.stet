@@ -229,11 +229,7 @@ pub fn reefer_by_region(entries: [Entry]) -> Map<Code, Gallons> {
   claim every code: Code { (result.get(code) else 0).units == reefer_in(code, entries) }
 
   var bought = Map<Code, Gallons>()
-  for at, entry in entries {
-    invariant every code: Code {
-      (bought.get(code) else 0).units == reefer_in(code, entries[..at])
-    }
-
+  for entry in entries {
     if entry.kind is :reefer_fill and entry.gallons is some(gallons) {
       bought.get_or_insert(entry.region, 0) += gallons
     }

@@ -67,8 +67,6 @@ pub fn missing(log: [Entry]) -> List<MissingLeg> {
 
   var found = List<MissingLeg>()
   for at, to in log {
-    invariant found.sum(leg => leg.miles.units) == driven_in(none, log, at)
-
     from = log.get(at - 1) else continue
     has_moved = length(from, to) > 0 or from.region_after() != to.region
     if has_moved and region_of(from, to) is none {

@@ -51,8 +51,6 @@ pub fn runs_backward(log: [Entry]) -> Bool {
   claim result == not is_in_order(log)
 
   for at, entry in log {
-    invariant is_in_order(log[..at])
-
     previous = log.get(at - 1) else continue
     if entry.at < previous.at or entry.odometer < previous.odometer { return true }
   }

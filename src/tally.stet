@@ -37,14 +37,6 @@ pub proof fn regions_add_up<D: Decimal>(tally: Tally<D>, codes: [Code]) {
   claim codes.sum(code => tally.of(code).units) + tally.unexplained.units == tally.total()
 
   spec entries = tally.regions.entry_list()
-  prove every code in codes {
-    tally.of(code).units
-      == entries.sum(entry => if entry.key == code { entry.value.units } else { 0 })
-  }
-
-  prove every entry in entries {
-    entry.value.units == codes.sum(code => if entry.key == code { entry.value.units } else { 0 })
-  }
 
   sum_by_rows_or_columns(
     codes,

@@ -96,7 +96,6 @@ pub fn implausible_purchases(truck: Truck, log: [Entry]) -> List<Implausible> {
   var flags = List<Implausible>()
   var tractor_room: Gallons = truck.tank_gallons
   for at, entry in log {
-    invariant tractor_room <= truck.tank_gallons
     invariant tractor_room.units
       == if at == 0 {
         truck.tank_gallons.units

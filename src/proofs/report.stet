@@ -2,6 +2,7 @@ part of report
 
 import ../tally
 
+// Adding the fleet up by region gives the same totals as adding it up by truck.
 proof fn lines_add_up(lines: [Line], fleet: [Summary]) {
   require lists_each_once(lines.map(each => each.region), fleet)
   require every each in lines { each.sums_up(fleet) }
@@ -17,10 +18,6 @@ proof fn lines_add_up(lines: [Line], fleet: [Summary]) {
     lines.sum(each => truck.miles.of(each.region).units)
       == truck.miles.total() - truck.miles.unexplained.units
   } by {
-    prove every code: Code {
-      if truck.miles.regions.has(code) { has_visited(truck, code) }
-    }
-
     tally.regions_add_up(truck.miles, codes)
   }
 
@@ -28,10 +25,6 @@ proof fn lines_add_up(lines: [Line], fleet: [Summary]) {
     lines.sum(each => truck.burned_gallons.of(each.region).units)
       == truck.burned_gallons.total() - truck.burned_gallons.unexplained.units
   } by {
-    prove every code: Code {
-      if truck.burned_gallons.regions.has(code) { has_visited(truck, code) }
-    }
-
     tally.regions_add_up(truck.burned_gallons, codes)
   }
 
