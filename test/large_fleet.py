@@ -38,16 +38,19 @@ def wait_for(port):
 
 
 # Each truck fills up in Texas, drives 100 miles to the border, 100 in Oklahoma and 100 back.
+# The triggers are off only for this load, which they'd make 15 s longer.
 def load_fleet():
     subprocess.run(["psql", "-q", "-v", "ON_ERROR_STOP=1", os.environ["DATABASE_URL"], "-c", f"""
         insert into truck (unit, tank_gallons, reefer_tank_gallons, worst_mpg)
         select 'T' || n, 200, 0, 3 from generate_series(1, {TRUCKS}) n;
+        alter table entry disable trigger user;
         insert into entry (truck_id, submitted_by, kind, at, odometer, region, to_region, gallons)
         select id, 1, case n % 3 when 0 then 'full_fill' else 'border' end,
           timestamptz '2025-01-01Z' + n * interval '2 minutes', n * 100,
           (array['TX', 'TX', 'OK'])[n % 3 + 1], (array[null, 'OK', 'TX'])[n % 3 + 1],
           case n % 3 when 0 then 60 end
         from truck, generate_series(0, case id when 1 then {BUSIEST} else {ENTRIES_EACH} end) n;
+        alter table entry enable trigger user;
         analyze entry"""], check=True)
     return (BUSIEST + (TRUCKS - 1) * ENTRIES_EACH) // 3
 
