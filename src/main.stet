@@ -19,6 +19,7 @@ import ./trucks
 
 // Only a close files a report, so none is filed without its lock and its checks.
 claim never uses filing.file except [filing.close]
+claim never uses access.closed_quarters except [filing.file, filing.filed]
 
 fn add_routes(edit router: http.Router<Text>) {
   accounts.add_routes(edit router)
