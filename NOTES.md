@@ -15,6 +15,9 @@ The spec is silent on these. Each has the answer that the program gives today.
   for a separate claim.
 - **Can a closed quarter be amended?** No. A receipt that turns up after the close is refused.
 - **Whose midnight ends a quarter?** UTC's.
+- **How private are a driver's entries?** Other drivers can't list them. But `duplicate` confirms an
+  exact guess at one, `odometer_backward` can be used to find its reading and time, and gaps in ids
+  count them. Without those refusals, a receipt could count twice or an odometer run backward.
 
 ## Rules that must always hold
 1. No mile is lost or invented: regional miles plus unexplained miles equal the odometer difference
@@ -24,7 +27,10 @@ The spec is silent on these. Each has the answer that the program gives today.
 4. Refrigeration fuel never counts as the truck's fuel.
 5. A quarter can't close while a trip jumps between regions that share no border.
 6. A purchase that couldn't fit the tank is flagged.
-7. Once a quarter is closed, its figures never change.
+7. Once a quarter is closed, its figures, entries and rates never change.
+8. A truck's odometer never runs backward.
+9. Missing legs account for all of the unexplained miles.
+10. A report keeps every truck's miles and gallons, and its amounts are the tax on them.
 
 ## Other rules
 The log
@@ -32,7 +38,8 @@ The log
 - Entries may arrive in any order. They're read by time, then odometer, then order of arrival.
 - An entry is refused if it makes the odometer run backward, repeats another exactly, or is dated
   before 1970 or over ten minutes ahead. A truck whose odometer is replaced is registered anew.
-- An entry is corrected by voiding it and sending another. A voided one stays listed.
+- An entry is corrected by voiding it and sending another. A voided one stays listed, and can't be
+  restored.
 - An account is shut out by giving it a new token and not handing that over.
 
 Miles
@@ -49,8 +56,8 @@ Fuel
 - `unmeasured_miles` are those that weren't between two full tanks by the quarter's end.
 - A purchase is credited in the quarter and region where it was made.
 - After a full fill, a tank has room for 5% of its size, plus what the miles since could have burned
-  at the truck's `worst_mpg`, less the partial fills since that weren't flagged, and never for more
-  than its size. A larger purchase is flagged.
+  at the truck's `worst_mpg`, less the partial fills since that weren't flagged, and at no point for
+  more than its size. Each leg's burn is rounded up to a thousandth. A larger purchase is flagged.
 - Refrigeration fuel is flagged only if one purchase is over `reefer_tank_gallons`.
 
 Closing

@@ -64,24 +64,56 @@ line for each of its `regions`, and the miles and fuel of each of its `trucks`. 
 is in `jumps`, `missing_legs`, `implausible_purchases` and `missing_rates`.
 
 ## What's proved
-For any stretch of one truck's log:
-- Regional miles plus unexplained miles equal the odometer difference exactly.
-- Assigned fuel equals fuel consumed, which is what the tractor took after the first full tank, up
-  to and including the last.
-- Fuel is only ever assigned from one full fill to the next, and never from or to a partial one.
-- Refrigeration fuel counts neither as consumed nor as the tractor's purchases.
-- A purchase that's larger than the whole tank is flagged.
+The proofs start from the rows that the database returns, and end at the report before it's written
+as JSON. They cover the calls that return, so they don't rule out a 500.
 
-For a quarter:
-- A region's amount is its rate on the gallons burned less those bought, to the nearest cent.
-- A truck's review lists a jump exactly when its log has one that touches the quarter, a report lists
-  one exactly when a review does, and no report is closed with a jump or without its totals.
+For one truck's quarter, given a log that's in order:
+- Its entries are just those from the quarter's first moment up to, but not including, the next's.
+- Regional miles plus unexplained miles equal the odometer difference exactly. A region has the
+  miles of just the legs that start and end in it during a trip, and missing legs add up to the
+  rest.
+- Assigned fuel equals fuel consumed, which is what the tractor took after one full tank, up to and
+  including the next. A partial fill never starts or ends a measurement.
+- Each region gets its legs' shares of each tank by miles, to within a thousandth of a gallon a leg,
+  and never less than nothing.
+- Its miles and fuel consumed are what the quarter adds to the log's running totals, so none is lost
+  or counted twice at a quarter's end.
+- A purchase is credited where it was made. Refrigeration fuel is counted apart, and neither as
+  consumed nor as the tractor's.
+- A purchase is flagged exactly when it's more than the room that NOTES.md gives. So one is flagged
+  if it's larger than its tank. The tractor's is also flagged if it's more than the miles since a
+  full tank could have burned, plus 5% of the tank and a thousandth of a gallon a leg. None is
+  flagged if no tank overflowed, each full fill reached 95%, and the truck kept to its `worst_mpg`.
+- It lists a jump exactly when its log has one that touches the quarter.
+
+For the fleet's report, open or as it's filed:
+- It has every truck that was loaded, with that truck's figures and flags.
+- Each region that was visited has one line, with the sum of the trucks' miles and gallons there. The
+  lines plus what's unexplained equal the trucks' odometer differences and the fuel they consumed.
+- A line's amount is that region's rate for the quarter on the gallons burned less those bought, to
+  the nearest cent. The totals are the sums of the lines, and are null just while a rate is missing.
+- It lists a jump if any truck has one, and none is filed with a jump or without its totals.
+- Only a close files a report, and it reads the report after it has asked for the lock on writes.
+
+## What's checked as it runs
+The database refuses these, whichever route or program sends them:
+- Adding or voiding an entry, or changing a rate, in a closed quarter or before one. A write that
+  races a close is either in the report or refused.
+- Editing, deleting or restoring an entry, or changing a closed report.
+- A reading that would make an odometer run backward.
+
+So any program that writes entries or rates has to use read committed, which is Postgres's default.
+The database's owner can still turn those triggers off, or truncate the rates. Each log is also
+checked for order as it's loaded, and the report fails if one runs backward.
 
 ## What's only tested
-- Which region gets each leg's miles and fuel, which entries belong to a quarter, and the fleet's
-  totals. These are compared with a slow model on generated logs.
-- That a purchase is flagged when the tank can't have had room for it, and an honest one isn't.
-- All that rests on the database: loading each truck's log and the borders, who may do what, that an
-  odometer never runs backward, and that a closed quarter never changes, even while drivers race the
-  close. The database also refuses any change to a closed report.
-- Size. A quarter of 500 trucks and 360,000 entries closes in about a second.
+- That the queries load the right trucks, borders and rates, and enough of each log. The server is
+  compared with a plain list on generated histories, with entries at the edges of quarters, several
+  at one moment, and voided ones.
+- When each quarter begins and ends, that quarters close in order, and that a good one does close.
+- `unmeasured_miles`, `mpg`, what each listed jump says, that a missing leg with no miles is listed,
+  and the report's JSON. Most figures are also compared with a slow model on generated logs.
+- That the database's checks above work, and that the locks hold while drivers race a close.
+- Who may do what, and that no reply tells a driver what another bought, or where. A refusal can
+  still tell them another's odometer reading and its time, or confirm an exact guess at an entry.
+- Size. A quarter of 500 trucks and 360,000 entries closes in about two seconds.
