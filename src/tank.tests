@@ -25,6 +25,14 @@ test "a partial fill takes up room, but doesn't make the tank full" {
   expect rooms_when_flagged([partial, bought(:full_fill, 0, "TX", 151)]) == [150]
 }
 
+test "full fills in a row share one tank's headspace" {
+  full = bought(:full_fill, 0, "TX", 150)
+  top_ups = [bought(:full_fill, 0, "TX", 6), bought(:full_fill, 0, "TX", 4)]
+  expect rooms_when_flagged([full, top_ups[0], top_ups[1]]) == []
+  expect rooms_when_flagged([full, top_ups[0], top_ups[0]]) == [4]
+  expect rooms_when_flagged([bought(:full_fill, 0, "TX", 200), top_ups[1]]) == [0]
+}
+
 test "neither refrigeration fuel nor a flagged partial fill takes up the tractor's room" {
   expect rooms_when_flagged([
     bought(:reefer_fill, 0, "TX", 50),
