@@ -1,5 +1,6 @@
 // Finds the purchases that couldn't have fit the tank.
 import json { Json }
+import ./fuel
 import ./legs
 import ./logbook { Entry }
 import ./trucks { Truck }
@@ -170,4 +171,20 @@ pub proof fn excess_is_flagged(truck: Truck, log: [Entry], full: Int, at: Int) {
   }
 
   if at > full + 1 { excess_is_flagged(truck, log, full, at - 1) }
+}
+
+// Nor can anyone get away with it a little at a time. If none of the purchases since a full tank is
+// flagged, they all fit within that same limit together.
+pub proof fn split_excess_is_flagged(truck: Truck, log: [Entry], full: Int, last: Int) {
+  require logbook.is_in_order(log), 0 <= full <= last < log.size
+  require log[full].kind is :full_fill and log[full].gallons is not none
+  require every at in full + 1..last + 1 { not is_too_large(truck, log, at) }
+
+  spec allowance = truck.tank_gallons.units / 20 + (last - full)
+  spec bought = fuel.pumped(log[full + 1..last + 1])
+  spec room = room_left(truck, log[last], tractor_room_at(truck, log, last))
+  claim room >= 0 and could_burn(truck, bought + room - allowance, log[full], log[last])
+  claim could_burn(truck, bought - allowance, log[full], log[last])
+
+  if last > full { split_excess_is_flagged(truck, log, full, last - 1) }
 }
