@@ -55,9 +55,11 @@ Fuel
   didn't move between two full fills, it all goes to the last leg.
 - `unmeasured_miles` are those that weren't between two full tanks by the quarter's end.
 - A purchase is credited in the quarter and region where it was made.
-- After a full fill, a tank has room for 5% of its size, plus what the miles since could have burned
-  at the truck's `worst_mpg`, less the partial fills since that weren't flagged, and at no point for
-  more than its size. Each leg's burn is rounded up to a thousandth. A larger purchase is flagged.
+- A purchase is flagged if it's more than its tank had room for. Each leg adds what it could have
+  burned at the truck's `worst_mpg`, rounded up to a thousandth, until the whole tank is room. A fill
+  that isn't flagged takes its gallons from that. A full fill leaves at most 5% of the tank, and just
+  5% if it's flagged. Idling adds no room, so a long idle can get the next fill flagged.
+- Each quarter follows the room from the last full fill before it, as if that went into an empty tank.
 - Refrigeration fuel is flagged only if one purchase is over `reefer_tank_gallons`.
 
 Closing

@@ -39,17 +39,27 @@ pub fn review(truck: Truck, log: [Entry], borders: Borders, quarter: Quarter) ->
   spec from = summary.count_before(log, quarter.start())
   spec to = summary.count_before(log, quarter.end())
   claim result.summary.covers(log, from, to)
-  claim tank.are_flags_for(result.implausible_purchases, truck, log, from, to)
 
-  (start, end) = (quarter.start(), quarter.end())
+  // The tank's room is followed from the last full tank before the quarter, so it doesn't matter
+  // how much further back the log goes.
+  spec full = log[..from].find_last_where(entry => entry.kind is :full_fill) else 0
+  claim tank.are_flags_for(
+    result.implausible_purchases,
+    truck,
+    log[full..to],
+    from - full,
+    to - full,
+  )
+
+  start = quarter.start()
   part = summary.window(log, quarter)
   proof summary.window_is_enough(log, from, to)
-  flags = tank.implausible_purchases(truck, log)
+  flags = tank.implausible_purchases(truck, part.fueled)
   Review {
     summary: summary.summarize(truck, part),
     jumps: jumps.find(borders, log, quarter),
     missing_legs: legs.missing(part.driven),
-    implausible_purchases: flags.filter(flag => start <= flag.purchase.at < end),
+    implausible_purchases: flags.filter(flag => flag.purchase.at >= start),
   }
 }
 

@@ -126,14 +126,18 @@ test "a fleet's reports agree with the model" (one: List<Step>, other: List<Step
 test "over all quarters, every mile, gallon and flag is reported once" (steps: List<Step>) {
   log = log_of(steps)
   last = log.last() else return
-  var miles: Miles = 0, burned: Gallons = 0, flags = List<Implausible>()
+  var miles: Miles = 0, burned: Gallons = 0
   for year in 2025..=time.date(last.at).year {
     for number in 1..=4 {
       quarter = Quarter { year, number }
       found = build(quarter, [review(truck(), log, borders(), quarter)], Map())
       miles += found.regions.sum(line => line.miles) + found.unexplained_miles
       burned += found.regions.sum(line => line.burned_gallons) + found.unexplained_gallons
-      flags.extend(found.implausible_purchases)
+
+      // The tank's room is followed from the last full tank before the quarter.
+      full = log.find_last_where(each => each.kind is :full_fill and each.at < quarter.start())
+      flags = tank.implausible_purchases(truck(), log[(full else 0)..])
+      expect found.implausible_purchases == flags.filter(flag => is_in(flag.purchase, quarter))
     }
   }
 
@@ -146,5 +150,11 @@ test "over all quarters, every mile, gallon and flag is reported once" (steps: L
 
   expect miles == last.odometer - log[0].odometer
   expect burned == consumed
-  expect flags == tank.implausible_purchases(truck(), log)
+}
+
+test "a quarter's end gives a full tank its headspace again, but only once" {
+  top_up = samples.bought(:full_fill, 0, "TX", 10)
+  log = ["2025-12-30", "2025-12-31", "2026-01-01", "2026-01-02"].map(day => samples.on(day, top_up))
+  found = review(truck(), log, borders(), Quarter { year: 2026, number: 1 })
+  expect found.implausible_purchases.map(flag => flag.purchase) == [log[3]]
 }

@@ -30,6 +30,7 @@ spec fn exceeds_its_tank(truck: Truck, entry: Entry) -> Bool {
 spec fn room_left(truck: Truck, entry: Entry, room: Int) -> Int {
   gallons = entry.gallons else return room
   match entry.kind {
+    :full_fill if gallons.units <= room => min(room - gallons.units, truck.tank_gallons.units / 20)
     :full_fill => truck.tank_gallons.units / 20
     :partial_fill if gallons.units <= room => room - gallons.units
     else => room
@@ -115,11 +116,12 @@ pub fn implausible_purchases(truck: Truck, log: [Entry]) -> List<Implausible> {
     room = if entry.kind is :reefer_fill { truck.reefer_tank_gallons } else { tractor_room }
     if gallons > room { flags.push(Implausible { room, purchase: entry }) }
 
-    // A flagged partial fill takes up no room, so that it doesn't make the next purchase look bad.
-    if entry.kind is :full_fill {
+    // A flagged fill takes up no room, so that it doesn't make the next purchase look bad.
+    if gallons <= room {
+      tractor_room -= entry.tractor_gallons()
+      if entry.kind is :full_fill { tractor_room = min(tractor_room, headspace(truck)) }
+    } else if entry.kind is :full_fill {
       tractor_room = headspace(truck)
-    } else if entry.kind is :partial_fill and gallons <= room {
-      tractor_room -= gallons
     }
   }
 
