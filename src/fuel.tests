@@ -50,3 +50,12 @@ test "a truck that never moved burned its fuel where it stood" {
   ])
   expect burned.of("TX") == 8
 }
+
+test "a truck that idled after its trip burned that fuel where it stood" {
+  burned = burned_by_region([
+    bought(:full_fill, 500, "TX", 150),
+    seen(:trip_end, 500, "TX"),
+    bought(:full_fill, 500, "TX", 8),
+  ])
+  expect burned.of("TX") == 8 and burned.unexplained == 0
+}
