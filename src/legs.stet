@@ -65,6 +65,13 @@ pub fn missing(log: [Entry]) -> List<MissingLeg> {
       and any at in 1..log.size { leg.from == log[at - 1] and leg.to == log[at] }
   }
 
+  // A leg that no region gets is always listed, since even one with no miles can be given fuel.
+  claim every at in 1..log.size {
+    if is_in(none, log[at - 1], log[at]) {
+      any leg in result { leg.from == log[at - 1] and leg.to == log[at] }
+    }
+  }
+
   var found = List<MissingLeg>()
   for at, to in log {
     from = log.get(at - 1) else continue
