@@ -29,7 +29,7 @@ The spec is silent on these. Each has the answer that the program gives today.
 6. A purchase that couldn't fit the tank is flagged.
 7. Once a quarter is closed, its figures, entries and rates never change.
 8. A truck's odometer never runs backward.
-9. Missing legs account for all of the unexplained miles.
+9. Missing legs account for all of the unexplained miles, and only they burn unexplained fuel.
 10. A report keeps every truck's miles and gallons, and its amounts are the tax on them.
 
 ## Other rules
@@ -52,7 +52,7 @@ Miles
 
 Fuel
 - Each tank's fuel is shared among its legs by miles, to a thousandth of a gallon. If the truck
-  didn't move between two full fills, it all goes to the last leg.
+  didn't move between two full fills, it all goes to the region where it stood, even between trips.
 - `unmeasured_miles` are those that weren't between two full tanks by the quarter's end.
 - A purchase is credited in the quarter and region where it was made.
 - A purchase is flagged if it's more than its tank had room for. Each leg adds what it could have

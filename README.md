@@ -70,8 +70,8 @@ as JSON. They cover the calls that return, so they don't rule out a 500.
 For one truck's quarter, given a log that's in order:
 - Its entries are just those from the quarter's first moment up to, but not including, the next's.
 - Regional miles plus unexplained miles equal the odometer difference exactly. A region has the
-  miles of just the legs that start and end in it during a trip, and missing legs add up to the
-  rest.
+  miles of just the legs that start and end in it during a trip. Every other leg is listed as
+  missing, unless the truck stood still in one region, and those add up to the rest.
 - Assigned fuel equals fuel consumed, which is what the tractor took after one full tank, up to and
   including the next. A partial fill never starts or ends a measurement.
 - Each region gets its legs' shares of each tank by miles, to within a thousandth of a gallon a leg,
@@ -112,8 +112,8 @@ checked for order as it's loaded, and the report fails if one runs backward.
   compared with a plain list on generated histories, with entries at the edges of quarters, several
   at one moment, and voided ones.
 - When each quarter begins and ends, that quarters close in order, and that a good one does close.
-- `unmeasured_miles`, `mpg`, what each listed jump says, that a missing leg with no miles is listed,
-  and the report's JSON. Most figures are also compared with a slow model on generated logs.
+- `unmeasured_miles`, `mpg`, what each listed jump says, and the report's JSON. Most figures are
+  also compared with a slow model on generated logs.
 - That the database's checks above work, and that the locks hold while drivers race a close.
 - Who may do what, and that no reply tells a driver what another bought, or where. A refusal can
   still tell them another's odometer reading and its time, or confirm an exact guess at an entry.

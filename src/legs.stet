@@ -8,20 +8,23 @@ import ./units { Miles }
 // Returns where a leg was driven, or none if the log doesn't say: the truck turned up in another
 // region with no reading at the border, or it moved between trips.
 pub fn region_of(from: Entry, to: Entry) -> Code? {
-  if from.kind is :trip_end or to.kind is :trip_start { return none }
+  is_between_trips = from.kind is :trip_end or to.kind is :trip_start
+  if is_between_trips and length(from, to) > 0 { return none }
   if from.region_after() == to.region { to.region } else { none }
 }
 
 pub fn length(from: Entry, to: Entry) -> Miles { to.odometer - from.odometer }
 
-// A leg is in a region if it starts and ends there, during a trip. Any other is unexplained, which
-// is written as no region. Claims use this, so that a slip in `region_of` can't change them too.
+// A leg is in a region if it starts and ends there, during a trip or without moving. Any other is
+// unexplained, which is written as no region. Claims use this, so that a slip in `region_of` can't
+// change them too.
 pub spec fn is_in(region: Code?, from: Entry, to: Entry) -> Bool {
   is_on_trip = from.kind is not :trip_end and to.kind is not :trip_start
+  is_reported = is_on_trip or to.odometer <= from.odometer
   start = from.to_region else from.region
   match region {
-    some(code) => is_on_trip and start == code and to.region == code
-    none => not is_on_trip or start != to.region
+    some(code) => is_reported and start == code and to.region == code
+    none => not is_reported or start != to.region
   }
 }
 
@@ -53,7 +56,6 @@ pub fn miles_by_region(log: [Entry]) -> Tally<Miles> {
 
 pub data MissingLeg is Json { miles: Miles, from: Entry, to: Entry }
 
-// A truck that stood still between two trips isn't missing a leg.
 pub fn missing(log: [Entry]) -> List<MissingLeg> {
   proved require logbook.is_in_order(log)
 
@@ -75,10 +77,7 @@ pub fn missing(log: [Entry]) -> List<MissingLeg> {
   var found = List<MissingLeg>()
   for at, to in log {
     from = log.get(at - 1) else continue
-    has_moved = length(from, to) > 0 or from.region_after() != to.region
-    if has_moved and region_of(from, to) is none {
-      found.push(MissingLeg { miles: length(from, to), from, to })
-    }
+    if region_of(from, to) is none { found.push(MissingLeg { miles: length(from, to), from, to }) }
   }
 
   found

@@ -69,9 +69,10 @@ fn model_of(log: [Entry], quarter: Quarter) -> Model {
 
     previous = log.get(at - 1) else continue
     is_on_trip = previous.kind != :trip_end and entry.kind != :trip_start
-    is_known = is_on_trip and (previous.to_region else previous.region) == entry.region
-    place = if is_known { Text(entry.region) } else { "?" }
     miles = entry.odometer - previous.odometer
+    is_known =
+      (is_on_trip or miles == 0) and (previous.to_region else previous.region) == entry.region
+    place = if is_known { Text(entry.region) } else { "?" }
 
     var is_measured = false
     if log[..at].find_last_where(each => each.kind is :full_fill) is some(opening)
