@@ -65,6 +65,24 @@ test "a report lists what to investigate, until it's voided" {
   })
 }
 
+test "a trip that nobody reported is missing, even if the truck filled up before and after it" {
+  with_server(() => {
+    add_map()
+    submit(add_truck("T1"), [
+      reading("trip_end", "2026-09-30T18:00:00Z", "1000", "TX"),
+      fill("full_fill", "2026-09-30T19:00:00Z", "1000", "TX", "100"),
+      fill("full_fill", "2026-10-05T07:00:00Z", "1900", "TX", "150"),
+      reading("trip_start", "2026-10-05T08:00:00Z", "1900", "TX"),
+    ])
+    found = clerk().get("/quarters/2026-Q4")
+    expect found.json_at("unexplained_miles") == "900.0"
+    expect found.int_at("missing_legs.size") == 1
+
+    submit("/trucks/1/entries", [reading("trip_start", "2026-10-01T08:00:00Z", "1000", "TX")])
+    expect clerk().get("/quarters/2026-Q4").json_at("regions.0.miles") == "900.0"
+  })
+}
+
 fn close_quarter(quarter: Str) -> Reply { clerk().post("/quarters/{quarter}/close", "") }
 
 // Returns the truck's log, with 2026-Q4 ready to close.
