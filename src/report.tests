@@ -159,3 +159,14 @@ test "a quarter's end gives a full tank its headspace again, but only once" {
   found = review(truck(), log, borders(), Quarter { year: 2026, number: 1 })
   expect found.implausible_purchases.map(flag => flag.purchase) == [log[3]]
 }
+
+test "no fill or checkpoint explains the miles between two trips" (steps: List<Step>) {
+  stops = steps.filter(step => step.kind.is_purchase or step.kind is :checkpoint)
+  any_step = steps.first() else return
+  (end, start) = (Step { ..any_step, kind: :trip_end }, Step { ..any_step, kind: :trip_start })
+  log = log_of([end] + stops + [start])
+  for number in 1..=4 {
+    found = review(truck(), log, borders(), Quarter { year: 2026, number }).summary
+    expect found.miles.regions.all((_, miles) => miles == 0)
+  }
+}
