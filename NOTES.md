@@ -45,7 +45,8 @@ The log
 Miles
 - A leg is the road between two neighboring entries. It counts in the quarter where it ends.
 - A leg is missing, and its miles are unexplained, if it ends in another region than it began in, or
-  if the truck moved just after a `trip_end` or just before a `trip_start`.
+  if the truck moved between trips. That's from a `trip_end` to the next `trip_start` or `border`,
+  and on any leg that ends at a `trip_start`.
 - A jump is a leg, or a reported crossing, between regions with no border. It needn't have any
   miles, so a towed truck needs its crossings entered too.
 - A jump that runs over a quarter's end stops both quarters from closing.

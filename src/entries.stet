@@ -104,25 +104,34 @@ fn list_entries(
   tx.page<Listed>(rows, "at, odometer, id", paging.page())
 }
 
-// Returns a truck's log from its last full tank before the quarter to its first entry after it.
+// Returns a truck's log from its last full tank before the quarter to its first entry after it. If
+// that tank was filled between trips, it starts where the earlier one ended.
 pub fn log_around(
   clerk: Staff<Text>,
   edit tx: Tx,
   truck_id: Id<Trucks>,
   quarter: Quarter,
 ) -> List<Entry> {
-  claim if succeeds { logbook.is_in_order(result) }
+  claim if succeeds {
+    logbook.is_in_order(result) and logbook.follows_trips(result)
+  }
 
   log = access.fleet_log(clerk).where("truck_id = {truck_id}")
   last_full = tx.one<Moment>("""
     select at from {log} where at < {quarter.start()} and kind = {Kind.full_fill}
     order by at desc limit 1
     """)
-  next = tx.one<Moment>("select at from {log} where at >= {quarter.end()} order by at limit 1")
-  found = tx.all<Entry>("""
-    select * from {log} where at between {last_full else Moment.epoch()} and {next else quarter.end()}
-    order by at, odometer, id
+    else Moment.epoch()
+  last_mark = tx.one<Entry>("""
+    select * from {log} where at < {last_full} and kind = any({logbook.trip_marks})
+    order by at desc, odometer desc, id desc limit 1
     """)
+  first = if last_mark is some(mark) and mark.kind is :trip_end { mark.at } else { last_full }
+  next = tx.one<Moment>("select at from {log} where at >= {quarter.end()} order by at limit 1")
+  found = logbook.follow_trips(tx.all<Entry>("""
+    select * from {log} where at between {first} and {next else quarter.end()}
+    order by at, odometer, id
+    """))
 
   // A proof can't see what a query returns, and every figure in a report relies on this.
   if logbook.runs_backward(found) { panic("the database keeps each truck's odometer rising") }

@@ -52,10 +52,10 @@ test "a truck that never moved burned its fuel where it stood" {
 }
 
 test "a truck that idled after its trip burned that fuel where it stood" {
-  burned = burned_by_region([
+  burned = burned_by_region(logbook.follow_trips([
     bought(:full_fill, 500, "TX", 150),
     seen(:trip_end, 500, "TX"),
     bought(:full_fill, 500, "TX", 8),
-  ])
+  ]))
   expect burned.of("TX") == 8 and burned.unexplained == 0
 }

@@ -69,7 +69,7 @@ fn Model.is_frozen(self, at: Moment) -> Bool {
 
 fn Model.report(self, number: Int) -> Report {
   if @closed.get(number) is some(filed) { return filed }
-  log = @log.sorted_by(entry => (entry.at, entry.odometer))
+  log = logbook.follow_trips(@log.sorted_by(entry => (entry.at, entry.odometer)))
   var rates = Map<Code, TaxRate>()
   if @rates.get(number) is some(rate) {
     for place in Place.all { rates[Text(place.code)] = rate }
@@ -214,6 +214,17 @@ test "when the last full tank is voided, fuel is measured from the one before it
     sent(:border, :in_summer, :level, :texas),
     :fill_up(:in_autumn, :level, :oklahoma),
     :void(1),
+  ])
+}
+
+test "a trip's end still counts after a full tank and a quarter's end" {
+  then = each(Kind.checkpoint, Kind.trip_start, Kind.border)
+  agrees_with_a_list([
+    sent(:trip_end, :in_spring, :level, :texas),
+    sent(then, :in_spring, :level, :texas),
+    :fill_up(:before_july, :level, :oklahoma),
+    :fill_up(:in_summer, :level, :oklahoma),
+    :fill_up(:in_autumn, :level, :oklahoma),
   ])
 }
 

@@ -8,7 +8,7 @@ import ./units { Miles }
 // Returns where a leg was driven, or none if the log doesn't say: the truck turned up in another
 // region with no reading at the border, or it moved between trips.
 pub fn region_of(from: Entry, to: Entry) -> Code? {
-  is_between_trips = from.kind is :trip_end or to.kind is :trip_start
+  is_between_trips = from.is_between_trips or to.kind is :trip_start
   if is_between_trips and length(from, to) > 0 { return none }
   if from.region_after() == to.region { to.region } else { none }
 }
@@ -19,7 +19,7 @@ pub fn length(from: Entry, to: Entry) -> Miles { to.odometer - from.odometer }
 // unexplained, which is written as no region. Claims use this, so that a slip in `region_of` can't
 // change them too.
 pub spec fn is_in(region: Code?, from: Entry, to: Entry) -> Bool {
-  is_on_trip = from.kind is not :trip_end and to.kind is not :trip_start
+  is_on_trip = not from.is_between_trips and to.kind is not :trip_start
   is_reported = is_on_trip or to.odometer <= from.odometer
   start = from.to_region else from.region
   match region {

@@ -20,7 +20,7 @@ pub table Kind | is_purchase: Bool {
 pub Kind is Json
 pub Kind is Row
 
-pub data Entry is Json, Row {
+pub data Entry {
   id: Id<Entries>,
   truck_id: Id<Trucks>,
   kind: Kind,
@@ -29,7 +29,12 @@ pub data Entry is Json, Row {
   region: Code,  // At a border, this is the region that the truck is leaving.
   to_region: Code? = none,
   gallons: Purchase? = none,
+  is_between_trips: Bool = false,  // As the truck leaves. This is set by `follow_trips`.
 }
+
+pub Entry is Json { skip is_between_trips }
+pub Entry is Row { skip is_between_trips }
+pub Entry is row_ids.Searchable
 
 pub fn Entry.region_after(self) -> Code { @to_region else @region }
 
@@ -56,4 +61,34 @@ pub fn runs_backward(log: [Entry]) -> Bool {
   }
 
   false
+}
+
+// These say whether a truck is on a trip. A crossing shows that it is, even with no `trip_start`.
+pub const trip_marks: List<Kind> = [:trip_start, :border, :trip_end]
+
+// Whether the marked entries are just those where a trip has ended, with no sign of another since.
+pub spec fn follows_trips(log: [Entry]) -> Bool {
+  every at, entry in log {
+    entry.is_between_trips == match entry.kind {
+      :trip_end => true
+      :trip_start | :border => false
+      else => at > 0 and log[at - 1].is_between_trips
+    }
+  }
+}
+
+// Marks the entries that are between trips, so that any part of the log can be read by itself.
+pub fn follow_trips(log: [Entry]) -> List<Entry> {
+  claim follows_trips(result) and result.size == log.size
+  claim every at, entry in log {
+    result[at] == Entry { ..entry, is_between_trips: result[at].is_between_trips }
+  }
+
+  var marked = List<Entry>(), is_between_trips = false
+  for entry in log {
+    if trip_marks.has(entry.kind) { is_between_trips = entry.kind is :trip_end }
+    marked.push(Entry { ..entry, is_between_trips })
+  }
+
+  marked
 }

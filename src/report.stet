@@ -29,7 +29,7 @@ pub spec fn Review.adds_up(self) -> Bool {
 
 // The log has to reach from the last full tank before the quarter to the first entry after it.
 pub fn review(truck: Truck, log: [Entry], borders: Borders, quarter: Quarter) -> Review {
-  proved require logbook.is_in_order(log)
+  proved require logbook.is_in_order(log) and logbook.follows_trips(log)
   claim result.jumps.is_empty()
     == every at in 0..log.size { not jumps.jumps_at(borders, log, at, quarter) }
 

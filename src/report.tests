@@ -42,7 +42,7 @@ fn log_of(steps: [Step]) -> List<Entry> {
     log.push(entry)
   }
 
-  log
+  logbook.follow_trips(log)
 }
 
 // Each map is by region, with "?" for what's unexplained.
@@ -68,7 +68,8 @@ fn model_of(log: [Entry], quarter: Quarter) -> Model {
     }
 
     previous = log.get(at - 1) else continue
-    is_on_trip = previous.kind != :trip_end and entry.kind != :trip_start
+    mark = log[..at].last_where(each => each.kind is :trip_start | :border | :trip_end)
+    is_on_trip = mark?.kind != some(:trip_end) and entry.kind != :trip_start
     miles = entry.odometer - previous.odometer
     is_known =
       (is_on_trip or miles == 0) and (previous.to_region else previous.region) == entry.region
