@@ -23,8 +23,10 @@ fn with_token(name: Str, token: Str) -> TestClient {
 
 pub fn clerk() -> TestClient { with_token("admin", admin_token) }
 
-pub fn add_driver(name: Str) -> TestClient {
-  body = json.object().put("name", name).put("role", "driver").finish()
+pub fn add_driver(name: Str) -> TestClient { add_user(name, "driver") }
+
+pub fn add_user(name: Str, role: Str) -> TestClient {
+  body = json.object().put("name", name).put("role", role).finish()
   id = clerk().post("/accounts", body).int_at("id")
   with_token(name, clerk().post("/accounts/{id}/token", "").text_at("token"))
 }
