@@ -31,6 +31,7 @@ The spec is silent on these. Each has the answer that the program gives today.
 8. A truck's odometer never runs backward.
 9. Missing legs account for all of the unexplained miles, and only they burn unexplained fuel.
 10. A report keeps every truck's miles and gallons, and its amounts are the tax on them.
+11. Once a token is replaced, nothing more is saved with it, even by a request that had begun.
 
 ## Other rules
 The log

@@ -7,9 +7,9 @@ import server/http { Created, Staff }
 import server/owned
 import server/row
 import server/verbs { Verbs }
-import ./access { Role }
+import ./access { Clerk, Login, Role }
 
-pub fn add_routes(edit router: http.Router<Text>) {
+pub fn add_routes(edit router: http.Router<Login>) {
   router.read("GET /accounts", list_accounts)
   router.change("POST /accounts", add_account)
 
@@ -21,23 +21,26 @@ type Name = Text where 1 <= it.char_count() <= 100
 
 data Account is Json, Row { id: Int, name: Text, role: Role }
 
-fn list_accounts(clerk: Staff<Text>, paging: owned.Wanted<100>) -> Page<Account> {
+fn list_accounts(clerk: Staff<Login>, paging: owned.Wanted<100>) -> Page<Account> {
   db.page<Account>(access.accounts(clerk), "id", paging.page())
 }
 
 data NewAccount is Json { name: Name, role: Role }
 data Added is Json, Row { id: Int }
 
-fn add_account(clerk: Staff<Text>, edit tx: Tx, new: NewAccount) -> Created<Added> {
+fn add_account(clerk: Clerk, edit tx: Tx, new: NewAccount) -> Created<Added> {
   Created(row.required(tx.execute_one<Added>("""
-    insert into {access.accounts(clerk)} (name, role) values ({new.name}, {new.role})
+    insert into {access.accounts_to_edit(clerk)} (name, role) values ({new.name}, {new.role})
     returning *
     """)))
 }
 
 // The account's last token stops working. `must_change` fails with 404 if no row matches.
-fn replace_token(clerk: Staff<Text>, edit tx: Tx, id: Int) -> http.Response {
+fn replace_token(clerk: Clerk, edit tx: Tx, id: Int) -> http.Response {
   token = auth.new_token()
-  tx.must_change("update {access.accounts(clerk)} set token_hash = {token.hash} where id = {id}")
+  access.lock_token(edit tx, id)
+  tx.must_change(
+    "update {access.accounts_to_edit(clerk)} set token_hash = {token.hash} where id = {id}"
+  )
   http.json_with_token(201, "token", token)
 }

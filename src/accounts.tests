@@ -55,3 +55,14 @@ test "no write is saved once its token has been replaced" {
     expect clerk().call(write.method, write.path, write.body).status() is 200 | 201 | 204
   })
 }
+
+test "of two clerks who shut each other out at once, just one does" {
+  with_server(() => {
+    clerks = [add_user("cy", "clerk"), add_user("di", "clerk")]
+    statuses = simulate(only: [], () => {
+      tasks.map_index(2, i => clerks[i].post("/accounts/{3 - i}/token", "").status())
+    })
+
+    expect statuses.sorted() == [201, 401]
+  })
+}

@@ -8,7 +8,7 @@ import server/http { Created, MaybeStaff, Staff }
 import server/owned
 import server/row_ids { Id }
 import server/verbs { Verbs }
-import ./access { Trucks }
+import ./access { Login, Trucks, Writer }
 import ./books
 import ./logbook { Entry, Kind }
 import ./quarter { Quarter }
@@ -16,7 +16,7 @@ import ./regions { Code }
 import ./trucks { Truck }
 import ./units { Odometer, Purchase }
 
-pub fn add_routes(edit router: http.Router<Text>) {
+pub fn add_routes(edit router: http.Router<Login>) {
   router.query("GET /trucks/:truck_id/entries", list_entries)
   router.change("POST /trucks/:truck_id/entries", add_entry)
   router.change("DELETE /entries/:id", void_entry)
@@ -49,7 +49,7 @@ fn NewEntry.validate(self, now: Moment) {
 }
 
 // A crossing between regions with no border is still recorded, so that the report can show it.
-fn add_entry(user: MaybeStaff<Text>, edit tx: Tx, truck_id: Int, new: NewEntry) -> Created<Entry> {
+fn add_entry(writer: Writer, edit tx: Tx, truck_id: Int, new: NewEntry) -> Created<Entry> {
   _ = error.found(tx.find<Truck>(access.trucks(), truck_id))
   new.validate(Clock.now())
   error.check(regions.exists(edit tx, new.region), "region is unknown", code: "unknown_region")
@@ -63,9 +63,9 @@ fn add_entry(user: MaybeStaff<Text>, edit tx: Tx, truck_id: Int, new: NewEntry) 
   }
 
   added = tx.execute_one<Entry>("""
-    insert into {access.entries_of(user)}
+    insert into {access.entries_to_edit(writer)}
       (truck_id, submitted_by, kind, at, odometer, region, to_region, gallons)
-    values ({truck_id}, {access.account_id(user.caller.id)}, {new.kind}, {new.at}, {new.odometer},
+    values ({truck_id}, {writer.account_id()}, {new.kind}, {new.at}, {new.odometer},
       {new.region}, {new.to_region}, {new.gallons})
     on conflict do nothing returning *
     """)
@@ -73,12 +73,12 @@ fn add_entry(user: MaybeStaff<Text>, edit tx: Tx, truck_id: Int, new: NewEntry) 
 }
 
 // A voided entry counts for nothing, but is kept for an audit.
-fn void_entry(user: MaybeStaff<Text>, edit tx: Tx, id: Int) {
-  entry = error.found(tx.find<Entry>(access.entries_of(user), id))
+fn void_entry(writer: Writer, edit tx: Tx, id: Int) {
+  entry = error.found(tx.find<Entry>(access.entries_to_edit(writer), id))
   books.hold_open(edit tx, entry.at)
   tx.must_change("""
-    update {access.entries_of(user)}
-    set voided_at = now(), voided_by = {access.account_id(user.caller.id)}
+    update {access.entries_to_edit(writer)}
+    set voided_at = now(), voided_by = {writer.account_id()}
     where id = {id} and voided_at is null
     """)
 }
@@ -93,7 +93,7 @@ data Listed is Json, Row {
 data Filter is http.Query { since: Moment = Moment.epoch() }
 
 fn list_entries(
-  user: MaybeStaff<Text>,
+  user: MaybeStaff<Login>,
   edit tx: Tx,
   truck_id: Int,
   filter: Filter,
@@ -107,7 +107,7 @@ fn list_entries(
 // Returns a truck's log from its last full tank before the quarter to its first entry after it. If
 // that tank was filled between trips, it starts where the earlier one ended.
 pub fn log_around(
-  clerk: Staff<Text>,
+  clerk: Staff<Login>,
   edit tx: Tx,
   truck_id: Id<Trucks>,
   quarter: Quarter,

@@ -5,7 +5,7 @@ import json { Json }
 import server/db { Tx }
 import server/http { Staff }
 import server/verbs { Verbs }
-import ./access
+import ./access { Clerk, Login }
 import ./books
 import ./entries
 import ./quarter { Quarter }
@@ -14,7 +14,7 @@ import ./regions
 import ./report { Report, Review }
 import ./trucks { Truck }
 
-pub fn add_routes(edit router: http.Router<Text>) {
+pub fn add_routes(edit router: http.Router<Login>) {
   // A report reads the whole fleet's quarter, and if a border is missing, it lists most of it.
   router.with(http.Options { cpu: 10s, memory: 1 << 30, time_limit: 5m }, group => {
     group.query("GET /quarters/:quarter", show)
@@ -26,14 +26,14 @@ type Status = open | closed
 data Filing { status: Status, closed_at: Moment?, report: format.Flat<Report> }
 Filing is Json { writes_null = true }
 
-fn show(clerk: Staff<Text>, edit tx: Tx, quarter: Quarter) -> http.Response {
+fn show(clerk: Staff<Login>, edit tx: Tx, quarter: Quarter) -> http.Response {
   if filed(clerk, edit tx, quarter) is some(text) { return http.json(200, text) }
   so_far = format.Flat(draft(clerk, edit tx, quarter))
   http.json(200, json.encode(Filing { status: :open, closed_at: none, report: so_far }))
 }
 
 // Closing a quarter again returns the same report, so it's safe to retry.
-fn close(clerk: Staff<Text>, edit tx: Tx, quarter: Quarter) -> http.Response {
+fn close(clerk: Clerk, edit tx: Tx, quarter: Quarter) -> http.Response {
   // What's filed is this quarter's draft, which was read after the last write to it had ended.
   claim before draft(_, _, _) { books.lock_for_closing returned _ }
   claim before file(_, _, closing, _) {
@@ -46,15 +46,15 @@ fn close(clerk: Staff<Text>, edit tx: Tx, quarter: Quarter) -> http.Response {
   }
 
   books.lock_for_closing(edit tx)
-  if filed(clerk, edit tx, quarter) is some(text) { return http.json(200, text) }
-  if has_open_entries_before(clerk, edit tx, quarter) {
+  if filed(clerk.staff, edit tx, quarter) is some(text) { return http.json(200, text) }
+  if has_open_entries_before(clerk.staff, edit tx, quarter) {
     fail error.conflict(
       "an earlier quarter has entries and isn't closed",
       code: "earlier_quarter_open",
     )
   }
 
-  final = draft(clerk, edit tx, quarter)
+  final = draft(clerk.staff, edit tx, quarter)
   if not final.jumps.is_empty() {
     fail error.conflict("a trip jumps between regions that share no border", code: "region_jump")
   }
@@ -68,7 +68,7 @@ fn close(clerk: Staff<Text>, edit tx: Tx, quarter: Quarter) -> http.Response {
 
 // The report is kept as it was sent, so no later change to a truck, a border or this program can
 // alter it.
-fn file(clerk: Staff<Text>, edit tx: Tx, take final: Report, now: Moment) -> Text {
+fn file(clerk: Clerk, edit tx: Tx, take final: Report, now: Moment) -> Text {
   // A quarter can't close while a trip jumps between regions that share no border.
   proved require final.jumps.is_empty()
   proved require final.owed is not none and final.refundable is not none
@@ -77,17 +77,17 @@ fn file(clerk: Staff<Text>, edit tx: Tx, take final: Report, now: Moment) -> Tex
   quarter = final.quarter
   text = json.encode(Filing { status: :closed, closed_at: now, report: format.Flat(final) })
   tx.execute("""
-    insert into {access.closed_quarters(clerk)} (quarter, ends_at, closed_by, report)
-    values ({quarter}, {quarter.end()}, {access.account_id(clerk.id)}, {text})
+    insert into {access.closed_quarters_to_edit(clerk)} (quarter, ends_at, closed_by, report)
+    values ({quarter}, {quarter.end()}, {clerk.account_id()}, {text})
     """)
   text
 }
 
-fn filed(clerk: Staff<Text>, edit tx: Tx, quarter: Quarter) -> Text? {
+fn filed(clerk: Staff<Login>, edit tx: Tx, quarter: Quarter) -> Text? {
   tx.one<Text>("select report from {access.closed_quarters(clerk)} where quarter = {quarter}")
 }
 
-fn has_open_entries_before(clerk: Staff<Text>, edit tx: Tx, quarter: Quarter) -> Bool {
+fn has_open_entries_before(clerk: Staff<Login>, edit tx: Tx, quarter: Quarter) -> Bool {
   since = books.open_since(edit tx)
   found = tx.one<Int>("""
     select id from {access.fleet_log(clerk)} where at >= {since} and at < {quarter.start()} limit 1
@@ -96,7 +96,7 @@ fn has_open_entries_before(clerk: Staff<Text>, edit tx: Tx, quarter: Quarter) ->
 }
 
 // Only one truck's log is in memory at a time.
-fn draft(clerk: Staff<Text>, edit tx: Tx, quarter: Quarter) -> Report {
+fn draft(clerk: Staff<Login>, edit tx: Tx, quarter: Quarter) -> Report {
   claim if succeeds {
     result.quarter == quarter and result.adds_up() and result.is_taxed()
   }

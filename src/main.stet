@@ -8,7 +8,7 @@ import system
 import server/config
 import server/db { Db, Tx }
 import server/http
-import ./access { Role }
+import ./access { Login, Role }
 import ./accounts
 import ./database
 import ./entries
@@ -19,9 +19,10 @@ import ./trucks
 
 // Only a close files a report, so none is filed without its lock and its checks.
 claim never uses filing.file except [filing.close]
-claim never uses access.closed_quarters except [filing.file, filing.filed]
+claim never uses access.closed_quarters except [filing.filed]
+claim never uses access.closed_quarters_to_edit except [filing.file]
 
-fn add_routes(edit router: http.Router<Text>) {
+fn add_routes(edit router: http.Router<Login>) {
   accounts.add_routes(edit router)
   regions.add_routes(edit router)
   trucks.add_routes(edit router)
@@ -46,8 +47,9 @@ fn main() {
   // Check the settings first, since a migration can't be undone.
   http_config.validate(host)
 
-  // Two locks keep a handler's checks true until it commits: the one in books.stet, and then the
-  // truck's row. Serializable would restart a long close whenever a driver wrote.
+  // Three locks keep a handler's checks true until it commits: its caller's token, the one in
+  // books.stet, and the truck's row. Serializable would restart a long close whenever a driver
+  // wrote.
   var opened = db.open_from_settings(db.all_read_committed())
   opened.migrate<database.Migrations>()
 

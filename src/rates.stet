@@ -5,24 +5,24 @@ import sql { Row }
 import server/db { Tx }
 import server/http { Staff }
 import server/verbs { Verbs }
-import ./access
+import ./access { Clerk, Login }
 import ./books
 import ./quarter { Quarter }
 import ./regions { Code }
 import ./units { TaxRate }
 
-pub fn add_routes(edit router: http.Router<Text>) {
+pub fn add_routes(edit router: http.Router<Login>) {
   router.query("GET /quarters/:quarter/rates", list_rates)
   router.change("PUT /quarters/:quarter/rates/:region", put_rate)
 }
 
 data NewRate is Json { per_gallon: TaxRate }
 
-fn put_rate(clerk: Staff<Text>, edit tx: Tx, quarter: Quarter, region: Code, new: NewRate) {
+fn put_rate(clerk: Clerk, edit tx: Tx, quarter: Quarter, region: Code, new: NewRate) {
   if not regions.exists(edit tx, region) { fail error.not_found() }
   books.hold_open(edit tx, quarter.start())
   tx.execute("""
-    insert into {access.rates(clerk)} (quarter, region, per_gallon)
+    insert into {access.rates_to_edit(clerk)} (quarter, region, per_gallon)
     values ({quarter}, {region}, {new.per_gallon})
     on conflict (quarter, region) do update set per_gallon = excluded.per_gallon
     """)
@@ -30,7 +30,7 @@ fn put_rate(clerk: Staff<Text>, edit tx: Tx, quarter: Quarter, region: Code, new
 
 data Rate is Row { region: Code, per_gallon: TaxRate }
 
-pub fn list_rates(clerk: Staff<Text>, edit tx: Tx, quarter: Quarter) -> Map<Code, TaxRate> {
+pub fn list_rates(clerk: Staff<Login>, edit tx: Tx, quarter: Quarter) -> Map<Code, TaxRate> {
   rates = tx.all<Rate>(
     "select region, per_gallon from {access.rates(clerk)} where quarter = {quarter} order by region"
   )

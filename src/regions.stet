@@ -3,11 +3,11 @@ import error
 import json { Json }
 import sql { Row }
 import server/db { Tx }
-import server/http { SignedIn, Staff }
+import server/http { SignedIn }
 import server/verbs { Verbs }
-import ./access
+import ./access { Clerk, Login }
 
-pub fn add_routes(edit router: http.Router<Text>) {
+pub fn add_routes(edit router: http.Router<Login>) {
   router.read("GET /regions", list_regions)
   router.change("PUT /regions/:code", put_region)
   router.change("PUT /borders/:one/:other", add_border)
@@ -24,7 +24,7 @@ fn is_code(text: Str) -> Bool {
 type Name = Text where 1 <= it.char_count() <= 100
 data NewRegion is Json { name: Name }
 
-fn put_region(clerk: Staff<Text>, edit tx: Tx, code: Code, new: NewRegion) {
+fn put_region(clerk: Clerk, edit tx: Tx, code: Code, new: NewRegion) {
   tx.execute("""
     insert into {access.regions_to_edit(clerk)} (code, name) values ({code}, {new.name})
     on conflict (code) do update set name = excluded.name
@@ -34,7 +34,7 @@ fn put_region(clerk: Staff<Text>, edit tx: Tx, code: Code, new: NewRegion) {
 data Region is Json, Row { code: Code, name: Text, neighbors: List<Code> }
 data RegionList is Json { items: List<Region> }
 
-fn list_regions(_: SignedIn<Text>) -> RegionList {
+fn list_regions(_: SignedIn<Login>) -> RegionList {
   items = db.all<Region>("""
     select code, name,
       array(select neighbor from {access.borders()} where border.region = region.code order by 1)
@@ -48,7 +48,7 @@ pub fn exists(edit tx: Tx, code: Code) -> Bool {
   tx.one<Text>("select code from {access.regions()} where code = {code}") is not none
 }
 
-fn add_border(clerk: Staff<Text>, edit tx: Tx, one: Code, other: Code) {
+fn add_border(clerk: Clerk, edit tx: Tx, one: Code, other: Code) {
   if not (exists(edit tx, one) and exists(edit tx, other)) { fail error.not_found() }
   if one == other { fail error.bad_request("a region can't border itself") }
   for (region, neighbor) in [(one, other), (other, one)] {
@@ -59,7 +59,7 @@ fn add_border(clerk: Staff<Text>, edit tx: Tx, one: Code, other: Code) {
   }
 }
 
-fn remove_border(clerk: Staff<Text>, edit tx: Tx, one: Code, other: Code) {
+fn remove_border(clerk: Clerk, edit tx: Tx, one: Code, other: Code) {
   tx.must_change("""
     delete from {access.borders_to_edit(clerk)}
     where (region, neighbor) in (({one}, {other}), ({other}, {one}))

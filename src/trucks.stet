@@ -3,14 +3,14 @@ import error
 import json { Json }
 import sql { Row }
 import server/db { Page, Tx }
-import server/http { Created, SignedIn, Staff }
+import server/http { Created, SignedIn }
 import server/owned
 import server/row_ids { Id }
 import server/verbs { Verbs }
-import ./access { Trucks }
+import ./access { Clerk, Login, Trucks }
 import ./units { Capacity, WorstMpg }
 
-pub fn add_routes(edit router: http.Router<Text>) {
+pub fn add_routes(edit router: http.Router<Login>) {
   router.read("GET /trucks", list_trucks)
   router.change("POST /trucks", add_truck)
   router.change("PATCH /trucks/:id", change_truck)
@@ -34,11 +34,11 @@ data Details is Json, Row {
   worst_mpg: WorstMpg = 3,            // The thirstiest that it could plausibly run.
 }
 
-fn list_trucks(_: SignedIn<Text>, paging: owned.Wanted<100>) -> Page<Truck> {
+fn list_trucks(_: SignedIn<Login>, paging: owned.Wanted<100>) -> Page<Truck> {
   db.page<Truck>(access.trucks(), "id", paging.page())
 }
 
-fn add_truck(clerk: Staff<Text>, edit tx: Tx, new: Details) -> Created<Truck> {
+fn add_truck(clerk: Clerk, edit tx: Tx, new: Details) -> Created<Truck> {
   added = tx.execute_one<Truck>("""
     insert into {access.trucks_to_edit(clerk)} (unit, tank_gallons, reefer_tank_gallons, worst_mpg)
     values ({new.unit}, {new.tank_gallons}, {new.reefer_tank_gallons}, {new.worst_mpg})
@@ -49,7 +49,7 @@ fn add_truck(clerk: Staff<Text>, edit tx: Tx, new: Details) -> Created<Truck> {
 
 data Editable is Row { id: Int, details: Details }
 
-fn change_truck(clerk: Staff<Text>, edit tx: Tx, id: Int, patch: http.Patch<Details>) -> Truck {
+fn change_truck(clerk: Clerk, edit tx: Tx, id: Int, patch: http.Patch<Details>) -> Truck {
   trucks = access.trucks_to_edit(clerk)
   current = error.found(tx.find<Editable>(trucks, id))
   tx.save(trucks, current, Editable { id, details: patch.applied_to(current.details) })
