@@ -66,3 +66,10 @@ test "of two clerks who shut each other out at once, just one does" {
     expect statuses.sorted() == [201, 401]
   })
 }
+
+test "the admin isn't given a token that would leave ADMIN_TOKEN working" {
+  with_server(() => {
+    reply = add_user("cy", "clerk").post("/accounts/1/token", "")
+    expect reply.status() == 409 and reply.text_at("code") == "token_is_a_setting"
+  })
+}
