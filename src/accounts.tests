@@ -73,3 +73,14 @@ test "the admin isn't given a token that would leave ADMIN_TOKEN working" {
     expect reply.status() == 409 and reply.text_at("code") == "token_is_a_setting"
   })
 }
+
+test "whoever's account it is, a token stops working just when a new one is given" {
+  id = each(1..=3)
+  with_server(() => {
+    holders = [clerk(), add_user("cy", "clerk"), add_user("ann", "driver")]
+    is_replaced = clerk().post("/accounts/{id}/token", "").status() == 201
+    for at, holder in holders {
+      expect holder.get("/trucks").status() == if is_replaced and at + 1 == id { 401 } else { 200 }
+    }
+  })
+}
