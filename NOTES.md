@@ -41,7 +41,8 @@ The log
   before 1970 or over ten minutes ahead. A truck whose odometer is replaced is registered anew.
 - An entry is corrected by voiding it and sending another. A voided one stays listed, and can't be
   restored.
-- An account is shut out by giving it a new token and not handing that over.
+- An account is shut out by giving it a new token and not handing that over. For account 1 that's
+  refused with `token_is_a_setting`.
 
 Miles
 - A leg is the road between two neighboring entries. It counts in the quarter where it ends.

@@ -37,7 +37,7 @@ pages, by `limit` and `after`. An error is `{"error": …}`, and a 409 for a rul
 | Route | Who | What |
 |-|-|-|
 | `GET`, `POST /accounts` | clerk | `name`, and a `role` of `driver` or `clerk` |
-| `POST /accounts/:id/token` | clerk | Shows a new token once, and ends the last one |
+| `POST /accounts/:id/token` | clerk | Shows a new token once, and ends the last one. Account 1's is changed by ADMIN_TOKEN alone |
 | `GET /regions` | either | Each region with its neighbors |
 | `PUT /regions/:code` | clerk | `name`. A code is up to 8 capitals, digits or hyphens |
 | `PUT`, `DELETE /borders/:one/:other` | clerk | A border, in both directions |

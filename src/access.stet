@@ -22,7 +22,7 @@ pub Role is Json
 pub Role is Row
 
 // The first migration adds this account, which is a clerk.
-const admin_id = 1
+pub const admin_id = 1
 
 // The admin's token is a setting, and has no hash here. Every other is stored, as its hash.
 pub type Login { pub readonly account_id: Int, token_hash: [u8; 32]? }

@@ -1,4 +1,5 @@
 // Clerks add accounts, and hand out their tokens.
+import error
 import json { Json }
 import sql { Row }
 import server/auth
@@ -37,6 +38,13 @@ fn add_account(clerk: Clerk, edit tx: Tx, new: NewAccount) -> Created<Added> {
 
 // The account's last token stops working. `must_change` fails with 404 if no row matches.
 fn replace_token(clerk: Clerk, edit tx: Tx, id: Int) -> http.Response {
+  if id == access.admin_id {
+    fail error.conflict(
+      "change ADMIN_TOKEN to replace the admin's token",
+      code: "token_is_a_setting",
+    )
+  }
+
   token = auth.new_token()
   access.lock_token(edit tx, id)
   tx.must_change(

@@ -165,5 +165,13 @@ pub Migrations is db.Schema {
           for each row execute function keep_odometer_rising()
         """,
     ),
+    db.step(
+      "admin_has_no_stored_token",
+      """
+        update account set token_hash = null where id = 1;
+        alter table account add constraint admin_has_no_stored_token
+          check (id <> 1 or token_hash is null)
+        """,
+    ),
   ]
 }
