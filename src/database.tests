@@ -69,6 +69,7 @@ test "a closed quarter's rates never change" {
     expect not is_saved("update rate set quarter = '2027-Q1' where quarter = '2026-Q3'")
     expect not is_saved("update rate set quarter = '2026-Q2' where quarter = '2026-Q4'")
     expect not is_saved("delete from rate where quarter = '2026-Q3'")
+    expect not is_saved("truncate rate")
 
     expect is_saved("insert into rate values ('2026-Q4', 'OK', 1)")
     expect is_saved("delete from rate where quarter = '2026-Q4' and region = 'TX'")
