@@ -78,6 +78,32 @@ test "a closed quarter's rates never change" {
   })
 }
 
+fn closed_rows() -> List<List<Text?>> {
+  test_db.rows("""
+    select entry::text from entry where at < '2026-10-01Z'
+    union all select rate::text from rate where quarter <= '2026-Q3'
+    union all select closed_quarter::text from closed_quarter order by 1
+    """)
+}
+
+test "emptying any table leaves a closed quarter as it was" {
+  with_closed_quarter(() => {
+    before = closed_rows()
+    expect is_saved("""
+      do $$ declare name text; begin
+        for name in select tablename from pg_tables
+            where schemaname = 'public' and left(tablename, 3) <> 'st_' loop
+          begin
+            execute format('truncate %I cascade', name);
+          exception when raise_exception or object_not_in_prerequisite_state then null;
+          end;
+        end loop;
+      end $$
+      """)
+    expect before.size == 3 and closed_rows() == before
+  })
+}
+
 // Returns what `other` does, which starts after the statement is sent and before it's committed.
 fn while_saving<T: Owned>(statement: Statement, other: concurrent fn() -> T) -> T {
   (_, result) = tasks.all(
