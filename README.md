@@ -104,8 +104,8 @@ The database refuses these, whichever route or program sends them:
 - A reading that would make an odometer run backward.
 
 So any program that writes entries or rates has to use read committed, which is Postgres's default.
-The database's owner can still turn those triggers off, or truncate the rates. Each log is also
-checked for order as it's loaded, and the report fails if one runs backward.
+The database's owner can still turn those triggers off. Each log is also checked for order as it's
+loaded, and the report fails if one runs backward.
 
 ## What's only tested
 - That the queries load the right trucks, borders and rates, and enough of each log. The server is

@@ -173,5 +173,18 @@ pub Migrations is db.Schema {
           check (id <> 1 or token_hash is null)
         """,
     ),
+
+    // A truncate skips the trigger on each row. db_rules already refuses one on its own tables.
+    db.step(
+      "rate_is_not_truncated",
+      """
+        create function refuse_truncate() returns trigger language plpgsql as $$
+        begin
+          raise 'delete the rows of % instead', tg_table_name;
+        end $$;
+        create trigger rate_is_not_truncated before truncate on rate
+          execute function refuse_truncate()
+        """,
+    ),
   ]
 }
