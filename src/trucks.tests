@@ -19,6 +19,7 @@ test "a clerk registers a truck once, and corrects its tanks" {
       == `{"id":1,"unit":"T1","tank_gallons":200.000,"reefer_tank_gallons":50.000,"worst_mpg":3.00}`
 
     other = clerk().post("/trucks", `{"unit":"T2","tank_gallons":200}`).int_at("id")
-    expect clerk().patch("/trucks/{other}", `{"unit":"T1"}`).status() == 409
+    renamed = clerk().patch("/trucks/{other}", `{"unit":"T1"}`)
+    expect renamed.status() == 409 and renamed.text_at("code") == "unit_taken"
   })
 }
