@@ -1,4 +1,5 @@
 import keys { KeyChecks }
+import tasks
 import server/scenarios
 import ./scenes { add_driver, clerk, with_server }
 
@@ -21,5 +22,19 @@ test "a clerk registers a truck once, and corrects its tanks" {
     other = clerk().post("/trucks", `{"unit":"T2","tank_gallons":200}`).int_at("id")
     renamed = clerk().patch("/trucks/{other}", `{"unit":"T1"}`)
     expect renamed.status() == 409 and renamed.text_at("code") == "unit_taken"
+  })
+}
+
+test "of two trucks that ask for one unit at once, one is told that it's taken" {
+  is_new = [each(false, true), each(false, true)]
+  with_server(() => {
+    for unit in ["T1", "T2"] { _ = scenes.add_truck(unit) }
+    body = `{"unit":"T3","tank_gallons":100}`
+    replies = tasks.map_index(2, i => {
+      if is_new[i] { clerk().post("/trucks", body) } else { clerk().patch("/trucks/{i + 1}", body) }
+    })
+
+    refused = replies.filter(reply => reply.status() is not 200 | 201)
+    expect refused.map(reply => reply.text_at("code")) == ["unit_taken"]
   })
 }
