@@ -44,14 +44,24 @@ fn add_truck(clerk: Clerk, edit tx: Tx, new: Details) -> Created<Truck> {
     values ({new.unit}, {new.tank_gallons}, {new.reefer_tank_gallons}, {new.worst_mpg})
     on conflict (unit) do nothing returning *
     """)
-  Created(added else fail error.conflict("another truck has that unit", code: "unit_taken"))
+  Created(added else fail unit_taken())
+}
+
+fn unit_taken() -> error.Error {
+  error.conflict("another truck has that unit", code: "unit_taken")
 }
 
 data Editable is Row { id: Int, details: Details }
 
 fn change_truck(clerk: Clerk, edit tx: Tx, id: Int, patch: http.Patch<Details>) -> Truck {
   trucks = access.trucks_to_edit(clerk)
-  current = error.found(tx.find<Editable>(trucks, id))
-  tx.save(trucks, current, Editable { id, details: patch.applied_to(current.details) })
+  current = error.found(tx.find_for_update<Editable>(trucks, id))
+  changed = Editable { id, details: patch.applied_to(current.details) }
+  tx.savepoint(
+    same => same.save(trucks, current, changed)
+  ) catch error.Error { cause: :duplicate(_), .. } {
+    fail unit_taken()
+  }
+
   error.found(tx.find<Truck>(trucks, id))
 }
