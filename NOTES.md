@@ -60,8 +60,8 @@ Fuel
 - A purchase is credited in the quarter and region where it was made.
 - A purchase is flagged if it's more than its tank had room for. Each leg adds what it could have
   burned at the truck's `worst_mpg`, rounded up to a thousandth, until the whole tank is room. A fill
-  that isn't flagged takes its gallons from that. A full fill leaves at most 5% of the tank, and just
-  5% if it's flagged. Idling adds no room, so a long idle can get the next fill flagged.
+  that isn't flagged takes its gallons from that. A full fill leaves at most 5% of the tank.
+  Idling adds no room, so a long idle can get the next fill flagged.
 - Each quarter follows the room from the last full fill before it, as if that went into an empty tank.
 - Refrigeration fuel is flagged only if one purchase is over `reefer_tank_gallons`.
 

@@ -81,10 +81,10 @@ For one truck's quarter, given a log that's in order:
 - A purchase is credited where it was made. Refrigeration fuel is counted apart, and neither as
   consumed nor as the tractor's.
 - A purchase is flagged exactly when it's more than the room that NOTES.md gives. So one is flagged
-  if it's larger than its tank. If the tractor's purchases since a full tank add up to more than the
-  miles could have burned, plus 5% of the tank and a thousandth of a gallon a leg, one is flagged.
-  That count starts at any full tank from the last one before the quarter on. None is flagged if no
-  tank overflowed, each full fill reached 95%, and the truck kept to its `worst_mpg`.
+  if it's larger than its tank. The tractor's unflagged purchases since a full tank in the quarter
+  add up to no more than the miles could have burned, plus 5% of the tank and a thousandth of a
+  gallon a leg. None is flagged if no tank overflowed, each full fill reached 95%, and the truck kept
+  to its `worst_mpg`.
 - It lists a jump exactly when its log has one that touches the quarter.
 
 For the fleet's report, open or as it's filed:

@@ -9,7 +9,7 @@ import ./tally { Tally }
 import ./units { Gallons, Miles }
 
 // The thousandths of a gallon that these entries put in the tractor's tank.
-pub spec fn pumped(entries: [Entry]) -> Int {
+spec fn pumped(entries: [Entry]) -> Int {
   entries.sum(entry => {
     if entry.kind is :partial_fill | :full_fill and entry.gallons is some(gallons) {
       gallons.units

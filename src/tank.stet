@@ -1,6 +1,5 @@
 // Finds the purchases that couldn't have fit the tank.
 import json { Json }
-import ./fuel
 import ./legs
 import ./logbook { Entry }
 import ./trucks { Truck }
@@ -31,7 +30,7 @@ spec fn room_left(truck: Truck, entry: Entry, room: Int) -> Int {
   gallons = entry.gallons else return room
   match entry.kind {
     :full_fill if gallons.units <= room => min(room - gallons.units, truck.tank_gallons.units / 20)
-    :full_fill => truck.tank_gallons.units / 20
+    :full_fill => min(room, truck.tank_gallons.units / 20)
     :partial_fill if gallons.units <= room => room - gallons.units
     else => room
   }
@@ -117,12 +116,8 @@ pub fn implausible_purchases(truck: Truck, log: [Entry]) -> List<Implausible> {
     if gallons > room { flags.push(Implausible { room, purchase: entry }) }
 
     // A flagged fill takes up no room, so that it doesn't make the next purchase look bad.
-    if gallons <= room {
-      tractor_room -= entry.tractor_gallons()
-      if entry.kind is :full_fill { tractor_room = min(tractor_room, headspace(truck)) }
-    } else if entry.kind is :full_fill {
-      tractor_room = headspace(truck)
-    }
+    if gallons <= room { tractor_room -= entry.tractor_gallons() }
+    if entry.kind is :full_fill { tractor_room = min(tractor_room, headspace(truck)) }
   }
 
   flags
@@ -175,18 +170,33 @@ pub proof fn excess_is_flagged(truck: Truck, log: [Entry], full: Int, at: Int) {
   if at > full + 1 { excess_is_flagged(truck, log, full, at - 1) }
 }
 
-// Nor can anyone get away with it a little at a time. If none of the purchases since a full tank is
-// flagged, they all fit within that same limit together.
+// The thousandths of a gallon that this entry put in the tractor's tank without being flagged.
+spec fn unflagged(truck: Truck, log: [Entry], at: Int) -> Int {
+  entry = log.get(at) else return 0
+  if entry.kind is not :partial_fill | :full_fill or is_too_large(truck, log, at) { return 0 }
+  (entry.gallons else 0).units
+}
+
+// Nor can anyone get away with it a little at a time. The purchases since a full tank that aren't
+// flagged all fit within that same limit together.
 pub proof fn split_excess_is_flagged(truck: Truck, log: [Entry], full: Int, last: Int) {
   require logbook.is_in_order(log), 0 <= full <= last < log.size
   require log[full].kind is :full_fill and log[full].gallons is not none
-  require every at in full + 1..last + 1 { not is_too_large(truck, log, at) }
 
   spec allowance = truck.tank_gallons.units / 20 + (last - full)
-  spec bought = fuel.pumped(log[full + 1..last + 1])
+  spec bought = range_list(full + 1, last + 1).sum(at => unflagged(truck, log, at))
   spec room = room_left(truck, log[last], tractor_room_at(truck, log, last))
   claim room >= 0 and could_burn(truck, bought + room - allowance, log[full], log[last])
   claim could_burn(truck, bought - allowance, log[full], log[last])
 
-  if last > full { split_excess_is_flagged(truck, log, full, last - 1) }
+  if last > full {
+    split_excess_is_flagged(truck, log, full, last - 1)
+    spec earlier = range_list(full + 1, last).sum(at => unflagged(truck, log, at))
+    spec left = room_left(truck, log[last - 1], tractor_room_at(truck, log, last - 1))
+    spec miles = log[last].odometer.units - log[last - 1].odometer.units
+    spec burned = (miles * 10_000).ceil_div(truck.worst_mpg.units)
+    prove bought == earlier + unflagged(truck, log, last)
+    prove burned >= 0 and could_burn(truck, burned - 1, log[last - 1], log[last])
+    prove bought + room <= earlier + left + burned
+  }
 }

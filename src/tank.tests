@@ -31,6 +31,7 @@ test "full fills in a row share one tank's headspace" {
   expect rooms_when_flagged([full, top_ups[0], top_ups[1]]) == []
   expect rooms_when_flagged([full, top_ups[0], top_ups[0]]) == [4]
   expect rooms_when_flagged([bought(:full_fill, 0, "TX", 200), top_ups[1]]) == [0]
+  expect rooms_when_flagged([full, top_ups[0], top_ups[0], top_ups[0]]) == [4, 4]
 }
 
 test "neither refrigeration fuel nor a flagged partial fill takes up the tractor's room" {
