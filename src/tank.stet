@@ -191,11 +191,12 @@ pub proof fn split_excess_is_flagged(truck: Truck, log: [Entry], full: Int, last
 
   if last > full {
     split_excess_is_flagged(truck, log, full, last - 1)
+
+    // What's been bought, plus the room that's left, grows only by what a leg could have burned.
     spec earlier = range_list(full + 1, last).sum(at => unflagged(truck, log, at))
     spec left = room_left(truck, log[last - 1], tractor_room_at(truck, log, last - 1))
     spec miles = log[last].odometer.units - log[last - 1].odometer.units
     spec burned = (miles * 10_000).ceil_div(truck.worst_mpg.units)
-    prove bought == earlier + unflagged(truck, log, last)
     prove burned >= 0 and could_burn(truck, burned - 1, log[last - 1], log[last])
     prove bought + room <= earlier + left + burned
   }
