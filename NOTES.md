@@ -8,12 +8,25 @@ The spec is silent on these. Each has the answer that the program gives today.
   quarter's rates. So a parked or sold truck never holds up a return.
 - **Who is owed tax on fuel burned over unexplained miles?** Nobody, until the missing readings are
   entered. The report shows that fuel apart, and it doesn't stop a close unless the leg is a jump.
+  So a quarter with no border readings can close for good, with all of its tax refunded. A close
+  could instead be refused until the clerk accepts the missing legs.
   Nor is tax worked out for miles before a truck's first full tank, so start each log with one.
 - **Does an implausible purchase count?** Yes, as bought and as burned, until someone voids it. It
   doesn't stop a close.
 - **Is the tax on refrigeration fuel refunded?** Not here. The report gives its gallons by region,
   for a separate claim.
-- **Can a closed quarter be amended?** No. A receipt that turns up after the close is refused.
+- **Should refrigeration fills be added up?** They aren't, since a truck may swap trailers. So three
+  of nearly 50 gallons at one moment pass for a 50-gallon tank. A burn rate by the hour would flag them.
+- **Can a closed quarter be amended?** No. A receipt that turns up after the close is refused. So is
+  a crossing, if a trip that was under way at the close later turns out to have jumped.
+- **Should an impossible speed be flagged?** It isn't. A reading with one digit too many adds a
+  million miles to its region, and once its quarter closes, the truck's true readings are refused.
+- **Which comes first, of entries with the same time and odometer?** The one that arrived first. So a
+  `trip_start` that arrives before the last trip's `trip_end` leaves missing legs on both sides, until
+  it's voided and sent again. They could be ordered by kind.
+- **Is a receipt a duplicate if it's sent again as another kind of fill?** No, so it counts twice.
+- **How much may one driver store?** There's no quota. A quarter with 360,000 missing legs closes, but
+  one with a million runs out of memory, and entries can only be voided one at a time.
 - **Whose midnight ends a quarter?** UTC's.
 - **How private are a driver's entries?** Other drivers can't list them. But `duplicate` confirms an
   exact guess at one, `odometer_backward` can be used to find its reading and time, and gaps in ids
@@ -26,7 +39,7 @@ The spec is silent on these. Each has the answer that the program gives today.
 3. A partial fill is never treated as a full tank.
 4. Refrigeration fuel never counts as the truck's fuel.
 5. A quarter can't close while a trip jumps between regions that share no border.
-6. A purchase that couldn't fit the tank is flagged.
+6. A purchase that couldn't fit the tank is flagged, even if the tractor's is split into small ones.
 7. Once a quarter is closed, its figures, entries and rates never change.
 8. A truck's odometer never runs backward.
 9. Missing legs account for all of the unexplained miles, and only they burn unexplained fuel.

@@ -67,7 +67,7 @@ is in `jumps`, `missing_legs`, `implausible_purchases` and `missing_rates`.
 The proofs start from the rows that the database returns, and end at the report before it's written
 as JSON. They cover the calls that return, so they don't rule out a 500.
 
-For one truck's quarter, given a log that's in order:
+For one truck's quarter, given a log that's in order and goes back far enough:
 - Its entries are just those from the quarter's first moment up to, but not including, the next's.
 - Regional miles plus unexplained miles equal the odometer difference exactly. A region has the
   miles of just the legs that start and end in it during a trip. Every other leg is listed as
@@ -115,6 +115,7 @@ loaded, and the report fails if one runs backward.
 - `unmeasured_miles`, `mpg`, what each listed jump says, and the report's JSON. Most figures are
   also compared with a slow model on generated logs.
 - That the database's checks above work, and that the locks hold while drivers race a close.
+- That no write is saved with a token that has been replaced. A read that had begun can still finish.
 - Who may do what, and that no reply tells a driver what another bought, or where. A refusal can
   still tell them another's odometer reading and its time, or confirm an exact guess at an entry.
 - Size. A quarter of 500 trucks and 360,000 entries closes in about two seconds.
