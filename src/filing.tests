@@ -191,3 +191,38 @@ test "the database itself refuses to change a closed report" {
     expect clerk().get("/quarters/2026-Q3").text_at("status") == "closed"
   })
 }
+
+// Returns the log of a new truck that has these entries, with the rates set for 2026-Q3.
+fn summer_log(bodies: [Text]) -> Text {
+  add_map()
+  for (region, rate) in [("TX", "0.20"), ("OK", "0.19"), ("KS", "0.26")] {
+    expect set_rate("2026-Q3", region, rate) == 204
+  }
+
+  log = add_truck("T1")
+  submit(log, bodies)
+  log
+}
+
+// 900 miles from Texas, with no reading at any border.
+fn two_fills(second_in: Str) -> List<Text> {
+  [
+    fill("full_fill", "2026-07-02T08:00:00Z", "1000", "TX", "100"),
+    fill("full_fill", "2026-07-03T12:00:00Z", "1900", second_in, "150"),
+  ]
+}
+
+test "a quarter with no border readings doesn't close" {
+  with_server(() => {
+    log = summer_log(two_fills("OK"))
+    refused = close_quarter("2026-Q3")
+    expect refused.status() == 409 and refused.text_at("code") == "missing_legs"
+    expect refused.text_at("error").contains("900.0")
+
+    submit(log, [crossing("2026-07-02T14:00:00Z", "1300", "TX", "OK")])
+    closed = close_quarter("2026-Q3")
+    expect closed.text_at("status") == "closed"
+    expect closed.json_at("regions.0.refundable") == "9.50"
+    expect closed.json_at("regions.1.refundable") == "10.00"
+  })
+}
