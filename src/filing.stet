@@ -13,6 +13,7 @@ import ./rates
 import ./regions
 import ./report { Report, Review }
 import ./trucks { Truck }
+import ./units { Miles }
 
 pub fn add_routes(edit router: http.Router<Login>) {
   // A report reads the whole fleet's quarter, and if a border is missing, it lists most of it.
@@ -32,12 +33,33 @@ fn show(clerk: Staff<Login>, edit tx: Tx, quarter: Quarter) -> http.Response {
   http.json(200, json.encode(Filing { status: :open, closed_at: none, report: so_far }))
 }
 
+// Miles, as a clerk writes them. Reading them as Miles would let 900.00 through.
+type Figure = Text
+  where is_figure(it), "must be a number, 0 or more, with at most one decimal place"
+
+fn is_figure(text: Str) -> Bool {
+  (whole, rest) = text.cut('.')
+  tenths = rest else ""
+  digits = whole + tenths
+  tenths.size <= 1 and not digits.is_empty() and digits.bytes.all(byte => byte.is_digit())
+}
+
+data Acceptance { accept_unexplained_miles: Figure? = none }
+Acceptance is http.Query { null_is_none = false }
+
 // Closing a quarter again returns the same report, so it's safe to retry.
-fn close(clerk: Clerk, edit tx: Tx, quarter: Quarter) -> http.Response {
+fn close(clerk: Clerk, edit tx: Tx, quarter: Quarter, acceptance: Acceptance) -> http.Response {
   // What's filed is this quarter's draft, which was read after the last write to it had ended.
   claim before draft(_, _, _) { books.lock_for_closing returned _ }
   claim before file(_, _, closing, _) {
     last draft(_, _, quarter) returned found and identical(found, closing)
+  }
+
+  // None is filed with a missing leg, unless the clerk accepted just the miles that are filed.
+  claim before file(_, _, closing, _) {
+    closing.missing_legs.is_empty()
+      or (acceptance.accept_unexplained_miles is some(figure)
+        and Miles.read(figure) == some(closing.unexplained_miles))
   }
 
   now = Clock.now()
