@@ -7,9 +7,7 @@ The spec is silent on these. Each has the answer that the program gives today.
   that measures it. Its fuel still goes to the regions where the miles were driven, but at the later
   quarter's rates. So a parked or sold truck never holds up a return.
 - **Who is owed tax on fuel burned over unexplained miles?** Nobody, until the missing readings are
-  entered. The report shows that fuel apart, and it doesn't stop a close unless the leg is a jump.
-  So a quarter with no border readings can close for good, with all of its tax refunded. A close
-  could instead be refused until the clerk accepts the missing legs.
+  entered. The report shows that fuel apart.
   Nor is tax worked out for miles before a truck's first full tank, so start each log with one.
 - **Does an implausible purchase count?** Yes, as bought and as burned, until someone voids it. It
   doesn't stop a close.
@@ -45,6 +43,8 @@ The spec is silent on these. Each has the answer that the program gives today.
 9. Missing legs account for all of the unexplained miles, and only they burn unexplained fuel.
 10. A report keeps every truck's miles and gallons, and its amounts are the tax on them.
 11. Once a token is replaced, nothing more is saved with it, even by a request that had begun.
+12. No quarter is filed with a missing leg unless the clerk accepted exactly the unexplained miles
+    that are filed, even if a driver's entry arrives during the close.
 
 ## Other rules
 The log
@@ -84,4 +84,6 @@ Closing
   amounts and the totals are null. Rates don't carry over to the next quarter.
 - A close freezes every entry and rate up to the quarter's end, so earlier quarters that have entries
   close first. Closing a quarter again returns the same report.
+- `accept_unexplained_miles` is plain digits, with at most one after the point. So `900.00`, `9e2` and
+  an empty figure each get a 400, even where a good one would be ignored.
 - An open quarter's report uses the borders and tank sizes as they are now.

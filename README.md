@@ -49,7 +49,7 @@ pages, by `limit` and `after`. An error is `{"error": …}`, and a 409 for a rul
 | `GET /quarters/:quarter/rates` | clerk | The rates of a quarter, such as `2026-Q4` |
 | `PUT /quarters/:quarter/rates/:region` | clerk | `per_gallon`, in dollars to four places |
 | `GET /quarters/:quarter` | clerk | The report so far, or as it was closed |
-| `POST /quarters/:quarter/close` | clerk | Closes it, or refuses with `region_jump`, `missing_rate`, `quarter_not_over` or `earlier_quarter_open` |
+| `POST /quarters/:quarter/close` | clerk | Closes it, or refuses with `region_jump`, `missing_rate`, `quarter_not_over`, `earlier_quarter_open` or `missing_legs` |
 
 | An entry's `kind` | Also needs | Means |
 |-|-|-|
@@ -62,6 +62,12 @@ pages, by `limit` and `after`. An error is `{"error": …}`, and a 409 for a rul
 Miles have one decimal place, and gallons three. A report has the totals `owed` and `refundable`, a
 line for each of its `regions`, and the miles and fuel of each of its `trucks`. What needs attention
 is in `jumps`, `missing_legs`, `implausible_purchases` and `missing_rates`.
+
+While the report lists a missing leg, a close is refused with `missing_legs`, and the message gives
+the unexplained miles. If the readings can't be recovered, add `?accept_unexplained_miles=900.0` to
+the close. The figure has to equal the report's `unexplained_miles` as it would be filed, even if
+that's 0. Accepting changes no figure and overrides no other refusal. With no missing leg, or in a
+quarter that's already closed, the figure is ignored.
 
 ## What's proved
 The proofs start from the rows that the database returns, and end at the report before it's written
@@ -94,6 +100,7 @@ For the fleet's report, open or as it's filed:
 - A line's amount is that region's rate for the quarter on the gallons burned less those bought, to
   the nearest cent. The totals are the sums of the lines, and are null just while a rate is missing.
 - It lists a jump if any truck has one, and none is filed with a jump or without its totals.
+- None is filed with a missing leg, unless the close accepted exactly its unexplained miles.
 - Only a close files a report, and it reads the report after it has asked for the lock on writes.
 
 ## What's checked as it runs

@@ -47,6 +47,10 @@ fn is_figure(text: Str) -> Bool {
 data Acceptance { accept_unexplained_miles: Figure? = none }
 Acceptance is http.Query { null_is_none = false }
 
+fn Acceptance.is_for(self, unexplained: Miles) -> Bool {
+  @accept_unexplained_miles is some(figure) and Miles.read(figure) == some(unexplained)
+}
+
 // Closing a quarter again returns the same report, so it's safe to retry.
 fn close(clerk: Clerk, edit tx: Tx, quarter: Quarter, acceptance: Acceptance) -> http.Response {
   // What's filed is this quarter's draft, which was read after the last write to it had ended.
@@ -83,6 +87,13 @@ fn close(clerk: Clerk, edit tx: Tx, quarter: Quarter, acceptance: Acceptance) ->
 
   if not final.missing_rates.is_empty() {
     fail error.conflict("a region has no rate for the quarter", code: "missing_rate")
+  }
+
+  if not final.missing_legs.is_empty() and not acceptance.is_for(final.unexplained_miles) {
+    fail error.conflict(
+      "missing legs leave {final.unexplained_miles} miles unexplained",
+      code: "missing_legs",
+    )
   }
 
   http.json(200, file(clerk, edit tx, final, now))

@@ -226,3 +226,88 @@ test "a quarter with no border readings doesn't close" {
     expect closed.json_at("regions.1.refundable") == "10.00"
   })
 }
+
+fn close_accepting(quarter: Str, miles: Str) -> Reply {
+  clerk().post("/quarters/{quarter}/close?accept_unexplained_miles={miles}", "")
+}
+
+test "a clerk accepts missing legs by giving exactly their miles, which changes no figure" {
+  with_server(() => {
+    _ = summer_log(two_fills("OK"))
+    for miles in ["899.9", "900.1", "0", "99999999999999999999"] {
+      refused = close_accepting("2026-Q3", miles)
+      expect refused.status() == 409 and refused.body == close_quarter("2026-Q3").body
+    }
+
+    open = clerk().get("/quarters/2026-Q3")
+    closed = close_accepting("2026-Q3", "900")
+    expect closed.text_at("status") == "closed" and closed.json_at("unexplained_miles") == "900.0"
+    expect closed.json_at("owed") == "0.00" and closed.json_at("refundable") == "48.50"
+    expect closed.body.cut_text("\"quarter\":").1 == open.body.cut_text("\"quarter\":").1
+    expect close_quarter("2026-Q3").body == closed.body
+    expect close_accepting("2026-Q3", "1").body == closed.body
+  })
+}
+
+test "a figure that isn't miles is always a bad request" {
+  with_server(() => {
+    _ = summer_log(two_fills("OK"))
+    expect close_quarter("2026-Q1").status() == 200
+
+    // One is closed, one has no missing leg, one has one, and one isn't over.
+    for quarter in ["2026-Q1", "2026-Q2", "2026-Q3", "2027-Q1"] {
+      for miles in ["abc", "-900", "-0.1", "900.05", "900.00", "9e2", "9.0.0", ".", ""] {
+        expect close_accepting(quarter, miles).status() == 400
+      }
+    }
+
+    expect close_accepting("2026-Q2", "12.5").json_at("unexplained_miles") == "0.0"
+  })
+}
+
+test "the other refusals come before missing legs, and accepting overrides none of them" {
+  query = each("", "?accept_unexplained_miles=900")
+  with_server(() => {
+    log = summer_log(two_fills("KS"))
+    submit(log, [
+      fill("full_fill", "2026-10-02T08:00:00Z", "2800", "OK", "150"),
+      reading("checkpoint", "2027-01-02T08:00:00Z", "3700", "TX"),
+    ])
+    expect clerk().post("/quarters/2027-Q1/close{query}", "").text_at("code") == "quarter_not_over"
+    expect clerk().post("/quarters/2026-Q4/close{query}", "").text_at("code")
+      == "earlier_quarter_open"
+    expect clerk().post("/quarters/2026-Q3/close{query}", "").text_at("code") == "region_jump"
+
+    expect clerk().put("/borders/TX/KS", "").status() == 204
+    expect close_accepting("2026-Q3", "900").status() == 200
+    expect clerk().post("/quarters/2026-Q4/close{query}", "").text_at("code") == "missing_rate"
+  })
+}
+
+test "a missing leg with no miles has to be accepted too" {
+  with_server(() => {
+    _ = summer_log([
+      reading("checkpoint", "2026-07-02T08:00:00Z", "1000", "TX"),
+      reading("checkpoint", "2026-07-02T09:00:00Z", "1000", "OK"),
+    ])
+    expect close_quarter("2026-Q3").text_at("code") == "missing_legs"
+    expect close_accepting("2026-Q3", "0").text_at("status") == "closed"
+  })
+}
+
+test "a missing leg that races the close isn't filed on the figure from before it" {
+  with_server(() => {
+    (log, ann) = (summer_log(two_fills("OK")), add_driver("ann"))
+    late = reading("checkpoint", "2026-07-04T08:00:00Z", "2000", "KS")
+    replies = simulate(only: [], () => tasks.map_index(2, i => {
+      if i == 0 { close_accepting("2026-Q3", "900.0") } else { ann.post(log, late) }
+    }))
+
+    miles = clerk().get("/quarters/2026-Q3").json_at("unexplained_miles")
+    if replies[0].status() == 200 {
+      expect miles == "900.0" and replies[1].text_at("code") == "quarter_closed"
+    } else {
+      expect miles == "1000.0" and replies[0].text_at("code") == "missing_legs"
+    }
+  })
+}

@@ -139,6 +139,13 @@ fn Model.close(edit self, number: Int) {
     expect reply.text_at("code") == "region_jump"
   } else if draft.owed is none {
     expect reply.text_at("code") == "missing_rate"
+  } else if not draft.missing_legs.is_empty() and not @closed.has(number) {
+    accept = "/quarters/2026-Q{number}/close?accept_unexplained_miles="
+    expect reply.text_at("code") == "missing_legs"
+    expect clerk().post("{accept}{draft.unexplained_miles + 0.1}", "").text_at("code")
+      == "missing_legs"
+    expect clerk().post("{accept}{draft.unexplained_miles}", "").text_at("status") == "closed"
+    @closed[number] = draft
   } else {
     expect reply.text_at("status") == "closed"
     @closed[number] = draft
