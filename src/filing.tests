@@ -311,3 +311,29 @@ test "a missing leg that races the close isn't filed on the figure from before i
     }
   })
 }
+
+test "an odometer typo is a missing leg, and stops the close until it's voided" {
+  with_server(() => {
+    log = summer_log([
+      reading("checkpoint", "2026-07-02T08:00:00Z", "100000", "TX"),
+      reading("checkpoint", "2026-07-02T08:30:00Z", "101550.0", "TX"),
+    ])
+    longest = clerk().get("/quarters/2026-Q3")
+    expect longest.json_at("regions.0.miles") == "1550.0"
+      and longest.json_at("missing_legs") == "[]"
+    expect clerk().delete("/entries/2").status() == 204
+
+    for (at, odometer, miles) in [
+      ("09:00", "1000600", "900600.0"),
+      ("08:30", "101550.1", "1550.1"),
+    ] {
+      typo = clerk().post(log, reading("checkpoint", "2026-07-02T{at}:00Z", odometer, "TX"))
+      found = clerk().get("/quarters/2026-Q3")
+      expect found.json_at("unexplained_miles") == miles and found.int_at("missing_legs.size") == 1
+      expect close_quarter("2026-Q3").text_at("code") == "missing_legs"
+      expect clerk().delete("/entries/{typo.int_at("id")}").status() == 204
+    }
+
+    expect close_quarter("2026-Q3").text_at("status") == "closed"
+  })
+}
