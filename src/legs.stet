@@ -15,12 +15,19 @@ pub fn region_of(from: Entry, to: Entry) -> Code? {
 
 pub fn length(from: Entry, to: Entry) -> Miles { to.odometer - from.odometer }
 
-// A leg is in a region if it starts and ends there, during a trip or without moving. Any other is
-// unexplained, which is written as no region. Claims use this, so that a slip in `region_of` can't
-// change them too.
+// Whether these tenths of a mile are at most 1,500 miles a leg, plus 100 miles an hour.
+spec fn could_drive(tenths: Int, leg_count: Int, from: Entry, to: Entry) -> Bool {
+  hour = 3_600_000_000
+  tenths * hour <= 15_000 * leg_count * hour + 1000 * (to.at.micros() - from.at.micros())
+}
+
+// A leg is in a region if it starts and ends there, during a trip or without moving, and isn't too
+// long for its time. Any other is unexplained, which is written as no region. Claims use this, so
+// that a slip in `region_of` can't change them too.
 pub spec fn is_in(region: Code?, from: Entry, to: Entry) -> Bool {
   is_on_trip = not from.is_between_trips and to.kind is not :trip_start
-  is_reported = is_on_trip or to.odometer <= from.odometer
+  tenths = to.odometer.units - from.odometer.units
+  is_reported = (is_on_trip or tenths <= 0) and could_drive(tenths, 1, from, to)
   start = from.to_region else from.region
   match region {
     some(code) => is_reported and start == code and to.region == code
@@ -36,6 +43,14 @@ pub spec fn driven_in(region: Code?, log: [Entry], end: Int) -> Int {
   (from, to) = (log[end - 2], log[end - 1])
   here = if is_in(region, from, to) { to.odometer.units - from.odometer.units } else { 0 }
   driven_in(region, log, end - 1) + here
+}
+
+// Whatever the odometer read, no region is given more miles than there was time to drive.
+pub proof fn no_region_gets_impossible_miles(code: Code, log: [Entry], end: Int) {
+  require logbook.is_in_order(log), 1 <= end <= log.size
+  claim could_drive(driven_in(code, log, end), end - 1, log[0], log[end - 1])
+
+  if end > 1 { no_region_gets_impossible_miles(code, log, end - 1) }
 }
 
 pub fn miles_by_region(log: [Entry]) -> Tally<Miles> {

@@ -10,14 +10,18 @@ table Place | code: Str {
 }
 
 type Days = Int where 0 <= it <= 60
+type Minutes = Int where 0 <= it <= 600
 type Tenths = Int where 0 <= it <= 9000
+type Typo = Int where 0 <= it <= 100_000
 type Thousandths = Int where 1 <= it <= 250_000
 
 // Without `strays_to`, the truck is still where its last entry left it.
 data Step {
   kind: Kind,
   days: Days,
+  minutes: Minutes,
   tenths: Tenths,
+  typo: Typo?,  // More tenths, which may be too many for the time.
   thousandths: Thousandths,
   strays_to: Place?,
   crosses_to: Place,
@@ -27,8 +31,8 @@ fn log_of(steps: [Step]) -> List<Entry> {
   var log = List<Entry>(), at = Date { year: 2025, month: 12, day: 1 }.start_of_day()
   var tenths = 0, place = Place.texas
   for step in steps {
-    at += 24h * step.days
-    tenths += step.tenths
+    at += 24h * step.days + 1m * step.minutes
+    tenths += step.tenths + (step.typo else 0)
     place = step.strays_to else place
     if step.kind is :border and step.crosses_to == place { continue }
 
@@ -73,7 +77,9 @@ fn model_of(log: [Entry], quarter: Quarter) -> Model {
     miles = entry.odometer - previous.odometer
     is_known =
       (is_on_trip or miles == 0) and (previous.to_region else previous.region) == entry.region
-    place = if is_known { Text(entry.region) } else { "?" }
+    minutes = (entry.at - previous.at).seconds() / 60
+    is_too_long = (miles - 1500) * 60 > Miles(100 * minutes)
+    place = if is_known and not is_too_long { Text(entry.region) } else { "?" }
 
     var is_measured = false
     if log[..at].find_last_where(each => each.kind is :full_fill) is some(opening)
