@@ -17,8 +17,6 @@ The spec is silent on these. Each has the answer that the program gives today.
   of nearly 50 gallons at one moment pass for a 50-gallon tank. A burn rate by the hour would flag them.
 - **Can a closed quarter be amended?** No. A receipt that turns up after the close is refused. So is
   a crossing, if a trip that was under way at the close later turns out to have jumped.
-- **Should an impossible speed be flagged?** It isn't. A reading with one digit too many adds a
-  million miles to its region, and once its quarter closes, the truck's true readings are refused.
 - **Which comes first, of entries with the same time and odometer?** The one that arrived first. So a
   `trip_start` that arrives before the last trip's `trip_end` leaves missing legs on both sides, until
   it's voided and sent again. They could be ordered by kind.
@@ -45,6 +43,7 @@ The spec is silent on these. Each has the answer that the program gives today.
 11. Once a token is replaced, nothing more is saved with it, even by a request that had begun.
 12. No quarter is filed with a missing leg unless the clerk accepted exactly the unexplained miles
     that are filed, even if a driver's entry arrives during the close.
+13. A leg that's too long for its time never counts toward a region.
 
 ## Other rules
 The log
@@ -59,9 +58,9 @@ The log
 
 Miles
 - A leg is the road between two neighboring entries. It counts in the quarter where it ends.
-- A leg is missing, and its miles are unexplained, if it ends in another region than it began in, or
-  if the truck moved between trips. That's from a `trip_end` to the next `trip_start` or `border`,
-  and on any leg that ends at a `trip_start`.
+- A leg is missing, and its miles are unexplained, if it's too long for its time, if it ends in another
+  region than it began in, or if the truck moved between trips. That's from a `trip_end` to the next
+  `trip_start` or `border`, and on any leg that ends at a `trip_start`.
 - A jump is a leg, or a reported crossing, between regions with no border. It needn't have any
   miles, so a towed truck needs its crossings entered too.
 - A jump that runs over a quarter's end stops both quarters from closing.

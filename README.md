@@ -63,6 +63,11 @@ Miles have one decimal place, and gallons three. A report has the totals `owed` 
 line for each of its `regions`, and the miles and fuel of each of its `trucks`. What needs attention
 is in `jumps`, `missing_legs`, `implausible_purchases` and `missing_rates`.
 
+A leg is missing if it's longer than 1,500 miles plus 100 miles an hour for the time between its two
+entries, with part hours in proportion. The entry is still accepted, but the leg's miles and fuel are
+unexplained. That catches a large odometer typo, and smaller ones pass. Void a typo rather than
+accept its miles, since once it's filed, the truck's true readings are refused.
+
 While the report lists a missing leg, a close is refused with `missing_legs`, and the message gives
 the unexplained miles. If the readings can't be recovered, add `?accept_unexplained_miles=900.0` to
 the close. The figure has to equal the report's `unexplained_miles` as it would be filed, even if
@@ -76,8 +81,9 @@ as JSON. They cover the calls that return, so they don't rule out a 500.
 For one truck's quarter, given a log that's in order and goes back far enough:
 - Its entries are just those from the quarter's first moment up to, but not including, the next's.
 - Regional miles plus unexplained miles equal the odometer difference exactly. A region has the
-  miles of just the legs that start and end in it during a trip. Every other leg is listed as
-  missing, unless the truck stood still in one region, and those add up to the rest.
+  miles of just the legs that start and end in it during a trip, and aren't too long for their time.
+  Every other leg is listed as missing, unless the truck stood still in one region, and those add up
+  to the rest.
 - Assigned fuel equals fuel consumed, which is what the tractor took after one full tank, up to and
   including the next. A partial fill never starts or ends a measurement.
 - Each region gets its legs' shares of each tank by miles, to within a thousandth of a gallon a leg,

@@ -5,9 +5,18 @@ import ./regions { Code }
 import ./tally { Tally }
 import ./units { Miles }
 
+// A leg may be this long in no time at all, since some trip sheets give only a date.
+const untimed_miles: Miles = 1500
+const time_per_tenth_mile = 3.6s  // That's 100 miles an hour.
+
+fn is_too_long(from: Entry, to: Entry) -> Bool {
+  time_per_tenth_mile * (length(from, to) - untimed_miles).units > to.at - from.at
+}
+
 // Returns where a leg was driven, or none if the log doesn't say: the truck turned up in another
-// region with no reading at the border, or it moved between trips.
+// region with no reading at the border, it moved between trips, or a reading can't be right.
 pub fn region_of(from: Entry, to: Entry) -> Code? {
+  if is_too_long(from, to) { return none }
   is_between_trips = from.is_between_trips or to.kind is :trip_start
   if is_between_trips and length(from, to) > 0 { return none }
   if from.region_after() == to.region { to.region } else { none }

@@ -39,3 +39,11 @@ test "a crossing shows that a trip has started" {
 }
 
 expect miles_by_region([]).regions.is_empty()
+
+test "a leg may be 1,500 miles long, and a tenth more for every 3.6 seconds" {
+  (time, tenths) = each((0s, 15_000), (3.6s - 1us, 15_000), (3.6s, 15_001), (24h, 39_000))
+  from = seen(:checkpoint, 0, "TX")
+  to = Entry { ..from, at: from.at + time }
+  expect region_of(from, Entry { ..to, odometer: Miles.units(tenths) }) == some("TX")
+  expect region_of(from, Entry { ..to, odometer: Miles.units(tenths + 1) }) is none
+}
