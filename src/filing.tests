@@ -337,3 +337,34 @@ test "an odometer typo is a missing leg, and stops the close until it's voided" 
     expect close_quarter("2026-Q3").text_at("status") == "closed"
   })
 }
+
+// The next driver's phone sends first.
+fn handover(day: Str) -> List<Text> {
+  [
+    reading("trip_start", "{day}T08:00:00Z", "1000", "TX"),
+    reading("trip_start", "{day}T12:00:00Z", "1200", "TX"),
+    reading("trip_end", "{day}T12:00:00Z", "1200", "TX"),
+  ]
+}
+
+test "a handover leaves no missing leg when the next trip's start arrives first" {
+  with_server(() => {
+    log = summer_log(handover("2026-07-02"))
+    submit(log, [reading("checkpoint", "2026-07-02T16:00:00Z", "1400", "TX")])
+    found = clerk().get("/quarters/2026-Q3")
+    expect found.json_at("regions.0.miles") == "400.0" and found.json_at("missing_legs") == "[]"
+  })
+}
+
+test "the trip that a handover starts goes on past a full tank and a quarter's end" {
+  with_server(() => {
+    submit(summer_log(handover("2026-06-29")), [
+      fill("full_fill", "2026-06-30T08:00:00Z", "1300", "TX", "50"),
+      reading("checkpoint", "2026-07-01T08:00:00Z", "1400", "TX"),
+    ])
+    for (quarter, miles) in [("2026-Q2", "300.0"), ("2026-Q3", "100.0")] {
+      found = clerk().get("/quarters/{quarter}")
+      expect found.json_at("regions.0.miles") == miles and found.json_at("missing_legs") == "[]"
+    }
+  })
+}
