@@ -49,6 +49,7 @@ data Reading { kind: Kind, when: When, further: Further, place: Place, is_large:
 type Action =
   | submit(Reading)
   | fill_up(When, Further, Place)
+  | hand_over(When, Further, Place)
   | void(Pick)
   | set_rates(Number, Pick)
   | close(Number)
@@ -67,9 +68,29 @@ fn Model.is_frozen(self, at: Moment) -> Bool {
   @closed.any((number, _) => at < in_2026(number).end())
 }
 
+// Ties go by arrival, except that a start comes just after the last end that it's tied with.
+fn Model.in_reading_order(self) -> List<Entry> {
+  var keyed = List<((Moment, Miles, Int, Int), Entry)>()
+  for arrival, entry in @log {
+    last_end = @log.find_last_where(other => {
+      other.kind is :trip_end and other.at == entry.at and other.odometer == entry.odometer
+    })
+
+    (place, behind) = if entry.kind is :trip_start and last_end is some(end) and end > arrival {
+      (end, 1)
+    } else {
+      (arrival, 0)
+    }
+
+    keyed.push(((entry.at, entry.odometer, place, behind), entry))
+  }
+
+  keyed.sorted_by(each => each.0).map(each => each.1)
+}
+
 fn Model.report(self, number: Int) -> Report {
   if @closed.get(number) is some(filed) { return filed }
-  log = logbook.follow_trips(@log.sorted_by(entry => (entry.at, entry.odometer)))
+  log = logbook.follow_trips(@in_reading_order())
   var rates = Map<Code, TaxRate>()
   if @rates.get(number) is some(rate) {
     for place in Place.all { rates[Text(place.code)] = rate }
@@ -169,6 +190,9 @@ fn agrees_with_a_list(actions: [Action]) {
         :fill_up(when, further, place) => {
           model.submit(Reading { kind: :full_fill, when, further, place, is_large: false })
         }
+        :hand_over(when, further, place) => for kind in [Kind.trip_start, Kind.trip_end] {
+          model.submit(Reading { kind, when, further, place, is_large: false })
+        }
         :void(pick) => model.void(pick)
         :set_rates(number, pick) => model.set_rates(number, TaxRate.units(pick * 1001))
         :close(number) => model.close(number)
@@ -211,6 +235,38 @@ test "entries at one moment are read by odometer, and then as they arrived" {
     :fill_up(:start_of_q3, :level, :oklahoma),
     sent(:checkpoint, :start_of_q4, :near, :kansas),
     sent(:checkpoint, :start_of_q4, :level, :oklahoma),
+  ])
+}
+
+type Ties = List<(Kind, Place)> where it.size <= 8
+
+test "any entries that are tied with a handover are read in the list's order" (
+  before: Ties,
+  after: Ties,
+  pick: Pick?,
+) {
+  set_time_limit(5m)
+  tied = before + [(Kind.trip_start, Place.texas), (Kind.trip_end, Place.texas)] + after
+  var actions = tied.map(((kind, place)) => sent(kind, :in_spring, :near, place))
+  if pick is some(voided) { actions.push(:void(voided)) }
+  agrees_with_a_list(
+    actions + [
+      Action.fill_up(:in_spring, :level, :texas),
+      :fill_up(:before_july, :near, :texas),
+      :fill_up(:in_summer, :level, :texas),
+    ]
+  )
+}
+
+test "a start isn't moved past an end that's voided, or has another time or odometer" {
+  agrees_with_a_list([
+    :fill_up(:in_spring, :level, :texas),
+    :hand_over(:in_spring, :near, :texas),
+    :void(2),
+    sent(:trip_end, :in_spring, :far, :texas),
+    sent(:trip_start, :before_july, :far, :texas),
+    sent(:trip_end, :start_of_q3, :level, :texas),
+    :fill_up(:in_summer, :level, :texas),
   ])
 }
 
