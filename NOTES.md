@@ -17,9 +17,6 @@ The spec is silent on these. Each has the answer that the program gives today.
   of nearly 50 gallons at one moment pass for a 50-gallon tank. A burn rate by the hour would flag them.
 - **Can a closed quarter be amended?** No. A receipt that turns up after the close is refused. So is
   a crossing, if a trip that was under way at the close later turns out to have jumped.
-- **Which comes first, of entries with the same time and odometer?** The one that arrived first. So a
-  `trip_start` that arrives before the last trip's `trip_end` leaves missing legs on both sides, until
-  it's voided and sent again. They could be ordered by kind.
 - **Is a receipt a duplicate if it's sent again as another kind of fill?** No, so it counts twice.
 - **How much may one driver store?** There's no quota. A quarter with 360,000 missing legs closes, but
   one with a million runs out of memory, and entries can only be voided one at a time.
@@ -48,7 +45,10 @@ The spec is silent on these. Each has the answer that the program gives today.
 ## Other rules
 The log
 - One database holds one carrier. Any driver may report for any truck.
-- Entries may arrive in any order. They're read by time, then odometer, then order of arrival.
+- Entries may arrive in any order. They're read by time, then odometer, then order of arrival. But a
+  `trip_start` that arrived before a `trip_end` with the same time and odometer is read just after the
+  last such `trip_end`. So a trip with no miles and no time leaves the truck on a trip. The listing
+  of entries keeps ties in order of arrival.
 - An entry is refused if it makes the odometer run backward, repeats another exactly, or is dated
   before 1970 or over ten minutes ahead. A truck whose odometer is replaced is registered anew.
 - An entry is corrected by voiding it and sending another. A voided one stays listed, and can't be

@@ -124,6 +124,8 @@ loaded, and the report fails if one runs backward.
 - That the queries load the right trucks, borders and rates, and enough of each log. The server is
   compared with a plain list on generated histories, with entries at the edges of quarters, several
   at one moment, and voided ones.
+- That a handover's `trip_start` is read after its `trip_end`, whichever arrived first. It's proved
+  only that putting them in order loses and repeats no entry.
 - When each quarter begins and ends, that quarters close in order, and that a good one does close.
 - `unmeasured_miles`, `mpg`, what each listed jump says, and the report's JSON. Most figures are
   also compared with a slow model on generated logs.

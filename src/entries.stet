@@ -105,7 +105,8 @@ fn list_entries(
 }
 
 // Returns a truck's log from its last full tank before the quarter to its first entry after it. If
-// that tank was filled between trips, it starts where the earlier one ended.
+// that tank may have been filled between trips, it starts where the earlier one ended. It has all
+// or none of each moment's entries, so a handover is never cut in two.
 pub fn log_around(
   clerk: Staff<Login>,
   edit tx: Tx,
@@ -128,10 +129,11 @@ pub fn log_around(
     """)
   first = if last_mark is some(mark) and mark.kind is :trip_end { mark.at } else { last_full }
   next = tx.one<Moment>("select at from {log} where at >= {quarter.end()} order by at limit 1")
-  found = logbook.follow_trips(tx.all<Entry>("""
+  rows = tx.all<Entry>("""
     select * from {log} where at between {first} and {next else quarter.end()}
     order by at, odometer, id
-    """))
+    """)
+  found = logbook.follow_trips(logbook.order_handovers(rows))
 
   // A proof can't see what a query returns, and every figure in a report relies on this.
   if logbook.runs_backward(found) { panic("the database keeps each truck's odometer rising") }

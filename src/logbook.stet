@@ -63,6 +63,26 @@ pub fn runs_backward(log: [Entry]) -> Bool {
   false
 }
 
+// Takes a log whose ties are in order of arrival. Either driver's phone may send first at a
+// handover, so a `trip_start` is moved to just after the last `trip_end` with the same time and
+// odometer.
+pub fn order_handovers(log: [Entry]) -> List<Entry> {
+  claim is_permutation(result, log)
+
+  ties = log.chunks_by(entry => (entry.at, entry.odometer))
+  var ordered = List<Entry>()
+  for at, tied in ties {
+    invariant is_permutation(ordered, ties[..at].flat_map(each => each))
+
+    ends = (tied.find_last_where(entry => entry.kind is :trip_end) else -1) + 1
+    ordered.append(tied[..ends].filter(entry => entry.kind is not :trip_start))
+    ordered.append(tied[..ends].filter(entry => entry.kind is :trip_start))
+    ordered.extend(tied[ends..])
+  }
+
+  ordered
+}
+
 // These say whether a truck is on a trip. A crossing shows that it is, even with no `trip_start`.
 pub const trip_marks: List<Kind> = [:trip_start, :border, :trip_end]
 
