@@ -121,3 +121,20 @@ test "a driver can't tell what another one bought, or where" {
     except: ["POST /trucks/:truck_id/entries"],
   )
 }
+
+test "a receipt isn't taken again as another kind of fill, until it's voided" {
+  with_server(() => {
+    add_map()
+    (ann, log, at) = (add_driver("ann"), add_truck("T1"), "2026-07-02T08:00:00Z")
+    id = clerk().post(log, fill("partial_fill", at, "1000", "TX", "80")).int_at("id")
+    for kind in ["full_fill", "reefer_fill"] {
+      again = ann.post(log, fill(kind, at, "1000", "TX", "80"))
+      expect again.status() == 409 and again.text_at("code") == "duplicate"
+    }
+
+    expect ann.post(log, fill("reefer_fill", at, "1000", "TX", "30")).status() == 201
+    expect clerk().delete("/entries/{id}").status() == 204
+    expect ann.post(log, fill("full_fill", at, "1000", "TX", "80")).status() == 201
+    expect clerk().get("/quarters/2026-Q3").json_at("regions.0.bought_gallons") == "80.000"
+  })
+}
