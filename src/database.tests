@@ -5,6 +5,7 @@ import sql { Statement }
 import tasks
 import server/scenarios
 import server/test_db
+import ./logbook { Kind }
 import ./scenes { add_map, add_truck, clerk, fill, with_server }
 
 with scenarios
@@ -169,5 +170,33 @@ test "two readings can't contradict each other by being saved together" {
     expect not while_saving(reading("2026-11-01T00:00:00Z", 900), () => {
       is_saved(reading("2026-11-02T00:00:00Z", 200))
     })
+  })
+}
+
+fn receipt(kind: Kind) -> Statement {
+  """
+    insert into entry (truck_id, submitted_by, kind, at, odometer, region, gallons)
+    values (1, 1, {kind}, '2026-11-01Z', 200, 'TX', 40)
+    """
+}
+
+test "no receipt is saved twice, whatever kinds of fill it's sent as" {
+  fills = Kind.all.filter(kind => kind.is_purchase)
+  with_closed_quarter(
+    () => for first in fills {
+      expect is_saved(receipt(first))
+      for again in fills { expect not is_saved(receipt(again)) }
+      expect is_saved("update entry set voided_at = now() where gallons = 40 and voided_at is null")
+    }
+  )
+}
+
+test "two copies of a receipt can't both count by being saved together" {
+  with_closed_quarter(() => {
+    expect not is_saved("""
+      insert into entry (truck_id, submitted_by, kind, at, odometer, region, gallons)
+      select 1, 1, kind, '2026-11-01Z', 200, 'TX', 40 from unnest(array['partial_fill', 'full_fill']) kind
+      """)
+    expect not while_saving(receipt(:partial_fill), () => is_saved(receipt(:full_fill)))
   })
 }

@@ -138,3 +138,33 @@ test "a receipt isn't taken again as another kind of fill, until it's voided" {
     expect clerk().get("/quarters/2026-Q3").json_at("regions.0.bought_gallons") == "80.000"
   })
 }
+
+test "of three copies of a receipt that arrive at once, only one is kept" {
+  with_server(() => {
+    add_map()
+    (drivers, log) = ([add_driver("ann"), add_driver("bo"), clerk()], add_truck("T1"))
+    kinds = ["partial_fill", "full_fill", "reefer_fill"]
+    statuses = simulate(only: [], () => tasks.map_index(3, i => {
+      drivers[i].post(log, fill(kinds[i], "2027-01-05T08:00:00Z", "100", "TX", "40")).status()
+    }))
+
+    expect statuses.sorted() == [201, 409, 409] and clerk().get(log).int_at("items.size") == 1
+  })
+}
+
+test "a fill that differs in its truck, time, odometer, region or gallons is another receipt" {
+  with_server(() => {
+    add_map()
+    (log, other_log, at) = (add_truck("T1"), add_truck("T2"), "2027-01-05T08:00:00Z")
+    for (path, body) in [
+      (log, fill("partial_fill", at, "100", "TX", "40")),
+      (other_log, fill("full_fill", at, "100", "TX", "40")),
+      (log, fill("full_fill", "2027-01-05T07:59:59.999999Z", "100", "TX", "40")),
+      (log, fill("full_fill", at, "100.1", "TX", "40")),
+      (log, fill("full_fill", at, "100", "OK", "40")),
+      (log, fill("full_fill", at, "100", "TX", "40.001")),
+    ] {
+      expect clerk().post(path, body).status() == 201
+    }
+  })
+}

@@ -121,11 +121,17 @@ fn Model.submit(edit self, reading: Reading) {
       or (other.at > new.at and other.odometer < new.odometer)
   })
 
+  // A receipt is the same one, whatever kind of fill it's sent as.
+  is_repeat = @log.any(other => {
+    Entry { ..other, id: new.id, kind: new.kind } == new
+      and (other.kind == new.kind or new.kind.is_purchase)
+  })
+
   if @is_frozen(new.at) {
     expect reply.text_at("code") == "quarter_closed"
   } else if runs_backward {
     expect reply.text_at("code") == "odometer_backward"
-  } else if @log.any(other => Entry { ..other, id: new.id } == new) {
+  } else if is_repeat {
     expect reply.text_at("code") == "duplicate"
   } else {
     expect reply.status() == 201
