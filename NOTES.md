@@ -17,7 +17,6 @@ The spec is silent on these. Each has the answer that the program gives today.
   of nearly 50 gallons at one moment pass for a 50-gallon tank. A burn rate by the hour would flag them.
 - **Can a closed quarter be amended?** No. A receipt that turns up after the close is refused. So is
   a crossing, if a trip that was under way at the close later turns out to have jumped.
-- **Is a receipt a duplicate if it's sent again as another kind of fill?** No, so it counts twice.
 - **How much may one driver store?** There's no quota. A quarter with 360,000 missing legs closes, but
   one with a million runs out of memory, and entries can only be voided one at a time.
 - **Whose midnight ends a quarter?** UTC's.
@@ -41,6 +40,7 @@ The spec is silent on these. Each has the answer that the program gives today.
 12. No quarter is filed with a missing leg unless the clerk accepted exactly the unexplained miles
     that are filed, even if a driver's entry arrives during the close.
 13. A leg that's too long for its time never counts toward a region.
+14. A new entry never makes one receipt count twice, even if both copies arrive at once.
 
 ## Other rules
 The log
@@ -51,6 +51,8 @@ The log
   of entries keeps ties in order of arrival.
 - An entry is refused if it makes the odometer run backward, repeats another exactly, or is dated
   before 1970 or over ten minutes ahead. A truck whose odometer is replaced is registered anew.
+- A database from before rule 14 may hold one receipt as two kinds of fill. Both count until one is
+  voided.
 - An entry is corrected by voiding it and sending another. A voided one stays listed, and can't be
   restored.
 - An account is shut out by giving it a new token and not handing that over. For account 1 that's

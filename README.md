@@ -59,6 +59,9 @@ pages, by `limit` and `after`. An error is `{"error": …}`, and a 409 for a rul
 | `full_fill`, `partial_fill` | `gallons` | Fuel for the tractor, which did or didn't fill its tank |
 | `reefer_fill` | `gallons` | Fuel for the trailer's refrigeration unit |
 
+A fill is refused as a `duplicate` if the truck has an unvoided fill of any kind with the same time,
+odometer, region and gallons. If two real receipts are that alike, give them different times.
+
 Miles have one decimal place, and gallons three. A report has the totals `owed` and `refundable`, a
 line for each of its `regions`, and the miles and fuel of each of its `trucks`. What needs attention
 is in `jumps`, `missing_legs`, `implausible_purchases` and `missing_rates`.
@@ -115,6 +118,7 @@ The database refuses these, whichever route or program sends them:
   races a close is either in the report or refused.
 - Editing, deleting or restoring an entry, or changing a closed report.
 - A reading that would make an odometer run backward.
+- A second copy of a receipt, as any kind of fill.
 
 So any program that writes entries or rates has to use read committed, which is Postgres's default.
 The database's owner can still turn those triggers off. Each log is also checked for order as it's

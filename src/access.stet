@@ -11,7 +11,8 @@ import server/http { MaybeStaff, SignedIn, Staff }
 import server/row_ids
 import server/tables
 import server/verbs
-import ./units { Odometer }
+import ./regions { Code }
+import ./units { Odometer, Purchase }
 
 // ## Callers
 // A handler that takes a Staff or a Clerk is for clerks alone. Only a Clerk or a Writer can write.
@@ -165,6 +166,23 @@ pub fn keeps_odometer_rising(edit tx: Tx, truck_id: Int, at: Moment, odometer: O
   later =
     tx.one<Odometer>("select odometer from {log} where at > {at} order by at, odometer limit 1")
   (earlier else odometer) <= odometer <= (later else odometer)
+}
+
+// Whether the truck has this receipt as any kind of fill, whoever submitted it. Call this after
+// `keeps_odometer_rising`, whose lock keeps the answer true. The database makes this check too.
+pub fn has_receipt(
+  edit tx: Tx,
+  truck_id: Int,
+  at: Moment,
+  odometer: Odometer,
+  region: Code,
+  gallons: Purchase,
+) -> Bool {
+  found = tx.one<Int>("""
+    select id from {live_entries()} where truck_id = {truck_id} and at = {at}
+      and odometer = {odometer} and region = {region} and gallons = {gallons} limit 1
+    """)
+  found is not none
 }
 
 pub type Rates {}

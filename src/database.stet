@@ -186,5 +186,27 @@ pub Migrations is db.Schema {
           execute function refuse_truncate()
         """,
     ),
+
+    // This can't be a unique index, since a database may already hold a receipt twice. A copy of
+    // the same kind is left to entry_once, so that `on conflict` still sees it.
+    db.step(
+      "keep_receipt_once",
+      """
+        create function keep_receipt_once() returns trigger language plpgsql as $$
+        begin
+          perform from truck where id = new.truck_id for update;
+          if exists (
+            select 1 from entry where voided_at is null and kind <> new.kind
+              and (truck_id, at, odometer, region, gallons)
+                = (new.truck_id, new.at, new.odometer, new.region, new.gallons)
+          ) then
+            raise 'that receipt is already in the log';
+          end if;
+          return new;
+        end $$;
+        create trigger entry_keeps_receipt_once before insert on entry
+          for each row when (new.gallons is not null) execute function keep_receipt_once()
+        """,
+    ),
   ]
 }

@@ -6,6 +6,7 @@ import tasks
 import server/scenarios
 import server/test_db
 import ./logbook { Kind }
+import ./main
 import ./scenes { add_map, add_truck, clerk, fill, with_server }
 
 with scenarios
@@ -198,5 +199,23 @@ test "two copies of a receipt can't both count by being saved together" {
       select 1, 1, kind, '2026-11-01Z', 200, 'TX', 40 from unnest(array['partial_fill', 'full_fill']) kind
       """)
     expect not while_saving(receipt(:partial_fill), () => is_saved(receipt(:full_fill)))
+  })
+}
+
+test "a database that already holds a receipt twice opens, and both count until one is voided" {
+  before_the_rule = Migrations.steps[..17]
+  old_rows: Sql = """
+    insert into region values ('TX', 'Texas');
+    insert into truck (unit, tank_gallons, reefer_tank_gallons, worst_mpg) values ('T1', 200, 0, 3);
+    insert into entry (truck_id, submitted_by, kind, at, odometer, region, gallons)
+    select 1, 1, kind, '2026-07-02 08:00Z', 1000, 'TX', 80 from unnest(array['partial_fill', 'full_fill']) kind
+    """
+  test_db.run(main.main, before_the_rule, inserts: [old_rows], () => {
+    expect clerk().get("/quarters/2026-Q3").json_at("regions.0.bought_gallons") == "160.000"
+    expect clerk().delete("/entries/1").status() == 204
+    expect clerk().get("/quarters/2026-Q3").json_at("regions.0.bought_gallons") == "80.000"
+
+    again = fill("partial_fill", "2026-07-02T08:00:00Z", "1000", "TX", "80")
+    expect clerk().post("/trucks/1/entries", again).text_at("code") == "duplicate"
   })
 }

@@ -62,6 +62,11 @@ fn add_entry(writer: Writer, edit tx: Tx, truck_id: Int, new: NewEntry) -> Creat
     fail error.conflict("the truck's odometer would run backward", code: "odometer_backward")
   }
 
+  if new.gallons is some(gallons)
+      and access.has_receipt(edit tx, truck_id, new.at, new.odometer, new.region, gallons) {
+    fail duplicate()
+  }
+
   added = tx.execute_one<Entry>("""
     insert into {access.entries_to_edit(writer)}
       (truck_id, submitted_by, kind, at, odometer, region, to_region, gallons)
@@ -69,7 +74,11 @@ fn add_entry(writer: Writer, edit tx: Tx, truck_id: Int, new: NewEntry) -> Creat
       {new.region}, {new.to_region}, {new.gallons})
     on conflict do nothing returning *
     """)
-  Created(added else fail error.conflict("that is already in the log", code: "duplicate"))
+  Created(added else fail duplicate())
+}
+
+fn duplicate() -> error.Error {
+  error.conflict("that is already in the log", code: "duplicate")
 }
 
 // A voided entry counts for nothing, but is kept for an audit.

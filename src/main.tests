@@ -31,8 +31,8 @@ fn set_up_driver(name: Str) -> Customer {
   for body in [
     reading("trip_start", at, "100", "TX"),
     fill("partial_fill", at, "100", "TX", "5"),
-    fill("full_fill", at, "100", "TX", "5"),
-    fill("reefer_fill", at, "100", "TX", "5"),
+    fill("full_fill", at, "100", "TX", "6"),
+    fill("reefer_fill", at, "100", "TX", "7"),
     crossing(at, "100", "TX", "OK"),
   ] {
     expect driver.post(log, body).status() == 201
