@@ -138,11 +138,12 @@ pub fn log_around(
     """)
   first = if last_mark is some(mark) and mark.kind is :trip_end { mark.at } else { last_full }
   next = tx.one<Moment>("select at from {log} where at >= {quarter.end()} order by at limit 1")
-  rows = tx.all<Entry>("""
+  var rows = tx.all<Entry>("""
     select * from {log} where at between {first} and {next else quarter.end()}
     order by at, odometer, id
     """)
-  found = logbook.follow_trips(logbook.order_handovers(rows))
+  logbook.order_handovers(edit rows)
+  found = logbook.follow_trips(rows)
 
   // A proof can't see what a query returns, and every figure in a report relies on this.
   if logbook.runs_backward(found) { panic("the database keeps each truck's odometer rising") }

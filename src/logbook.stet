@@ -66,21 +66,19 @@ pub fn runs_backward(log: [Entry]) -> Bool {
 // Takes a log whose ties are in order of arrival. Either driver's phone may send first at a
 // handover, so a `trip_start` is moved to just after the last `trip_end` with the same time and
 // odometer.
-pub fn order_handovers(log: [Entry]) -> List<Entry> {
-  claim is_permutation(result, log)
+pub fn order_handovers(edit log: List<Entry>) {
+  claim is_permutation(log, old log)
 
-  ties = log.chunks_by(entry => (entry.at, entry.odometer))
-  var ordered = List<Entry>()
-  for at, tied in ties {
-    invariant is_permutation(ordered, ties[..at].flat_map(each => each))
+  for end in 0..log.size {
+    invariant is_permutation(log, old log)
 
-    ends = (tied.find_last_where(entry => entry.kind is :trip_end) else -1) + 1
-    ordered.append(tied[..ends].filter(entry => entry.kind is not :trip_start))
-    ordered.append(tied[..ends].filter(entry => entry.kind is :trip_start))
-    ordered.extend(tied[ends..])
+    if log[end].kind is not :trip_end { continue }
+    (at, odometer) = (log[end].at, log[end].odometer)
+    earlier = log[..end].find_last_where(entry => entry.at != at or entry.odometer != odometer)
+
+    // The sort is stable, so nothing else changes its order.
+    log[(earlier else -1) + 1..end + 1].sort_by(entry => entry.kind is :trip_start)
   }
-
-  ordered
 }
 
 // These say whether a truck is on a trip. A crossing shows that it is, even with no `trip_start`.
