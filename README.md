@@ -77,6 +77,9 @@ the close. The figure has to equal the report's `unexplained_miles` as it would 
 that's 0. Accepting changes no figure and overrides no other refusal. With no missing leg, or in a
 quarter that's already closed, the figure is ignored.
 
+There's no quota on entries. A request may use 1 GiB of memory, so a quarter with 900,000 missing legs
+still closes, but one with a million fails with a 500. Entries can only be voided one at a time.
+
 ## What's proved
 The proofs start from the rows that the database returns, and end at the report before it's written
 as JSON. They cover the calls that return, so they don't rule out a 500.
@@ -137,4 +140,5 @@ loaded, and the report fails if one runs backward.
 - That no write is saved with a token that has been replaced. A read that had begun can still finish.
 - Who may do what, and that no reply tells a driver what another bought, or where. A refusal can
   still tell them another's odometer reading and its time, or confirm an exact guess at an entry.
-- Size. A quarter of 500 trucks and 360,000 entries closes in about two seconds.
+- Size. A quarter of 500 trucks and 360,000 entries closes in about two seconds. One with
+  300,000 missing legs closes too.

@@ -1,6 +1,6 @@
 #!/usr/bin/env python3
 # Reports on a large fleet's quarter, and closes it on one copy of the server while drivers write
-# to another.
+# to another. Then closes a quarter in which every leg is missing.
 import json, os, subprocess, threading, time, urllib.error, urllib.request
 
 TOKEN = "a token for the large fleet"
@@ -65,6 +65,23 @@ def buy_until_closed(truck, statuses):
             return
 
 
+# Each truck turns up 10 miles on in the other region, again and again, with no border readings.
+def close_with_missing_legs():
+    subprocess.run(["psql", "-q", "-v", "ON_ERROR_STOP=1", os.environ["DATABASE_URL"], "-c", f"""
+        alter table entry disable trigger user;
+        insert into entry (truck_id, submitted_by, kind, at, odometer, region)
+        select id, 1, 'checkpoint', timestamptz '2025-04-01Z' + n * interval '2 minutes',
+          case id when 1 then {BUSIEST} else {ENTRIES_EACH} end * 100 + n * 10, (array['TX', 'OK'])[n % 2 + 1]
+        from truck, generate_series(1, {ENTRIES_EACH}) n;
+        alter table entry enable trigger user;
+        analyze entry"""], check=True)
+    miles = f"{TRUCKS * ENTRIES_EACH * 10}.0"
+    refused = expect(409, "POST", "/quarters/2025-Q2/close")
+    assert refused["code"] == "missing_legs" and miles in refused["error"], refused
+    closed = expect(200, "POST", f"/quarters/2025-Q2/close?accept_unexplained_miles={miles}")
+    assert len(closed["missing_legs"]) == TRUCKS * ENTRIES_EACH
+
+
 def main():
     for region, rate in [("TX", 0.2), ("OK", 0.19)]:
         expect(204, "PUT", f"/regions/{region}", {"name": region})
@@ -103,6 +120,7 @@ try:
     wait_for(PORT)
     wait_for(PORT + 1)
     main()
+    close_with_missing_legs()
 finally:
     for server in servers:
         server.terminate()
