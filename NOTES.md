@@ -1,28 +1,7 @@
 # Notes
 
 ## Open questions
-The spec is silent on these. Each has the answer that the program gives today.
-
-- **Which quarter gets a tank that's burned across the quarter's end?** The one with the full fill
-  that measures it. Its fuel still goes to the regions where the miles were driven, but at the later
-  quarter's rates. So a parked or sold truck never holds up a return.
-- **Who is owed tax on fuel burned over unexplained miles?** Nobody, until the missing readings are
-  entered. The report shows that fuel apart.
-  Nor is tax worked out for miles before a truck's first full tank, so start each log with one.
-- **Does an implausible purchase count?** Yes, as bought and as burned, until someone voids it. It
-  doesn't stop a close.
-- **Is the tax on refrigeration fuel refunded?** Not here. The report gives its gallons by region,
-  for a separate claim.
-- **Should refrigeration fills be added up?** They aren't, since a truck may swap trailers. So three
-  of nearly 50 gallons at one moment pass for a 50-gallon tank. A burn rate by the hour would flag them.
-- **Can a closed quarter be amended?** No. A receipt that turns up after the close is refused. So is
-  a crossing, if a trip that was under way at the close later turns out to have jumped.
-- **How much may one driver store?** There's no quota. A quarter with 360,000 missing legs closes, but
-  one with a million runs out of memory, and entries can only be voided one at a time.
-- **Whose midnight ends a quarter?** UTC's.
-- **How private are a driver's entries?** Other drivers can't list them. But `duplicate` confirms an
-  exact guess at one, `odometer_backward` can be used to find its reading and time, and gaps in ids
-  count them. Without those refusals, a receipt could count twice or an odometer run backward.
+There are none.
 
 ## Rules that must always hold
 1. No mile is lost or invented: regional miles plus unexplained miles equal the odometer difference
@@ -49,12 +28,15 @@ The log
   `trip_start` that arrived before a `trip_end` with the same time and odometer is read just after the
   last such `trip_end`. So a trip with no miles and no time leaves the truck on a trip. The listing
   of entries keeps ties in order of arrival.
-- An entry is refused if it makes the odometer run backward, repeats another exactly, or is dated
-  before 1970 or over ten minutes ahead. A truck whose odometer is replaced is registered anew.
+- An entry is refused if it makes the odometer run backward, repeats another or its receipt, or is
+  dated before 1970 or over ten minutes ahead. A truck whose odometer is replaced is registered anew.
 - A database from before rule 14 may hold one receipt as two kinds of fill. Both count until one is
   voided.
 - An entry is corrected by voiding it and sending another. A voided one stays listed, and can't be
   restored.
+- There's no quota on what a driver may store.
+- Other drivers can't list a driver's entries. But `duplicate` confirms an exact guess at one,
+  `odometer_backward` can be used to find its reading and time, and gaps in ids count them.
 - An account is shut out by giving it a new token and not handing that over. For account 1 that's
   refused with `token_is_a_setting`.
 
@@ -70,21 +52,34 @@ Miles
 Fuel
 - Each tank's fuel is shared among its legs by miles, to a thousandth of a gallon. If the truck
   didn't move between two full fills, it all goes to the region where it stood, even between trips.
-- `unmeasured_miles` are those that weren't between two full tanks by the quarter's end.
+- A tank that's burned across a quarter's end counts in the quarter of the full fill that measures it.
+  Its fuel still goes to the regions where the miles were driven, but at that quarter's rates.
+- Nobody is owed tax on fuel burned over unexplained miles, until the missing readings are entered.
+  The report shows that fuel apart. Its leg may have ended in an earlier quarter, and then it doesn't
+  stop this one's close.
+- `unmeasured_miles` are those that weren't between two full tanks by the quarter's end. No tax is
+  worked out for miles before a truck's first full tank, so start each log with one.
 - A purchase is credited in the quarter and region where it was made.
+- An implausible purchase counts as bought and as burned until it's voided, and doesn't stop a close.
 - A purchase is flagged if it's more than its tank had room for. Each leg adds what it could have
   burned at the truck's `worst_mpg`, rounded up to a thousandth, until the whole tank is room. A fill
   that isn't flagged takes its gallons from that. A full fill leaves at most 5% of the tank.
   Idling adds no room, so a long idle can get the next fill flagged.
 - Each quarter follows the room from the last full fill before it, as if that went into an empty tank.
-- Refrigeration fuel is flagged only if one purchase is over `reefer_tank_gallons`.
+- Refrigeration fuel is flagged only if one purchase is over `reefer_tank_gallons`. Its fills aren't
+  added up, since a truck may swap trailers.
+- The tax on refrigeration fuel isn't refunded here. The report gives its gallons by region, for a
+  separate claim.
 
 Closing
+- A quarter ends at midnight UTC.
 - Each region's amount is rounded once for the whole fleet, with half a cent going away from zero.
 - A region needs a rate only if the gallons burned and bought there differ. Until it has one, its
   amounts and the totals are null. Rates don't carry over to the next quarter.
 - A close freezes every entry and rate up to the quarter's end, so earlier quarters that have entries
   close first. Closing a quarter again returns the same report.
+- A closed quarter can't be amended. A receipt that turns up after the close is refused. So is a
+  crossing, if a trip that was under way at the close later turns out to have jumped.
 - `accept_unexplained_miles` is plain digits, with at most one after the point. So `900.00`, `9e2` and
   an empty figure each get a 400, even where a good one would be ignored.
-- An open quarter's report uses the borders and tank sizes as they are now.
+- An open quarter's report uses the rules, borders and tank sizes as they are now.
