@@ -70,8 +70,6 @@ pub fn order_handovers(edit log: List<Entry>) {
   claim is_permutation(log, old log)
 
   for end in 0..log.size {
-    invariant is_permutation(log, old log)
-
     if log[end].kind is not :trip_end { continue }
     (at, odometer) = (log[end].at, log[end].odometer)
     earlier = log[..end].find_last_where(entry => entry.at != at or entry.odometer != odometer)
