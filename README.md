@@ -112,7 +112,8 @@ For the fleet's report, open or as it's filed:
 - A line's amount is that region's rate for the quarter on the gallons burned less those bought, to
   the nearest cent. The totals are the sums of the lines, and are null just while a rate is missing.
 - It lists a jump if any truck has one, and none is filed with a jump or without its totals.
-- None is filed with a missing leg, unless the close accepted exactly its unexplained miles.
+- It lists a missing leg if any truck has one that ends in the quarter, even with no miles. None is
+  filed with one, unless the close accepted exactly its unexplained miles.
 - Only a close files a report, and it reads the report after it has asked for the lock on writes.
 
 ## What's checked as it runs
@@ -133,7 +134,8 @@ loaded, and the report fails if one runs backward.
   at one moment, and voided ones.
 - That a handover's `trip_start` is read after its `trip_end`, whichever arrived first. It's proved
   only that putting them in order loses and repeats no entry.
-- When each quarter begins and ends, that quarters close in order, and that a good one does close.
+- When each quarter begins and ends, that quarters close in order, and that a good one does close,
+  as does one whose unexplained miles are accepted.
 - `unmeasured_miles`, `mpg`, what each listed jump says, and the report's JSON. Most figures are
   also compared with a slow model on generated logs.
 - That the database's checks above work, and that the locks hold while drivers race a close.

@@ -152,6 +152,7 @@ fn draft(clerk: Staff<Login>, edit tx: Tx, quarter: Quarter) -> Report {
     every report.review(_, _, _, _) returned found {
       (any each in result.trucks { identical(each, found.summary) })
         and (found.jumps.is_empty() or not result.jumps.is_empty())
+        and (found.missing_legs.is_empty() or not result.missing_legs.is_empty())
         and every flag in found.implausible_purchases { result.implausible_purchases.has(flag) }
     }
   }

@@ -40,6 +40,10 @@ pub fn review(truck: Truck, log: [Entry], borders: Borders, quarter: Quarter) ->
   spec to = summary.count_before(log, quarter.end())
   claim result.summary.covers(log, from, to)
 
+  // Any missing leg stops a close, even one with no miles.
+  claim result.missing_legs.is_empty()
+    == every at in max(from, 1)..to { not legs.is_in(none, log[at - 1], log[at]) }
+
   // The tank's room is followed from the last full tank before the quarter, so it doesn't matter
   // how much further back the log goes.
   spec full = log[..from].find_last_where(entry => entry.kind is :full_fill) else 0
