@@ -1,7 +1,12 @@
 # Notes
 
 ## Open questions
-There are none.
+Each has the answer that the program gives today.
+
+- **If two of an amendment's returns would be refused, which refusal is given?** The earlier
+  quarter's, whatever its code. So Q2's `missing_legs` comes before Q3's `region_jump`.
+- **Should a later return be amended if only its flags change?** It isn't. So if a correction gives it
+  an implausible purchase, or a missing leg with no miles or fuel, its latest return doesn't list that.
 
 ## Rules that must always hold
 1. No mile is lost or invented: regional miles plus unexplained miles equal the odometer difference
@@ -9,17 +14,24 @@ There are none.
 2. No fuel is lost or invented: the fuel that's assigned equals the fuel that was consumed.
 3. A partial fill is never treated as a full tank.
 4. Refrigeration fuel never counts as the truck's fuel.
-5. A quarter can't close while a trip jumps between regions that share no border.
+5. No return, original or amended, is filed while a trip jumps between regions that share no border.
 6. A purchase that couldn't fit the tank is flagged, even if the tractor's is split into small ones.
-7. Once a quarter is closed, its figures, entries and rates never change.
+7. A filed return, original or amended, never changes.
 8. A truck's odometer never runs backward.
 9. Missing legs account for all of the unexplained miles, and only they burn unexplained fuel.
 10. A report keeps every truck's miles and gallons, and its amounts are the tax on them.
 11. Once a token is replaced, nothing more is saved with it, even by a request that had begun.
-12. No quarter is filed with a missing leg unless the clerk accepted exactly the unexplained miles
-    that are filed, even if a driver's entry arrives during the close.
+12. No return is filed with a missing leg unless the clerk accepted exactly the unexplained miles
+    that are filed, even if a driver's entry arrives during the close or the amendment.
 13. A leg that's too long for its time never counts toward a region.
 14. A new entry never makes one receipt count twice, even if both copies arrive at once.
+15. For each region, the original amount plus all of its changes equals the latest return's amount, to
+    the cent.
+16. A closed quarter's entries and rates change only together with the amended returns that show it,
+    in every closed quarter that it reaches, even if another amendment, a close or a driver's entry
+    arrives at once. Outside an amendment they're frozen, in the database too.
+17. Every rule that an original report keeps holds for an amended one.
+18. A preview or a refused amendment saves nothing.
 
 ## Other rules
 The log
@@ -78,8 +90,22 @@ Closing
   amounts and the totals are null. Rates don't carry over to the next quarter.
 - A close freezes every entry and rate up to the quarter's end, so earlier quarters that have entries
   close first. Closing a quarter again returns the same report.
-- A closed quarter can't be amended. A receipt that turns up after the close is refused. So is a
-  crossing, if a trip that was under way at the close later turns out to have jumped.
 - `accept_unexplained_miles` is plain digits, with at most one after the point. So `900.00`, `9e2` and
-  an empty figure each get a 400, even where a good one would be ignored.
+  an empty figure each get a 400, even where a good one would be ignored. That goes for the numbers
+  in an amendment's body too.
 - An open quarter's report uses the rules, borders and tank sizes as they are now.
+
+Amending
+- Voids apply first, then additions in order, then rates. A refusal's message starts with the
+  correction that failed, counting from 0, as in `void[0]`, `add[1]` or `rates.OK`.
+- As in an open quarter, an unknown entry, truck or rate's region is a 404. So is an entry that's
+  already voided, or that's listed twice.
+- The quarter always gets an amended return. A later closed quarter gets one if its unexplained miles
+  or gallons, or any region's miles, gallons or amounts, differ from its latest return. A region with
+  no line counts as zeros. A later quarter that gets none isn't checked, and needs no miles accepted.
+- Every quarter is worked out by the rules, borders and tank sizes as they are now. So a border that
+  has since been removed stops an amendment, and a quarter that was closed under older rules can get
+  an amended return that the corrections didn't cause.
+- An empty quarter that a later close froze has to be closed itself before it can be amended.
+- The ids of a preview's added entries are never used again, so filing gives them others.
+- Drivers' writes wait while an amendment or a preview is worked out, as they do for a close.
