@@ -208,5 +208,57 @@ pub Migrations is db.Schema {
           for each row when (new.gallons is not null) execute function keep_receipt_once()
         """,
     ),
+
+    // An amendment is one set of corrections. `body` is the JSON of a return that it caused, and
+    // `summary` is that without the report.
+    db.step(
+      "create_amendment",
+      """
+        create table amendment (
+          id bigserial primary key,
+          quarter text not null references closed_quarter,
+          filed_by bigint not null references account);
+        create table amended_return (
+          quarter text not null references closed_quarter,
+          number bigint not null check (number >= 1),
+          amendment_id bigint not null references amendment,
+          summary text not null,
+          body text not null,
+          primary key (quarter, number),
+          unique (amendment_id, quarter))
+        """,
+    ),
+    db_rules.on_update("amendment_is_final", "amendment", "false"),
+    db_rules.on_delete("amendment_is_kept", "amendment", "false"),
+    db_rules.on_update("amended_return_is_final", "amended_return", "false"),
+    db_rules.on_delete("amended_return_is_kept", "amended_return", "false"),
+    db_rules.on_insert(
+      "amendment_has_a_return",
+      "amendment",
+      "exists (select 1 from amended_return where amendment_id = new.id and quarter = new.quarter)",
+    ),
+
+    // An amendment lets its own quarter be corrected until it files a return. The rule above keeps
+    // it from being committed before then, so no other transaction is ever let in.
+    db.step(
+      "let_amendments_correct",
+      """
+        create or replace function hold_open(dated timestamptz) returns void language plpgsql as $$
+        begin
+          -- At another level, the check below wouldn't see a close that it had waited for.
+          if current_setting('transaction_isolation') <> 'read committed' then
+            raise 'entries and rates can only be written at read committed';
+          end if;
+          perform pg_advisory_xact_lock_shared(1);
+          if exists (select 1 from closed_quarter where ends_at > dated) then
+            perform from amendment where quarter = to_char(dated at time zone 'UTC', 'YYYY-"Q"Q')
+              and not exists (select 1 from amended_return where amendment_id = amendment.id);
+            if not found then
+              raise 'that quarter, or a later one, is closed';
+            end if;
+          end if;
+        end $$
+        """,
+    ),
   ]
 }

@@ -12,9 +12,15 @@ import ./scenes { add_map, add_truck, clerk, fill, with_server }
 with scenarios
 with Keys, KeyChecks = scenes.fake_keys()
 
-fn is_saved(statement: Statement) -> Bool {
+fn is_saved(statement: Statement) -> Bool { are_saved([statement]) }
+
+fn are_saved(statements: [Statement]) -> Bool {
   with db.Pool = db.new_pool(), db.Db = test_db.of_scene() {
-    db.read_committed(tx => tx.execute(statement)) catch error.Error(_) { return false }
+    db.read_committed(
+      tx => for statement in statements { tx.execute(statement) }
+    ) catch error.Error(_) {
+      return false
+    }
   }
 
   true
@@ -84,12 +90,15 @@ fn closed_rows() -> List<List<Text?>> {
   test_db.rows("""
     select entry::text from entry where at < '2026-10-01Z'
     union all select rate::text from rate where quarter <= '2026-Q3'
+    union all select amendment::text from amendment
+    union all select amended_return::text from amended_return
     union all select closed_quarter::text from closed_quarter order by 1
     """)
 }
 
 test "emptying any table leaves a closed quarter as it was" {
   with_closed_quarter(() => {
+    expect are_saved([amendment("2026-Q3"), amended_return("2026-Q3")])
     before = closed_rows()
     expect is_saved("""
       do $$ declare name text; begin
@@ -102,12 +111,17 @@ test "emptying any table leaves a closed quarter as it was" {
         end loop;
       end $$
       """)
-    expect before.size == 3 and closed_rows() == before
+    expect before.size == 5 and closed_rows() == before
   })
 }
 
 // Returns what `other` does, which starts after the statement is sent and before it's committed.
-fn while_saving<T: Owned>(statement: Statement, other: concurrent fn() -> T) -> T {
+// The statements in `then` are sent just before the commit.
+fn while_saving<T: Owned>(
+  statement: Statement,
+  then: [Statement] = [],
+  other: concurrent fn() -> T,
+) -> T {
   (_, result) = tasks.all(
     () => with db.Pool = db.new_pool(), db.Db = test_db.of_scene() {
       db.read_committed(tx => {
@@ -115,6 +129,7 @@ fn while_saving<T: Owned>(statement: Statement, other: concurrent fn() -> T) -> 
 
         // A transaction can't sleep, so these keep it open for longer than a request takes.
         for _ in 0..200 { _ = tx.one<Int>("select 1") }
+        for last in then { tx.execute(last) }
       })
     },
     () => {
@@ -217,5 +232,67 @@ test "a database that already holds a receipt twice opens, and both count until 
 
     again = fill("partial_fill", "2026-07-02T08:00:00Z", "1000", "TX", "80")
     expect clerk().post("/trucks/1/entries", again).text_at("code") == "duplicate"
+  })
+}
+
+fn amendment(quarter: Str) -> Statement {
+  "insert into amendment (quarter, filed_by) values ({quarter}, 1)"
+}
+
+// It's for the latest amendment.
+fn amended_return(quarter: Str) -> Statement {
+  "insert into amended_return select {quarter}, max(id), max(id), '', '' from amendment"
+}
+
+fn corrections() -> List<Statement> {
+  [
+    reading("2026-07-01T00:00:00Z", 100),
+    reading("2026-09-30T23:59:59.999999Z", 100),
+    "update entry set voided_at = now() where id = 1",
+    "update rate set per_gallon = 1 where quarter = '2026-Q3'",
+    "insert into rate values ('2026-Q3', 'OK', 1)",
+  ]
+}
+
+test "a closed quarter is only corrected between an amendment's start and its return" {
+  (begin, finish) = (amendment("2026-Q3"), amended_return("2026-Q3"))
+  with_closed_quarter(
+    () => for correction in corrections() {
+      expect not is_saved(correction)
+      expect not are_saved([begin, correction])
+      expect not are_saved([begin, finish, correction])
+      expect are_saved([begin, correction, finish])
+    }
+  )
+}
+
+test "an amendment opens no other closed quarter, and needs its own quarter's return" {
+  with_closed_quarter(() => {
+    for quarter in ["2026-Q2", "2026-Q4"] {
+      (begin, finish) = (amendment(quarter), amended_return(quarter))
+      expect not are_saved([begin, finish])
+      expect clerk().post("/quarters/{quarter}/close", "").status() == 200
+      for correction in corrections() { expect not are_saved([begin, correction, finish]) }
+      expect not are_saved([begin, amended_return("2026-Q3")])
+      expect are_saved([begin, finish])
+    }
+  })
+}
+
+test "an amendment that's under way lets no other transaction in" {
+  with_closed_quarter(() => {
+    expect not while_saving(amendment("2026-Q3"), then: [amended_return("2026-Q3")], () => {
+      is_saved(reading("2026-08-01T00:00:00Z", 100))
+    })
+  })
+}
+
+test "an amended return is never changed or deleted" {
+  with_closed_quarter(() => {
+    expect are_saved([amendment("2026-Q3"), amended_return("2026-Q3")])
+    expect not is_saved("update amended_return set body = 'other'")
+    expect not is_saved("delete from amended_return")
+    expect not is_saved("update amendment set filed_by = 1")
+    expect not are_saved(["delete from amended_return", "delete from amendment"])
   })
 }
