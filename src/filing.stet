@@ -1,5 +1,5 @@
 // A clerk reads a quarter's report, and closes the quarter.
-import error
+import error { Sentence }
 import format
 import json { Json }
 import server/db { Tx }
@@ -47,8 +47,24 @@ fn is_figure(text: Str) -> Bool {
 data Acceptance { accept_unexplained_miles: Figure? = none }
 Acceptance is http.Query { null_is_none = false }
 
-fn Acceptance.is_for(self, unexplained: Miles) -> Bool {
-  @accept_unexplained_miles is some(figure) and Miles.read(figure) == some(unexplained)
+fn Acceptance.miles(self) -> Miles? { Miles.read(try @accept_unexplained_miles) }
+
+pub data Refusal { code: Sentence, reason: Sentence }
+
+// Returns why a report can't be filed, or none if it can.
+pub fn refusal(final: Report, accepted: Miles?) -> Refusal? {
+  if not final.jumps.is_empty() {
+    Refusal { code: "region_jump", reason: "a trip jumps between regions that share no border" }
+  } else if not final.missing_rates.is_empty() {
+    Refusal { code: "missing_rate", reason: "a region has no rate for the quarter" }
+  } else if not final.missing_legs.is_empty() and accepted != some(final.unexplained_miles) {
+    Refusal {
+      code: "missing_legs",
+      reason: "missing legs leave {final.unexplained_miles} miles unexplained",
+    }
+  } else {
+    none
+  }
 }
 
 // Closing a quarter again returns the same report, so it's safe to retry.
@@ -81,19 +97,8 @@ fn close(clerk: Clerk, edit tx: Tx, quarter: Quarter, acceptance: Acceptance) ->
   }
 
   final = draft(clerk.staff, edit tx, quarter)
-  if not final.jumps.is_empty() {
-    fail error.conflict("a trip jumps between regions that share no border", code: "region_jump")
-  }
-
-  if not final.missing_rates.is_empty() {
-    fail error.conflict("a region has no rate for the quarter", code: "missing_rate")
-  }
-
-  if not final.missing_legs.is_empty() and not acceptance.is_for(final.unexplained_miles) {
-    fail error.conflict(
-      "missing legs leave {final.unexplained_miles} miles unexplained",
-      code: "missing_legs",
-    )
+  if refusal(final, acceptance.miles()) is some(found) {
+    fail error.conflict(found.reason, code: found.code)
   }
 
   http.json(200, file(clerk, edit tx, final, now))
