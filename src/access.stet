@@ -11,6 +11,7 @@ import server/http { MaybeStaff, SignedIn, Staff }
 import server/row_ids
 import server/tables
 import server/verbs
+import ./quarter { Quarter }
 import ./regions { Code }
 import ./units { Odometer, Purchase }
 
@@ -203,6 +204,22 @@ pub fn closed_quarters_to_edit(_: Clerk) -> sql.Writable<ClosedQuarters, sql.Eve
 }
 
 // A driver's write needs to know what's closed, but not what the reports say.
-pub data Closing is Row { ends_at: Moment }
+pub data Closing is Row { quarter: Quarter, ends_at: Moment }
 
-pub fn closings() -> sql.Rows<Closing> { "select ends_at from {ClosedQuarters.rows()}" }
+pub fn closings() -> sql.Rows<Closing> { "select quarter, ends_at from {ClosedQuarters.rows()}" }
+
+pub type Amendments {}
+Amendments is tables.Shared { name = "amendment" }
+
+pub fn amendments_to_edit(_: Clerk) -> sql.Writable<Amendments, sql.Everyone> { Amendments.rows() }
+
+pub type AmendedReturns {}
+AmendedReturns is tables.Shared { name = "amended_return" }
+
+pub fn amended_returns(_: Staff<Login>) -> sql.Rows<AmendedReturns> {
+  AmendedReturns.rows().read_only()
+}
+
+pub fn amended_returns_to_edit(_: Clerk) -> sql.Writable<AmendedReturns, sql.Everyone> {
+  AmendedReturns.rows()
+}

@@ -1,11 +1,12 @@
-// Closing a quarter freezes everything that's dated before its end.
+// Closing a quarter freezes everything that's dated before its end, except to an amendment.
 //
-// Writes to entries and rates share one lock, and a close takes it alone. So a write either is in
-// the closed report or is refused. It's an advisory lock because those are granted in turn, while
-// a steady stream of drivers could keep a close from ever locking a row.
+// Writes to entries and rates share one lock, and a close or an amendment takes it alone. So a
+// write either is in the closed report or is refused. It's an advisory lock because those are
+// granted in turn, while a steady stream of drivers could keep a close from ever locking a row.
 import error
 import server/db { Tx }
 import ./access
+import ./quarter { Quarter }
 
 // The triggers in database.stet have this number too.
 const lock_key = 1
@@ -24,4 +25,11 @@ pub fn lock_for_closing(edit tx: Tx) { tx.execute("select pg_advisory_xact_lock(
 pub fn open_since(edit tx: Tx) -> Moment {
   tx.one<Moment>("select ends_at from {access.closings()} order by ends_at desc limit 1")
     else Moment.epoch()
+}
+
+// Returns this quarter if it's closed, and each later one that is, in order.
+pub fn closed_from(edit tx: Tx, first: Quarter) -> List<Quarter> {
+  tx.all<Quarter>(
+    "select quarter from {access.closings()} where ends_at >= {first.end()} order by ends_at"
+  )
 }

@@ -210,7 +210,7 @@ pub Migrations is db.Schema {
     ),
 
     // An amendment is one set of corrections. `body` is the JSON of a return that it caused, and
-    // `summary` is that without the report.
+    // `heading` is that without the report.
     db.step(
       "create_amendment",
       """
@@ -222,7 +222,7 @@ pub Migrations is db.Schema {
           quarter text not null references closed_quarter,
           number bigint not null check (number >= 1),
           amendment_id bigint not null references amendment,
-          summary text not null,
+          heading text not null,
           body text not null,
           primary key (quarter, number),
           unique (amendment_id, quarter))

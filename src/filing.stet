@@ -37,7 +37,7 @@ fn show(clerk: Staff<Login>, edit tx: Tx, quarter: Quarter) -> http.Response {
 type Figure = Text
   where is_figure(it), "must be a number, 0 or more, with at most one decimal place"
 
-fn is_figure(text: Str) -> Bool {
+pub fn is_figure(text: Str) -> Bool {
   (whole, rest) = text.cut('.')
   tenths = rest else ""
   digits = whole + tenths
@@ -121,7 +121,7 @@ fn file(clerk: Clerk, edit tx: Tx, take final: Report, now: Moment) -> Text {
   text
 }
 
-fn filed(clerk: Staff<Login>, edit tx: Tx, quarter: Quarter) -> Text? {
+pub fn filed(clerk: Staff<Login>, edit tx: Tx, quarter: Quarter) -> Text? {
   tx.one<Text>("select report from {access.closed_quarters(clerk)} where quarter = {quarter}")
 }
 
@@ -134,7 +134,7 @@ fn has_open_entries_before(clerk: Staff<Login>, edit tx: Tx, quarter: Quarter) -
 }
 
 // Only one truck's log is in memory at a time.
-fn draft(clerk: Staff<Login>, edit tx: Tx, quarter: Quarter) -> Report {
+pub fn draft(clerk: Staff<Login>, edit tx: Tx, quarter: Quarter) -> Report {
   claim if succeeds {
     result.quarter == quarter and result.adds_up() and result.is_taxed()
   }

@@ -10,6 +10,7 @@ import server/db { Db, Tx }
 import server/http
 import ./access { Login, Role }
 import ./accounts
+import ./amendments
 import ./database
 import ./entries
 import ./filing
@@ -29,6 +30,7 @@ fn add_routes(edit router: http.Router<Login>) {
   entries.add_routes(edit router)
   rates.add_routes(edit router)
   filing.add_routes(edit router)
+  amendments.add_routes(edit router)
   router.health("/healthz", () => true)
 }
 

@@ -39,6 +39,10 @@ fn set_up_driver(name: Str) -> Customer {
   }
 
   expect clerk().put("/quarters/2027-Q1/rates/TX", `{"per_gallon":0.2}`).status() == 204
+  expect clerk().post("/quarters/2026-Q4/close", "").status() == 200
+  fields = `"rates":{"TX":0.2,"OK":0.19},"accept_unexplained_miles":{"2026-Q4":0,"2027-Q1":0}`
+  amendment = "\{\"reason\":\"{name}\",{fields}}"
+  expect clerk().post("/quarters/2026-Q4/amendments", amendment).status() == 201
   _ = driver.get("{log}?after={driver.get("{log}?limit=1").text_at("next")}")
   Customer {
     people: [driver],

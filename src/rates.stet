@@ -21,9 +21,19 @@ data NewRate is Json { per_gallon: TaxRate }
 fn put_rate(clerk: Clerk, edit tx: Tx, quarter: Quarter, region: Code, new: NewRate) {
   if not regions.exists(edit tx, region) { fail error.not_found() }
   books.hold_open(edit tx, quarter.start())
+  save(clerk, edit tx, quarter, region, new.per_gallon)
+}
+
+// Sets a rate in the quarter that's being amended.
+pub fn correct(clerk: Clerk, edit tx: Tx, quarter: Quarter, region: Code, per_gallon: TaxRate) {
+  if not regions.exists(edit tx, region) { fail error.not_found() }
+  save(clerk, edit tx, quarter, region, per_gallon)
+}
+
+fn save(clerk: Clerk, edit tx: Tx, quarter: Quarter, region: Code, per_gallon: TaxRate) {
   tx.execute("""
     insert into {access.rates_to_edit(clerk)} (quarter, region, per_gallon)
-    values ({quarter}, {region}, {new.per_gallon})
+    values ({quarter}, {region}, {per_gallon})
     on conflict (quarter, region) do update set per_gallon = excluded.per_gallon
     """)
 }

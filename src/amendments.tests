@@ -1,0 +1,139 @@
+import keys { KeyChecks }
+import server/scenarios { Reply }
+import server/test_db
+import ./scenes { add_driver, add_map, add_truck, clerk, crossing, fill, with_server }
+
+with scenarios
+with Keys, KeyChecks = scenes.fake_keys()
+
+const log: Str = "/trucks/1/entries"
+
+fn set_rate(quarter: Str, region: Str, rate: Str) -> Reply {
+  clerk().put("/quarters/{quarter}/rates/{region}", "\{\"per_gallon\":{rate}}")
+}
+
+// The ticket's log, with 2026-Q2 still open. Its entries are 1 to 3, and 2 is the crossing.
+fn with_open_log(scene: fn()) {
+  with_server(() => {
+    add_map()
+    expect add_truck("T1") == log
+    for quarter in ["2026-Q2", "2026-Q3"] {
+      for (region, rate) in [("TX", "0.20"), ("OK", "0.19")] {
+        expect set_rate(quarter, region, rate).status() == 204
+      }
+    }
+
+    expect set_rate("2026-Q2", "KS", "0.26").status() == 204
+    submit(fill("full_fill", "2026-05-04T08:00:00Z", "1000", "TX", "100"))
+    submit(crossing("2026-05-04T14:00:00Z", "1300", "TX", "OK"))
+    submit(fill("full_fill", "2026-05-05T12:00:00Z", "1900", "OK", "150"))
+    scene()
+  })
+}
+
+fn with_closed_log(scene: fn()) {
+  with_open_log(() => {
+    expect close("2026-Q2").json_at("refundable") == "19.50"
+    scene()
+  })
+}
+
+fn submit(entry: Str) { expect clerk().post(log, entry).status() == 201 }
+
+fn close(quarter: Str) -> Reply { clerk().post("/quarters/{quarter}/close", "") }
+
+fn with_reason(fields: Str) -> Text { "\{\"reason\":\"found later\",{fields}}" }
+
+fn send(fields: Str, quarter: Str = "2026-Q2") -> Reply {
+  clerk().post("/quarters/{quarter}/amendments", with_reason(fields))
+}
+
+const new_rate: Str = `"rates":{"OK":0.29}`
+
+fn saved_rows() -> List<List<Text?>> {
+  test_db.rows("""
+    select entry::text from entry union all select rate::text from rate
+    union all select amendment::text from amendment
+    union all select amended_return::text from amended_return order by 1
+    """)
+}
+
+test "a rate is corrected, and each return's changes are from the one before it" {
+  with_closed_log(() => {
+    original = clerk().get("/quarters/2026-Q2").body
+    first = send(new_rate)
+    expect first.status() == 201 and first.int_at("returns.size") == 1
+    expect first.text_at("returns.0.quarter") == "2026-Q2" and first.int_at("returns.0.number") == 1
+    expect first.text_at("returns.0.reason") == "found later"
+    expect first.text_at("returns.0.filed_at").starts_with("2027-03-01T09:")
+    expect first.json_at("returns.0.corrections.rates") == `{"OK":0.2900}`
+    expect first.json_at("returns.0.changes") == `{"OK":-5.00}`
+    expect first.json_at("returns.0.due") == "-5.00"
+    expect first.json_at("returns.0.report.refundable") == "24.50"
+
+    cy = scenes.add_user("cy", "clerk")
+    second = cy.post("/quarters/2026-Q2/amendments", with_reason(`"rates":{"OK":0.25,"TX":0}`))
+    expect second.int_at("returns.0.number") == 2 and second.int_at("returns.0.filed_by") == 2
+    expect second.json_at("returns.0.changes") == `{"OK":2.00,"TX":10.00}`
+    expect second.json_at("returns.0.due") == "12.00"
+
+    expect clerk().get("/quarters/2026-Q2/rates").body == `{"KS":0.2600,"OK":0.2500,"TX":0.0000}`
+    expect clerk().get("/quarters/2026-Q2").body == original and close("2026-Q2").body == original
+  })
+}
+
+test "the quarter gets a return even if no figure changes" {
+  with_closed_log(() => {
+    filed = send(`"rates":{"KS":0.3}`)
+    expect filed.json_at("returns.0.changes") == `{}` and filed.json_at("returns.0.due") == "0.00"
+  })
+}
+
+test "only a clerk amends, only a closed quarter, and only with a reason and a correction" {
+  with_closed_log(() => {
+    (before, path) = (saved_rows(), "/quarters/2026-Q2/amendments")
+    expect add_driver("ann").post(path, with_reason(new_rate)).status() == 403
+
+    // The first is frozen by the later close, but has no return.
+    for quarter in ["2026-Q1", "2026-Q3", "2030-Q1"] {
+      refused = send(new_rate, quarter)
+      expect refused.status() == 409 and refused.text_at("code") == "quarter_not_closed"
+    }
+
+    for reason in ["", "é".repeat(501)] {
+      expect clerk().post(path, "\{\"reason\":\"{reason}\",{new_rate}}").status() == 400
+    }
+
+    expect clerk().post(path, "\{{new_rate}}").status() == 400
+    expect clerk().post(path, `{"reason":"none"}`).status() == 400
+    for fields in [`"rates":{}`, `"rates":{"OK":-1}`, `"rates":{"OK":0.29},"rate":{}`] {
+      expect send(fields).status() == 400
+    }
+
+    unknown = send(`"rates":{"OK":0.29,"ZZ":0.1}`)
+    expect unknown.status() == 404 and unknown.text_at("error").starts_with("rates.ZZ: ")
+    expect saved_rows() == before
+    expect clerk().post(path, "\{\"reason\":\"{"é".repeat(500)}\",{new_rate}}").status() == 201
+  })
+}
+
+test "accepted miles are written as they are for a close, even where they'd be ignored" {
+  with_closed_log(() => {
+    for miles in ["-900", "900.05", "900.00", "9e2", `"900"`, "null"] {
+      expect send("{new_rate},\"accept_unexplained_miles\":\{\"2026-Q2\":{miles}}").status() == 400
+    }
+
+    expect send(new_rate + `,"accept_unexplained_miles":{"2026-Q5":900}`).status() == 400
+    expect send(new_rate + `,"accept_unexplained_miles":{ "2026-Q2": 900 }`).status() == 201
+  })
+}
+
+test "a retry doesn't file a return twice, even if a reply is lost" {
+  with_closed_log(() => {
+    (sender, path) = (clerk().with_header("idempotency-key", "k"), "/quarters/2026-Q2/amendments")
+    _ = simulate(only: [:lost_reply], () => sender.post(path, with_reason(new_rate)))
+    again = sender.post(path, with_reason(new_rate))
+    expect again.status() == 201 and again.int_at("returns.0.number") == 1
+    expect send(new_rate).int_at("returns.0.number") == 2
+  })
+}
