@@ -2,8 +2,10 @@
 import error
 import format
 import json { Json, RawJson }
+import sql { Row }
 import server/db { Tx }
 import server/http { Staff }
+import server/owned
 import server/row
 import server/verbs { Verbs }
 import ./access { Clerk, Login }
@@ -19,6 +21,8 @@ import ./units { Miles, Usd }
 pub fn add_routes(edit router: http.Router<Login>) {
   router.with(http.Options { cpu: 10s, memory: 1 << 30, time_limit: 5m }, group => {
     group.change("POST /quarters/:quarter/amendments", amend)
+    group.query("GET /quarters/:quarter/amendments", list_returns)
+    group.query("GET /quarters/:quarter/amendments/:number", show_return)
   })
 }
 
@@ -137,4 +141,24 @@ fn latest(clerk: Staff<Login>, edit tx: Tx, quarter: Quarter) -> (Int, Figures) 
 // A json.Error would blame the request.
 fn read_back<T: Json + Owned>(text: Str) -> T {
   json.try_decode<T>(text) else panic("a filed return is this program's JSON")
+}
+
+data Listed is Row { number: Int, heading: Text }
+
+fn list_returns(
+  clerk: Staff<Login>,
+  edit tx: Tx,
+  quarter: Quarter,
+  paging: owned.Wanted<100>,
+) -> http.Response {
+  rows = access.amended_returns(clerk).where("quarter = {quarter}")
+  page = tx.page<Listed>(rows, "number", paging.page())
+  http.json(200, page.json((listed, out) => out.add(listed.heading)))
+}
+
+fn show_return(clerk: Staff<Login>, edit tx: Tx, quarter: Quarter, number: Int) -> http.Response {
+  body = tx.one<Text>("""
+    select body from {access.amended_returns(clerk)} where quarter = {quarter} and number = {number}
+    """)
+  http.json(200, error.found(body))
 }

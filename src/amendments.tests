@@ -1,5 +1,5 @@
 import keys { KeyChecks }
-import server/scenarios { Reply }
+import server/scenarios { Reply, kill, start }
 import server/test_db
 import ./scenes { add_driver, add_map, add_truck, clerk, crossing, fill, with_server }
 
@@ -135,5 +135,41 @@ test "a retry doesn't file a return twice, even if a reply is lost" {
     again = sender.post(path, with_reason(new_rate))
     expect again.status() == 201 and again.int_at("returns.0.number") == 1
     expect send(new_rate).int_at("returns.0.number") == 2
+  })
+}
+
+fn listed(quarter: Str) -> Int {
+  clerk().get("/quarters/{quarter}/amendments").int_at("items.size")
+}
+
+test "amended returns are listed oldest first, in pages and without their reports" {
+  with_closed_log(() => {
+    path = "/quarters/2026-Q2/amendments"
+    expect listed("2026-Q2") == 0
+    for _ in 0..11 { expect send(new_rate).status() == 201 }
+
+    first = clerk().get("{path}?limit=9")
+    expect first.int_at("items.size") == 9 and not first.contains("\"report\"")
+    expect first.int_at("items.0.number") == 1 and first.json_at("items.0.due") == "-5.00"
+    rest = clerk().get("{path}?after={first.text_at("next")}")
+    expect rest.int_at("items.size") == 2 and rest.int_at("items.0.number") == 10
+    expect listed("2026-Q3") == 0 and add_driver("ann").get(path).status() == 403
+  })
+}
+
+test "an amended return reads as it was filed, whatever changes later" {
+  with_closed_log(() => {
+    path = "/quarters/2026-Q2/amendments"
+    filed = send(new_rate).json_at("returns.0")
+    expect send(`"rates":{"OK":0.5}`).status() == 201
+    expect clerk().delete("/borders/TX/OK").status() == 204
+    expect clerk().patch("/trucks/1", `{"tank_gallons":10}`).status() == 200
+    kill()
+    start([])
+    expect clerk().get("{path}/1").body == filed
+    expect add_driver("ann").get("{path}/1").status() == 403
+    for other in ["{path}/0", "{path}/3", "/quarters/2026-Q3/amendments/1"] {
+      expect clerk().get(other).status() == 404
+    }
   })
 }
