@@ -151,6 +151,8 @@ pub fn entries_to_edit(writer: Writer) -> sql.Writable<Entries, sql.Everyone> {
   own_entries(writer.user)
 }
 
+pub fn entries_to_amend(_: Clerk) -> sql.Writable<Entries, sql.Everyone> { Entries.rows() }
+
 fn live_entries() -> sql.Rows<Entries> { Entries.rows().where("voided_at is null").read_only() }
 
 pub fn fleet_log(_: Staff<Login>) -> sql.Rows<Entries> { live_entries() }

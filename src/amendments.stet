@@ -70,35 +70,43 @@ fn amend(clerk: Clerk, edit tx: Tx, quarter: Quarter, new: NewAmendment) -> http
   )
 
   books.lock_for_closing(edit tx)
-  if not books.closed_from(edit tx, quarter).has(quarter) {
+  closed = books.closed_from(edit tx, quarter)
+  if not closed.has(quarter) {
     fail error.conflict("the quarter isn't closed", code: "quarter_not_closed")
   }
 
   now = Clock.now()
   id = begin(clerk, edit tx, quarter)
   made = corrections.apply(clerk, edit tx, quarter, new.corrections.value)
-  (last_number, previous) = latest(clerk.staff, edit tx, quarter)
-  final = filing.draft(clerk.staff, edit tx, quarter)
-  if filing.refusal(final, new.accepted(quarter)) is some(found) {
-    fail error.conflict("{quarter.year}-Q{quarter.number}: {found.reason}", code: found.code)
-  }
 
-  changes = figures.changes(previous, figures.of(final))
-  heading = Heading {
-    quarter,
-    number: last_number + 1,
-    reason: new.reason,
-    filed_by: clerk.account_id(),
-    filed_at: now,
-    corrections: made,
-    changes,
-    due: changes.map(amounts => amounts.values().sum()),
-  }
+  // A correction can reach any later quarter, as when a tank is burned across a quarter's end.
+  var returns = List<RawJson>()
+  for each in closed {
+    (last_number, previous) = latest(clerk.staff, edit tx, each)
+    final = filing.draft(clerk.staff, edit tx, each)
+    next = figures.of(final)
+    if each != quarter and not figures.differ(previous, next) { continue }
+    if filing.refusal(final, new.accepted(each)) is some(found) {
+      fail error.conflict("{each.year}-Q{each.number}: {found.reason}", code: found.code)
+    }
 
-  body = file(clerk, edit tx, id, Return { heading: format.Flat(heading), report: final })
+    changes = figures.changes(previous, next)
+    heading = Heading {
+      quarter: each,
+      number: last_number + 1,
+      reason: new.reason,
+      filed_by: clerk.account_id(),
+      filed_at: now,
+      corrections: made,
+      changes,
+      due: changes.map(amounts => amounts.values().sum()),
+    }
+
+    returns.push(file(clerk, edit tx, id, Return { heading: format.Flat(heading), report: final }))
+  }
 
   // A return is never deleted, so a retry can always be shown it.
-  http.json(201, json.encode(Outcome { returns: [body] })).any_repeat()
+  http.json(201, json.encode(Outcome { returns })).any_repeat()
 }
 
 // Returns the amendment's id. Its row has the database take corrections to the quarter, from this

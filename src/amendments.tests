@@ -1,7 +1,7 @@
 import keys { KeyChecks }
 import server/scenarios { Reply, kill, start }
 import server/test_db
-import ./scenes { add_driver, add_map, add_truck, clerk, crossing, fill, with_server }
+import ./scenes { add_driver, add_map, add_truck, clerk, crossing, fill, reading, with_server }
 
 with scenarios
 with Keys, KeyChecks = scenes.fake_keys()
@@ -171,5 +171,135 @@ test "an amended return reads as it was filed, whatever changes later" {
     for other in ["{path}/0", "{path}/3", "/quarters/2026-Q3/amendments/1"] {
       expect clerk().get(other).status() == 404
     }
+  })
+}
+
+fn adding(bodies: [Text], truck_id: Int = 1) -> Text {
+  "\"add\":[{bodies.map(body => "\{\"truck_id\":{truck_id},{body[1..]}").join(",")}]"
+}
+
+fn late_receipt() -> Text {
+  fill("partial_fill", "2026-05-04T10:00:00Z", "1100", "TX", "30")
+}
+
+test "a late receipt is added once, and a later amendment can void it" {
+  with_closed_log(() => {
+    (original, cy) = (clerk().get("/quarters/2026-Q2").body, scenes.add_user("cy", "clerk"))
+    filed = cy.post("/quarters/2026-Q2/amendments", with_reason(adding([late_receipt()])))
+    expect filed.int_at("returns.size") == 1 and filed.int_at("returns.0.number") == 1
+    expect filed.json_at("returns.0.changes") == `{"OK":3.80,"TX":-4.00}`
+    expect filed.json_at("returns.0.due") == "-0.20"
+    expect filed.json_at("returns.0.report.refundable") == "19.70"
+    expect clerk().get("/quarters/2026-Q2").body == original
+    expect send(adding([late_receipt()])).text_at("code") == "duplicate"
+
+    id = filed.int_at("returns.0.corrections.add.0.id")
+    expect clerk().get(log).int_at("items.1.id") == id
+    expect clerk().get(log).int_at("items.1.submitted_by") == 2
+    expect clerk()
+        .post(log, reading("checkpoint", "2026-05-06T00:00:00Z", "1900", "OK"))
+        .text_at("code")
+      == "quarter_closed"
+    expect clerk().delete("/entries/{id}").text_at("code") == "quarter_closed"
+    expect set_rate("2026-Q2", "OK", "0.29").text_at("code") == "quarter_closed"
+
+    undone = send("\"void\":[{id}]")
+    expect undone.json_at("returns.0.changes") == `{"OK":-3.80,"TX":4.00}`
+    expect undone.json_at("returns.0.report.refundable") == "19.50"
+    expect clerk().get(log).int_at("items.1.voided_by") == 1
+  })
+}
+
+test "a rate that's corrected after a late receipt applies to the corrected log" {
+  with_closed_log(() => {
+    first = send(adding([late_receipt()])).json_at("returns.0")
+    second = send(new_rate)
+    expect second.int_at("returns.0.number") == 2
+    expect second.json_at("returns.0.changes") == `{"OK":-3.00}`
+    expect clerk().get("/quarters/2026-Q2/amendments/1").body == first
+  })
+}
+
+fn july_fill() -> Text {
+  fill("full_fill", "2026-07-02T08:00:00Z", "2500", "OK", "100")
+}
+
+fn kansas_trip() -> Text {
+  adding([
+    crossing("2026-06-29T08:00:00Z", "2000", "OK", "KS"),
+    crossing("2026-06-30T08:00:00Z", "2300", "KS", "OK"),
+  ])
+}
+
+test "a later quarter is amended too, but only if its figures change" {
+  with_closed_log(() => {
+    submit(july_fill())
+    expect set_rate("2026-Q3", "KS", "0.26").status() == 204
+    expect close("2026-Q3").json_at("refundable") == "0.00"
+    both = send(kansas_trip())
+    expect both.int_at("returns.size") == 2
+    expect both.text_at("returns.0.report.regions.0.region") == "KS"
+    expect both.json_at("returns.0.report.regions.0.miles") == "300.0"
+    expect both.json_at("returns.0.changes") == `{}` and both.json_at("returns.0.due") == "0.00"
+    expect both.text_at("returns.1.quarter") == "2026-Q3"
+    expect both.text_at("returns.1.corrections.quarter") == "2026-Q2"
+    expect both.json_at("returns.1.changes") == `{"KS":13.00,"OK":-9.50}`
+    expect both.json_at("returns.1.due") == "3.50"
+
+    one = send(adding([late_receipt()]))
+    expect one.int_at("returns.size") == 1 and one.int_at("returns.0.number") == 2
+    expect listed("2026-Q2") == 2 and listed("2026-Q3") == 1
+  })
+}
+
+test "a later quarter's missing rate stops an amendment, until that quarter has one" {
+  with_closed_log(() => {
+    submit(july_fill())
+    expect close("2026-Q3").status() == 200
+    before = saved_rows()
+    refused = send(kansas_trip())
+    expect refused.text_at("code") == "missing_rate"
+      and refused.text_at("error").contains("2026-Q3")
+    expect saved_rows() == before
+
+    expect send(`"rates":{"KS":0.26}`, "2026-Q3").status() == 201
+    both = send(kansas_trip())
+    expect both.int_at("returns.1.number") == 2 and both.json_at("returns.1.due") == "3.50"
+  })
+}
+
+fn accepting(quarter: Str, miles: Str) -> Text {
+  ",\"accept_unexplained_miles\":\{\"{quarter}\":{miles}}"
+}
+
+test "each amendment has to accept the missing legs' miles afresh" {
+  with_closed_log(() => {
+    for accepted in ["", accepting("2026-Q2", "899.9"), accepting("2026-Q3", "900.0")] {
+      refused = send(`"void":[2]` + accepted)
+      expect refused.text_at("code") == "missing_legs"
+      expect refused.text_at("error") == "2026-Q2: missing legs leave 900.0 miles unexplained"
+    }
+
+    filed = send(`"void":[2]` + accepting("2026-Q2", "900.0"))
+    expect filed.json_at("returns.0.changes") == `{"OK":-19.00,"TX":-10.00}`
+    expect send(new_rate).text_at("code") == "missing_legs"
+    expect send(new_rate + accepting("2026-Q2", "900.0")).status() == 201
+  })
+}
+
+test "a filed odometer typo is replaced, and no longer blocks the truck's true readings" {
+  with_open_log(() => {
+    submit(reading("checkpoint", "2026-05-05T13:00:00Z", "1001900", "OK"))
+    expect clerk().post("/quarters/2026-Q2/close?accept_unexplained_miles=1000000.0", "").status()
+      == 200
+    (ann, next) = (add_driver("ann"), reading("checkpoint", "2026-07-02T08:00:00Z", "2500", "OK"))
+    expect ann.post(log, next).text_at("code") == "odometer_backward"
+
+    filed =
+      send(`"void":[4],` + adding([reading("checkpoint", "2026-05-05T13:00:00Z", "1950", "OK")]))
+    expect filed.json_at("returns.0.report.regions.0.miles") == "650.0"
+    expect filed.json_at("returns.0.report.unexplained_miles") == "0.0"
+    expect filed.json_at("returns.0.due") == "0.00"
+    expect ann.post(log, next).status() == 201
   })
 }

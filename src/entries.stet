@@ -8,7 +8,7 @@ import server/http { Created, MaybeStaff, Staff }
 import server/owned
 import server/row_ids { Id }
 import server/verbs { Verbs }
-import ./access { Login, Trucks, Writer }
+import ./access { Clerk, Entries, Login, Trucks, Writer }
 import ./books
 import ./logbook { Entry, Kind }
 import ./quarter { Quarter }
@@ -48,16 +48,40 @@ fn NewEntry.validate(self, now: Moment) {
   error.check(@to_region != some(@region), "a border is between two different regions")
 }
 
-// A crossing between regions with no border is still recorded, so that the report can show it.
 fn add_entry(writer: Writer, edit tx: Tx, truck_id: Int, new: NewEntry) -> Created<Entry> {
+  check_entry(edit tx, truck_id, new)
+  books.hold_open(edit tx, new.at)
+  Created(insert(edit tx, access.entries_to_edit(writer), writer.account_id(), truck_id, new))
+}
+
+pub data LateEntry { truck_id: Int, entry: format.Flat<NewEntry> }
+pub LateEntry is Json
+
+// Adds an entry to the quarter that's being amended.
+pub fn add_late(clerk: Clerk, edit tx: Tx, amended: Quarter, late: LateEntry) -> Entry {
+  new = late.entry.value
+  check_entry(edit tx, late.truck_id, new)
+  check_dated_in(amended, new.at)
+  insert(edit tx, access.entries_to_amend(clerk), clerk.account_id(), late.truck_id, new)
+}
+
+fn check_dated_in(amended: Quarter, at: Moment) {
+  error.check(amended.start() <= at < amended.end(), "the entry is dated outside the quarter")
+}
+
+// A crossing between regions with no border is still recorded, so that the report can show it.
+fn check_entry(edit tx: Tx, truck_id: Int, new: NewEntry) {
   _ = error.found(tx.find<Truck>(access.trucks(), truck_id))
   new.validate(Clock.now())
   error.check(regions.exists(edit tx, new.region), "region is unknown", code: "unknown_region")
   if new.to_region is some(code) {
     error.check(regions.exists(edit tx, code), "to_region is unknown", code: "unknown_region")
   }
+}
 
-  books.hold_open(edit tx, new.at)
+type Log = sql.Writable<Entries, sql.Everyone>
+
+fn insert(edit tx: Tx, log: Log, account_id: Int, truck_id: Int, new: NewEntry) -> Entry {
   if not access.keeps_odometer_rising(edit tx, truck_id, new.at, new.odometer) {
     fail error.conflict("the truck's odometer would run backward", code: "odometer_backward")
   }
@@ -68,26 +92,38 @@ fn add_entry(writer: Writer, edit tx: Tx, truck_id: Int, new: NewEntry) -> Creat
   }
 
   added = tx.execute_one<Entry>("""
-    insert into {access.entries_to_edit(writer)}
-      (truck_id, submitted_by, kind, at, odometer, region, to_region, gallons)
-    values ({truck_id}, {writer.account_id()}, {new.kind}, {new.at}, {new.odometer},
+    insert into {log} (truck_id, submitted_by, kind, at, odometer, region, to_region, gallons)
+    values ({truck_id}, {account_id}, {new.kind}, {new.at}, {new.odometer},
       {new.region}, {new.to_region}, {new.gallons})
     on conflict do nothing returning *
     """)
-  Created(added else fail duplicate())
+  added else fail duplicate()
 }
 
 fn duplicate() -> error.Error {
   error.conflict("that is already in the log", code: "duplicate")
 }
 
-// A voided entry counts for nothing, but is kept for an audit.
 fn void_entry(writer: Writer, edit tx: Tx, id: Int) {
   entry = error.found(tx.find<Entry>(access.entries_to_edit(writer), id))
   books.hold_open(edit tx, entry.at)
+  mark_voided(edit tx, access.entries_to_edit(writer), writer.account_id(), id)
+}
+
+// Voids an entry in the quarter that's being amended.
+pub fn void_late(clerk: Clerk, edit tx: Tx, amended: Quarter, id: Int) {
+  listed = error.found(tx.find<Listed>(access.entries_to_amend(clerk), id))
+  check_dated_in(amended, listed.entry.value.at)
+
+  // The update's own 404 would only come with a later statement, and be blamed on that.
+  if listed.voided_at is not none { fail error.not_found("the entry is already voided") }
+  mark_voided(edit tx, access.entries_to_amend(clerk), clerk.account_id(), id)
+}
+
+// A voided entry counts for nothing, but is kept for an audit.
+fn mark_voided(edit tx: Tx, log: Log, account_id: Int, id: Int) {
   tx.must_change("""
-    update {access.entries_to_edit(writer)}
-    set voided_at = now(), voided_by = {writer.account_id()}
+    update {log} set voided_at = now(), voided_by = {account_id}
     where id = {id} and voided_at is null
     """)
 }
