@@ -27,18 +27,19 @@ test "a clerk who's being shut out can't get a new token" {
   })
 }
 
-table Write    | method: Str | path: Str                    | body: Str {
-  add_account  | "POST"      | "/accounts"                  | `{"name":"di","role":"clerk"}`
-  take_account | "POST"      | "/accounts/3/token"          | `{      }`
-  put_region   | "PUT"       | "/regions/NM"                | `{"name":"New Mexico"}`
-  add_border   | "PUT"       | "/borders/TX/KS"             | `{      }`
-  drop_border  | "DELETE"    | "/borders/TX/OK"             | `{      }`
-  add_truck    | "POST"      | "/trucks"                    | `{"unit":"T2","tank_gallons":9}`
-  change_truck | "PATCH"     | "/trucks/1"                  | `{"tank_gallons":9}`
-  add_entry    | "POST"      | "/trucks/1/entries"          | `{"kind":"trip_end","at":"2026-10-02T00:00:00Z","odometer":9,"region":"TX"}`
-  void_entry   | "DELETE"    | "/entries/1"                 | `{      }`
-  put_rate     | "PUT"       | "/quarters/2026-Q4/rates/TX" | `{"per_gallon":0}`
-  close        | "POST"      | "/quarters/2026-Q4/close"    | `{      }`
+table Write    | method: Str | path: Str                      | body: Str {
+  add_account  | "POST"      | "/accounts"                    | `{"name":"di","role":"clerk"}`
+  take_account | "POST"      | "/accounts/3/token"            | `{      }`
+  put_region   | "PUT"       | "/regions/NM"                  | `{"name":"New Mexico"}`
+  add_border   | "PUT"       | "/borders/TX/KS"               | `{      }`
+  drop_border  | "DELETE"    | "/borders/TX/OK"               | `{      }`
+  add_truck    | "POST"      | "/trucks"                      | `{"unit":"T2","tank_gallons":9}`
+  change_truck | "PATCH"     | "/trucks/1"                    | `{"tank_gallons":9}`
+  add_entry    | "POST"      | "/trucks/1/entries"            | `{"kind":"trip_end","at":"2026-10-02T00:00:00Z","odometer":9,"region":"TX"}`
+  void_entry   | "DELETE"    | "/entries/1"                   | `{      }`
+  put_rate     | "PUT"       | "/quarters/2026-Q4/rates/TX"   | `{"per_gallon":0}`
+  close        | "POST"      | "/quarters/2026-Q4/close"      | `{      }`
+  amend        | "POST"      | "/quarters/2026-Q3/amendments" | `{"reason":"a typo","rates":{"TX":0}}`
 }
 
 test "no write is saved once its token has been replaced" {
@@ -49,6 +50,7 @@ test "no write is saved once its token has been replaced" {
     expect cy.post(scenes.add_truck("T1"), reading("trip_start", "2026-10-01T00:00:00Z", "0", "TX"))
         .status()
       == 201
+    expect cy.post("/quarters/2026-Q3/close", "").status() == 200
     expect while_shut_out(cy, write.method, write.path, write.body).status() == 401
 
     // It would have been saved otherwise.

@@ -175,7 +175,7 @@ test "an amended return reads as it was filed, whatever changes later" {
 }
 
 fn adding(bodies: [Text], truck_id: Int = 1) -> Text {
-  "\"add\":[{bodies.map(body => "\{\"truck_id\":{truck_id},{body[1..]}").join(",")}]"
+  "\"add\":[{bodies.map(body => scenes.for_truck(truck_id, body)).join(",")}]"
 }
 
 fn late_receipt() -> Text {
@@ -301,5 +301,105 @@ test "a filed odometer typo is replaced, and no longer blocks the truck's true r
     expect filed.json_at("returns.0.report.unexplained_miles") == "0.0"
     expect filed.json_at("returns.0.due") == "0.00"
     expect ann.post(log, next).status() == 201
+  })
+}
+
+fn expect_refused(fields: Str, status: Int, starts: Str, code: Str? = none) {
+  before = saved_rows()
+  refused = send(fields)
+  expect refused.status() == status and refused.text_at("error").starts_with(starts)
+  if code is some(expected) { expect refused.text_at("code") == expected }
+  expect saved_rows() == before
+}
+
+test "an addition is refused as in an open quarter, by its place, and undoes those before it" {
+  with_closed_log(() => {
+    at = "2026-05-04T11:00:00Z"
+    for (body, status, code) in [
+      (reading("checkpoint", at, "1050", "TX"), 409, "odometer_backward"),
+      (late_receipt(), 409, "duplicate"),
+      (late_receipt().replace("partial_fill", "reefer_fill"), 409, "duplicate"),
+      (crossing("2026-05-04T14:00:00Z", "1300", "TX", "OK"), 409, "duplicate"),
+      (reading("checkpoint", at, "1150", "ZZ"), 400, "unknown_region"),
+    ] {
+      expect_refused(adding([late_receipt(), body]), status, "add[1]: ", code)
+    }
+
+    for body in [
+      reading("checkpoint", "2026-07-01T00:00:00Z", "2000", "OK"),
+      reading("checkpoint", "2026-03-31T23:59:59.999999Z", "900", "TX"),
+      reading("full_fill", at, "1150", "TX"),
+      reading("checkpoint", at, "-1", "TX"),
+      reading("checkpoint", at, "1150", "TX", `,"submitted_by":2`),
+    ] {
+      expect_refused(adding([late_receipt(), body]), 400, "add[1]")
+    }
+
+    expect_refused(adding([late_receipt()], truck_id: 9), 404, "add[0]: ")
+    jump = adding([reading("checkpoint", at, "1150", "KS")])
+    expect_refused("{jump},{new_rate}", 409, "2026-Q2: ", "region_jump")
+
+    edges = adding([
+      reading("checkpoint", "2026-04-01T00:00:00Z", "900", "TX"),
+      reading("checkpoint", "2026-06-30T23:59:59.999999Z", "2000", "OK"),
+    ])
+    expect send(edges).status() == 201
+  })
+}
+
+test "only a live entry of the quarter is voided" {
+  with_closed_log(() => {
+    submit(july_fill())
+    expect_refused(`"void":[3,4]`, 400, "void[1]: ")
+    expect_refused(`"void":[3,99]`, 404, "void[1]: ")
+    expect_refused(`"void":[3,3],` + adding([late_receipt()]), 404, "void[1]: ")
+
+    expect close("2026-Q3").status() == 200
+    expect_refused(`"void":[4]`, 400, "void[0]: ")
+    expect send(`"void":[3]`, "2026-Q3").status() == 400
+  })
+}
+
+test "an amendment has at most 200 corrections, of all kinds together" {
+  with_closed_log(() => {
+    readings =
+      List.filled_by(198, i => reading("checkpoint", "2026-06-01T00:00:00Z", "{2000 + i}", "OK"))
+    fields = `"void":[1],` + adding(readings)
+    expect_refused(fields + `,"rates":{"OK":0.29,"TX":0.3}`, 400, "an amendment needs 1 to 200")
+    expect_refused(`"void":[],"add":[],"rates":{}`, 400, "an amendment needs 1 to 200")
+    expect send("{fields},{new_rate}").int_at("returns.0.corrections.add.size") == 198
+  })
+}
+
+test "the earliest quarter's refusal comes first, and each quarter's miles are accepted apart" {
+  with_closed_log(() => {
+    submit(july_fill())
+    expect close("2026-Q3").status() == 200
+
+    // Q2 loses a crossing. Q3 then burns fuel in Kansas, and comes back with no reading.
+    fields = `"void":[2],` + adding([
+      crossing("2026-06-29T08:00:00Z", "2000", "OK", "KS"),
+      reading("checkpoint", "2026-06-30T08:00:00Z", "2300", "KS"),
+    ])
+    expect_refused(fields, 409, "2026-Q2: ", "missing_legs")
+    expect_refused(fields + accepting("2026-Q2", "900"), 409, "2026-Q3: ", "missing_rate")
+    expect send(`"rates":{"KS":0.26}`, "2026-Q3").status() == 201
+    expect_refused(fields + accepting("2026-Q2", "900"), 409, "2026-Q3: ", "missing_legs")
+    both = send(fields + `,"accept_unexplained_miles":{"2026-Q2":900,"2026-Q3":200}`)
+    expect both.json_at("returns.1.report.unexplained_miles") == "200.0"
+  })
+}
+
+test "a correction reaches past an unchanged quarter and an open one" {
+  with_closed_log(() => {
+    submit(fill("full_fill", "2026-10-02T08:00:00Z", "2500", "OK", "100"))
+    expect set_rate("2026-Q4", "KS", "0.26").status() == 204
+    expect set_rate("2026-Q4", "OK", "0.19").status() == 204
+    expect close("2026-Q4").status() == 200
+    if each(false, true) { expect close("2026-Q3").status() == 200 }
+
+    both = send(kansas_trip())
+    expect both.int_at("returns.size") == 2 and both.text_at("returns.1.quarter") == "2026-Q4"
+    expect both.json_at("returns.1.due") == "3.50" and listed("2026-Q3") == 0
   })
 }

@@ -24,25 +24,37 @@ fn with_fleet(scene: fn()) {
   })
 }
 
-fn set_up_driver(name: Str) -> Customer {
-  (driver, log) = (add_driver(name), "/trucks/1/entries")
-  minute = access_test.names.find(name) else panic("it's one of the names")
-  at = "2027-01-05T08:{minute.zero_pad(2)}:00Z"
-  for body in [
+fn entries_at(at: Str) -> List<Text> {
+  [
     reading("trip_start", at, "100", "TX"),
     fill("partial_fill", at, "100", "TX", "5"),
     fill("full_fill", at, "100", "TX", "6"),
     fill("reefer_fill", at, "100", "TX", "7"),
     crossing(at, "100", "TX", "OK"),
-  ] {
-    expect driver.post(log, body).status() == 201
-  }
+  ]
+}
+
+// Sends each kind of correction, since the test can't find a working amendment by itself.
+fn amend(name: Str, minute: Int) {
+  expect clerk().post("/quarters/2026-Q4/close", "").status() == 200
+  at = "2026-12-01T08:{minute.zero_pad(2)}:00Z"
+  bodies = entries_at(at) + ["checkpoint", "trip_end"].map(kind => reading(kind, at, "100", "OK"))
+  late = bodies.map(body => scenes.for_truck(1, body))
+  rest = `"rates":{"TX":0.2,"OK":0.19},"accept_unexplained_miles":{"2026-Q4":0,"2027-Q1":0}`
+  (path, start) = ("/quarters/2026-Q4/amendments", "\{\"reason\":\"{name}\",{rest}")
+  filed = clerk().post(path, "{start},\"add\":[{late.join(",")}]}")
+  ids = [0, 1].map(i => filed.json_at("returns.0.corrections.add.{i}.id"))
+  expect clerk().post(path, "{start},\"void\":[{ids.join(",")}]}").status() == 201
+}
+
+fn set_up_driver(name: Str) -> Customer {
+  (driver, log) = (add_driver(name), "/trucks/1/entries")
+  minute = access_test.names.find(name) else panic("it's one of the names")
+  at = "2027-01-05T08:{minute.zero_pad(2)}:00Z"
+  for body in entries_at(at) { expect driver.post(log, body).status() == 201 }
 
   expect clerk().put("/quarters/2027-Q1/rates/TX", `{"per_gallon":0.2}`).status() == 204
-  expect clerk().post("/quarters/2026-Q4/close", "").status() == 200
-  fields = `"rates":{"TX":0.2,"OK":0.19},"accept_unexplained_miles":{"2026-Q4":0,"2027-Q1":0}`
-  amendment = "\{\"reason\":\"{name}\",{fields}}"
-  expect clerk().post("/quarters/2026-Q4/amendments", amendment).status() == 201
+  amend(name, minute)
   _ = driver.get("{log}?after={driver.get("{log}?limit=1").text_at("next")}")
   Customer {
     people: [driver],

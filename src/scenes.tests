@@ -60,3 +60,6 @@ pub fn crossing(at: Str, odometer: Str, from: Str, to: Str) -> Text {
 pub fn fill(kind: Str, at: Str, odometer: Str, region: Str, gallons: Str) -> Text {
   reading(kind, at, odometer, region, ",\"gallons\":{gallons}")
 }
+
+// An amendment's entry also names its truck.
+pub fn for_truck(id: Int, body: Str) -> Text { "\{\"truck_id\":{id},{body[1..]}" }
