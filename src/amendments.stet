@@ -63,7 +63,16 @@ Return is Json
 
 data Outcome is Json { returns: List<RawJson> }
 
-fn amend(clerk: Clerk, edit tx: Tx, quarter: Quarter, new: NewAmendment) -> http.Response {
+data Mode is http.Query { preview: Bool = false }
+
+// A preview makes the same corrections, so that it gets the same answers, and then undoes them.
+fn amend(
+  clerk: Clerk,
+  edit tx: Tx,
+  quarter: Quarter,
+  mode: Mode,
+  new: NewAmendment,
+) -> http.Response {
   error.check(
     1 <= new.corrections.value.count() <= max_corrections,
     "an amendment needs 1 to {max_corrections} corrections",
@@ -86,7 +95,7 @@ fn amend(clerk: Clerk, edit tx: Tx, quarter: Quarter, new: NewAmendment) -> http
     final = filing.draft(clerk.staff, edit tx, each)
     next = figures.of(final)
     if each != quarter and not figures.differ(previous, next) { continue }
-    if filing.refusal(final, new.accepted(each)) is some(found) {
+    if not mode.preview and filing.refusal(final, new.accepted(each)) is some(found) {
       fail error.conflict("{each.year}-Q{each.number}: {found.reason}", code: found.code)
     }
 
@@ -102,7 +111,15 @@ fn amend(clerk: Clerk, edit tx: Tx, quarter: Quarter, new: NewAmendment) -> http
       due: changes.map(amounts => amounts.values().sum()),
     }
 
-    returns.push(file(clerk, edit tx, id, Return { heading: format.Flat(heading), report: final }))
+    amended = Return { heading: format.Flat(heading), report: final }
+    returns.push(
+      if mode.preview { json.encode_raw(amended) } else { file(clerk, edit tx, id, amended) }
+    )
+  }
+
+  if mode.preview {
+    tx.rollback()
+    return http.json(200, json.encode(Outcome { returns }))
   }
 
   // A return is never deleted, so a retry can always be shown it.

@@ -403,3 +403,61 @@ test "a correction reaches past an unchanged quarter and an open one" {
     expect both.json_at("returns.1.due") == "3.50" and listed("2026-Q3") == 0
   })
 }
+
+fn preview(fields: Str) -> Reply {
+  before = saved_rows()
+  reply = clerk().post("/quarters/2026-Q2/amendments?preview=true", with_reason(fields))
+  expect saved_rows() == before
+  reply
+}
+
+test "a preview shows what would be filed, and saves nothing" {
+  with_closed_log(() => {
+    shown = preview(adding([late_receipt()]))
+    expect shown.status() == 200 and shown.int_at("returns.size") == 1
+    expect shown.json_at("returns.0.changes") == `{"OK":3.80,"TX":-4.00}`
+    expect shown.json_at("returns.0.due") == "-0.20"
+    expect clerk().get(log).int_at("items.size") == 3 and listed("2026-Q2") == 0
+
+    filed = send(adding([late_receipt()]))
+    for field in ["number", "changes", "due", "report"] {
+      expect filed.json_at("returns.0.{field}") == shown.json_at("returns.0.{field}")
+    }
+
+    expect preview(adding([late_receipt()])).text_at("code") == "duplicate"
+    expect preview(new_rate).int_at("returns.0.number") == 2
+  })
+}
+
+test "a preview shows the jumps, missing legs and missing rates that would stop an amendment" {
+  with_closed_log(() => {
+    submit(july_fill())
+    expect close("2026-Q3").status() == 200
+    unpriced = preview(kansas_trip())
+    expect unpriced.int_at("returns.size") == 2 and unpriced.json_at("returns.0.due") == "0.00"
+    expect unpriced.json_at("returns.1.report.missing_rates") == `["KS"]`
+    expect unpriced.json_at("returns.1.changes") == "null"
+    expect unpriced.json_at("returns.1.due") == "null"
+
+    jump = preview(adding([reading("checkpoint", "2026-05-04T11:00:00Z", "1150", "KS")]))
+    expect jump.int_at("returns.0.report.jumps.size") == 2
+    expect preview(`"void":[2]`).json_at("returns.0.report.unexplained_miles") == "900.0"
+  })
+}
+
+test "a preview that's misspelled or has a key files nothing, and leaves the key free" {
+  with_closed_log(() => {
+    (sender, path) = (clerk().with_header("idempotency-key", "k"), "/quarters/2026-Q2/amendments")
+    for query in ["preview", "preview=", "preview=ture"] {
+      expect sender.post("{path}?{query}", with_reason(new_rate)).status() == 400
+    }
+
+    for _ in 0..2 {
+      expect sender.post("{path}?preview=true", with_reason(new_rate)).status() == 200
+    }
+
+    expect sender.post("{path}?preview=false", with_reason(new_rate)).int_at("returns.0.number")
+      == 1
+    expect listed("2026-Q2") == 1
+  })
+}
