@@ -1,6 +1,9 @@
 import keys { KeyChecks }
+import tasks
 import server/scenarios { Reply, kill, start }
 import server/test_db
+import ./database
+import ./main
 import ./scenes { add_driver, add_map, add_truck, clerk, crossing, fill, reading, with_server }
 
 with scenarios
@@ -459,5 +462,100 @@ test "a preview that's misspelled or has a key files nothing, and leaves the key
     expect sender.post("{path}?preview=false", with_reason(new_rate)).int_at("returns.0.number")
       == 1
     expect listed("2026-Q2") == 1
+  })
+}
+
+test "two amendments at once are numbered in turn, and the second builds on the first" {
+  with_closed_log(() => {
+    both = [adding([late_receipt()]), Text(new_rate)]
+    replies = simulate(only: [], () => tasks.map_index(2, i => send(both[i])))
+    expect replies.map(reply => reply.int_at("returns.0.number")).sorted() == [1, 2]
+    expect replies.sum(reply => Usd.read(reply.json_at("returns.0.due")) else panic("it's priced"))
+      == -3.2
+    expect clerk().get("/quarters/2026-Q2/amendments/2").json_at("report.refundable") == "22.70"
+  })
+}
+
+test "a close that races an amendment either has its corrections or is amended" {
+  with_closed_log(() => {
+    submit(july_fill())
+    expect set_rate("2026-Q3", "KS", "0.26").status() == 204
+    replies = simulate(only: [], () => {
+      tasks.map_index(2, i => if i == 0 { send(kansas_trip()) } else { close("2026-Q3") })
+    })
+
+    if replies[0].int_at("returns.size") == 1 {
+      expect replies[1].json_at("owed") == "13.00"
+    } else {
+      expect replies[1].json_at("owed") == "0.00" and replies[0].json_at("returns.1.due") == "3.50"
+    }
+  })
+}
+
+test "of an amendment and a driver's entry that contradict each other, only one is kept" {
+  with_closed_log(() => {
+    ann = add_driver("ann")
+    late = adding([reading("checkpoint", "2026-06-30T08:00:00Z", "2300", "OK")])
+    next = reading("checkpoint", "2026-07-02T08:00:00Z", "2200", "OK")
+    replies = simulate(only: [], () => {
+      tasks.map_index(2, i => if i == 0 { send(late) } else { ann.post(log, next) })
+    })
+
+    loser = if listed("2026-Q2") == 1 { 1 } else { 0 }
+    expect replies[loser].text_at("code") == "odometer_backward"
+    expect replies[1 - loser].status() == 201
+  })
+}
+
+test "a driver can't write to a closed quarter while it's being amended" {
+  with_closed_log(() => {
+    (ann, may) = (add_driver("ann"), reading("checkpoint", "2026-05-06T08:00:00Z", "2000", "OK"))
+    statuses = simulate(only: [], () => {
+      tasks.map_index(2, i => if i == 0 {
+        send(new_rate).status()
+      } else {
+        ann.post(log, may).status()
+      })
+    })
+
+    expect statuses == [201, 409]
+  })
+}
+
+test "whatever fails, the corrections and both quarters' returns are saved together or not at all" {
+  with_closed_log(() => {
+    submit(july_fill())
+    expect set_rate("2026-Q3", "KS", "0.26").status() == 204
+    expect close("2026-Q3").status() == 200
+    _ = simulate(() => send(kansas_trip()))
+    counts =
+      test_db.rows("select count(*) from entry union all select count(*) from amended_return")
+    expect counts.map(row => row[0] else "").join(" ") is "4 0" | "6 2"
+  })
+}
+
+// The report is as the last build wrote it.
+test "a quarter that was closed before there were amendments can be amended" {
+  old_rows: Sql = """
+    insert into region values ('TX', 'Texas');
+    insert into truck (unit, tank_gallons, reefer_tank_gallons, worst_mpg) values ('T1', 200, 0, 3);
+    insert into rate values ('2026-Q2', 'TX', 0.2);
+    insert into entry (truck_id, submitted_by, kind, at, odometer, region, gallons)
+    values (1, 1, 'full_fill', '2026-05-04 08:00Z', 1000, 'TX', 100);
+    insert into closed_quarter values ('2026-Q2', '2026-07-01Z', 1,
+      '\{"status":"closed","closed_at":"2027-01-08T08:20:50.386973Z","quarter":"2026-Q2",'
+      '"owed":0.00,"refundable":20.00,"regions":[\{"region":"TX","miles":0.0,"burned_gallons":0.000,'
+      '"bought_gallons":100.000,"reefer_gallons":0.000,"rate":0.2000,"owed":0.00,"refundable":20.00}],'
+      '"unexplained_miles":0.0,"unexplained_gallons":0.000,"unmeasured_miles":0.0,"missing_rates":[],'
+      '"jumps":[],"missing_legs":[],"implausible_purchases":[],"trucks":[\{"truck_id":1,"unit":"T1",'
+      '"start_odometer":1000.0,"end_odometer":1000.0,"miles":\{"regions":\{},"unexplained":0.0},'
+      '"unmeasured_miles":0.0,"mpg":null,"consumed_gallons":0.000,'
+      '"burned_gallons":\{"regions":\{},"unexplained":0.000},"bought_gallons":\{"TX":100.000},'
+      '"reefer_gallons":\{}}]}')
+    """
+  test_db.run(main.main, database.Migrations.steps[..18], inserts: [old_rows], () => {
+    expect send(`"rates":{"TX":0.25}`).json_at("returns.0.changes") == `{"TX":-5.00}`
+    expect send(`"void":[1]`).json_at("returns.0.changes") == `{"TX":25.00}`
+    expect clerk().get("/quarters/2026-Q2").json_at("refundable") == "20.00"
   })
 }
