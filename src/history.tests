@@ -12,7 +12,7 @@ import ./regions { Code }
 import ./report { Report }
 import ./samples
 import ./scenes { add_map, clerk, with_server }
-import ./units { Gallons, Miles, TaxRate }
+import ./units { Gallons, Miles, TaxRate, Usd }
 
 with scenarios
 with Keys, KeyChecks = scenes.fake_keys()
@@ -26,6 +26,10 @@ table When    | text: Str                     | miles: Int {
   end_of_q3   | "2026-09-30T23:59:59.999999Z" | 800
   start_of_q4 | "2026-10-01T00:00:00Z"        | 1000
   in_autumn   | "2026-11-01T00:00:00Z"        | 1200
+}
+
+fn When.moment(self) -> Moment {
+  time.parse(@text) else panic("the table has only valid times")
 }
 
 table Place | code: Str | next: Str {
@@ -46,6 +50,10 @@ type Number = Int where 2 <= it <= 4
 type Pick = Int where 0 <= it < 8
 data Reading { kind: Kind, when: When, further: Further, place: Place, is_large: Bool }
 
+type Picks = List<Pick> where it.size <= 2
+type Readings = List<Reading> where it.size <= 3
+data Amendment { number: Number, voids: Picks, adds: Readings, rate: (Place, Pick)? }
+
 type Action =
   | submit(Reading)
   | fill_up(When, Further, Place)
@@ -53,13 +61,15 @@ type Action =
   | void(Pick)
   | set_rates(Number, Pick)
   | close(Number)
+  | amend(Amendment)
 
 type Actions = List<Action> where it.size <= 24
 
 data Model {
   log: List<Entry> = [],  // In order of arrival, without those that were voided.
-  rates: Map<Int, TaxRate> = Map(),
+  rates: Map<Int, Map<Code, TaxRate>> = Map(),
   closed: Map<Int, Report> = Map(),
+  amended: Map<Int, List<Report>> = Map(),
 }
 
 fn in_2026(number: Int) -> Quarter { Quarter { year: 2026, number } }
@@ -89,21 +99,20 @@ fn Model.in_reading_order(self) -> List<Entry> {
 }
 
 fn Model.report(self, number: Int) -> Report {
-  if @closed.get(number) is some(filed) { return filed }
-  log = logbook.follow_trips(@in_reading_order())
-  var rates = Map<Code, TaxRate>()
-  if @rates.get(number) is some(rate) {
-    for place in Place.all { rates[Text(place.code)] = rate }
-  }
-
-  review = report.review(samples.truck(), log, samples.borders(), in_2026(number))
-  report.build(in_2026(number), [review], rates)
+  if @closed.get(number) is some(filed) { filed } else { @draft(number) }
 }
 
-fn Model.submit(edit self, reading: Reading) {
+fn Model.draft(self, number: Int) -> Report {
+  log = logbook.follow_trips(@in_reading_order())
+  review = report.review(samples.truck(), log, samples.borders(), in_2026(number))
+  report.build(in_2026(number), [review], @rates.get(number) else Map())
+}
+
+// Returns the entry, and the body that sends it.
+fn entry_of(reading: Reading) -> (Entry, Text) {
   miles = Miles(reading.when.miles + reading.further.miles)
   var new = samples.seen(reading.kind, miles, Text(reading.place.code))
-  new.at = time.parse(reading.when.text) else panic("the table has only valid times")
+  new.at = reading.when.moment()
   var more = ""
   if reading.kind.is_purchase {
     gallons: Gallons = if reading.is_large { 120 } else { 30 }
@@ -115,7 +124,10 @@ fn Model.submit(edit self, reading: Reading) {
   }
 
   body = scenes.reading(new.kind.name, reading.when.text, "{miles}", new.region, more)
-  reply = clerk().post("/trucks/1/entries", body)
+  (new, body)
+}
+
+fn Model.clash(self, new: Entry) -> Text? {
   runs_backward = @log.any(other => {
     (other.at < new.at and other.odometer > new.odometer)
       or (other.at > new.at and other.odometer < new.odometer)
@@ -127,12 +139,16 @@ fn Model.submit(edit self, reading: Reading) {
       and (other.kind == new.kind or new.kind.is_purchase)
   })
 
+  if runs_backward { "odometer_backward" } else if is_repeat { "duplicate" } else { none }
+}
+
+fn Model.submit(edit self, reading: Reading) {
+  (new, body) = entry_of(reading)
+  reply = clerk().post("/trucks/1/entries", body)
   if @is_frozen(new.at) {
     expect reply.text_at("code") == "quarter_closed"
-  } else if runs_backward {
-    expect reply.text_at("code") == "odometer_backward"
-  } else if is_repeat {
-    expect reply.text_at("code") == "duplicate"
+  } else if @clash(new) is some(code) {
+    expect reply.text_at("code") == code
   } else {
     expect reply.status() == 201
     @log.push(Entry { ..new, id: Id<Entries>(reply.int_at("id")) })
@@ -154,7 +170,9 @@ fn Model.set_rates(edit self, number: Int, rate: TaxRate) {
     expect reply.status() == if is_frozen { 409 } else { 204 }
   }
 
-  if not is_frozen { @rates[number] = rate }
+  if not is_frozen {
+    @rates[number] = Map.of(Place.all, place => (Code(place.code), rate))
+  }
 }
 
 fn Model.close(edit self, number: Int) {
@@ -176,6 +194,125 @@ fn Model.close(edit self, number: Int) {
   } else {
     expect reply.text_at("status") == "closed"
     @closed[number] = draft
+  }
+}
+
+fn Model.latest(self, number: Int) -> Report {
+  (@amended.get(number) else []).last() else @report(number)
+}
+
+// The figures that aren't zero, of those that get a later quarter an amended return.
+fn compared(found: Report) -> Map<Text, Int?> {
+  var all = Map<Text, Int?>()
+  all["miles"] = found.unexplained_miles.units
+  all["gallons"] = found.unexplained_gallons.units
+  for line in found.regions {
+    all["{line.region} miles"] = line.miles.units
+    all["{line.region} burned"] = line.burned_gallons.units
+    all["{line.region} bought"] = line.bought_gallons.units
+    all["{line.region} reefer"] = line.reefer_gallons.units
+    all["{line.region} owed"] = line.owed?.units
+    all["{line.region} refundable"] = line.refundable?.units
+  }
+
+  all.retain((_, units) => units != some(0))
+  all
+}
+
+fn is_in(number: Int, at: Moment) -> Bool { in_2026(number).start() <= at < in_2026(number).end() }
+
+// Makes the corrections, and returns the fields that send them and the status of any refusal.
+fn Model.correct(edit self, wanted: Amendment) -> (Text, Int?) {
+  var refusals = List<Int>(), ids = List<Text>(), bodies = List<Text>(), rate = ""
+  if wanted.voids.size + wanted.adds.size == 0 and wanted.rate is none { refusals.push(400) }
+  if not @closed.has(wanted.number) { refusals.push(409) }
+
+  own = @log.filter(entry => is_in(wanted.number, entry.at))
+  for pick in wanted.voids {
+    id = own.get(pick % max(own.size, 1))?.id else Id<Entries>(9999)
+    if not @log.any(entry => entry.id == id) { refusals.push(404) }
+    @log.retain(entry => entry.id != id)
+    ids.push("{id}")
+  }
+
+  for reading in wanted.adds {
+    (new, body) = entry_of(reading)
+    if not is_in(wanted.number, new.at) { refusals.push(400) }
+    if @clash(new) is not none { refusals.push(409) }
+    @log.push(new)
+    bodies.push(scenes.for_truck(1, body))
+  }
+
+  if wanted.rate is some((place, pick)) {
+    per_gallon = TaxRate.units(pick * 1001)
+    @rates.get_or_insert(wanted.number, Map())[Code(place.code)] = per_gallon
+    rate = "\"{place.code}\":{per_gallon}"
+  }
+
+  fields = "\"void\":[{ids.join(",")}],\"add\":[{bodies.join(",")}],\"rates\":\{{rate}}"
+  (fields, refusals.first())
+}
+
+fn Model.amend(edit self, wanted: Amendment) {
+  var next = copy self
+  (fields, refusal) = next.correct(wanted)
+  path = "/quarters/2026-Q{wanted.number}/amendments"
+  start = "\{\"reason\":\"why\",{fields}"
+  shown = clerk().post("{path}?preview=true", "{start}}")
+  if refusal is some(status) {
+    expect shown.status() == status and clerk().post(path, "{start}}").body == shown.body
+    return
+  }
+
+  reached = [2, 3, 4].filter(number => {
+    is_later = number > wanted.number and @closed.has(number)
+    number == wanted.number
+      or (is_later and compared(next.draft(number)) != compared(@latest(number)))
+  })
+
+  expect shown.int_at("returns.size") == reached.size
+  drafts = reached.map(number => next.draft(number))
+  miles = drafts.map(draft => "\"{draft.quarter}\":{draft.unexplained_miles}").join(",")
+  reply = clerk().post(path, "{start},\"accept_unexplained_miles\":\{{miles}}}")
+  if drafts.first_where(draft => not draft.jumps.is_empty() or draft.owed is none) is some(bad) {
+    expect reply.text_at("code")
+      == if bad.jumps.is_empty() { "missing_rate" } else { "region_jump" }
+    expect reply.text_at("error").contains("{bad.quarter}")
+    return
+  }
+
+  expect reply.int_at("returns.size") == reached.size
+  for at, edit added in next.log[next.log.size - wanted.adds.size..] {
+    added.id = Id<Entries>(reply.int_at("returns.0.corrections.add.{at}.id"))
+  }
+
+  for number in reached {
+    draft = next.draft(number)
+    next.amended.get_or_insert(number, []).push(draft)
+  }
+
+  self = next
+}
+
+fn cents(found: Report, place: Place) -> Int {
+  lines = found.regions.filter(line => line.region == place.code)
+  lines.sum(line => (line.owed else 0).units - (line.refundable else 0).units)
+}
+
+// Each return reads as it was filed, and the original plus the changes so far come to its amounts.
+fn Model.check_returns(self, number: Int) {
+  (path, filed) = ("/quarters/2026-Q{number}/amendments", @amended.get(number) else [])
+  expect clerk().get(path).int_at("items.size") == filed.size
+  var totals = Map.of(Place.all, place => (place, cents(@report(number), place)))
+  for at, expected in filed {
+    reply = clerk().get("{path}/{at + 1}")
+    expect reply.json_at("report") == json.encode(expected)
+    changes = json.decode<Map<Code, Usd>>(reply.json_at("changes"))
+    expect reply.json_at("due") == "{changes.values().sum()}" and not changes.values().has(0)
+    for place in Place.all {
+      totals.get_or_insert(place, 0) += (changes.get(place.code) else 0).units
+      expect totals.get(place) == some(cents(expected, place))
+    }
   }
 }
 
@@ -202,6 +339,7 @@ fn agrees_with_a_list(actions: [Action]) {
         :void(pick) => model.void(pick)
         :set_rates(number, pick) => model.set_rates(number, TaxRate.units(pick * 1001))
         :close(number) => model.close(number)
+        :amend(wanted) => model.amend(wanted)
       }
     }
 
@@ -209,6 +347,10 @@ fn agrees_with_a_list(actions: [Action]) {
       reply = clerk().get("/quarters/2026-Q{number}")
       expect (reply.text_at("status") == "closed") == model.closed.has(number)
       expect figures(reply.body) == figures(json.encode(model.report(number)))
+      model.check_returns(number)
+
+      // No correction was saved without the returns that show it.
+      expect compared(model.draft(number)) == compared(model.latest(number))
     }
   })
 }
@@ -323,4 +465,31 @@ test "a close freezes the quarter's last moment, and the empty quarters before i
     :close(2),
     :close(4),
   ])
+}
+
+type Amendments = List<Amendment> where it.size <= 8
+
+// Few generated histories get as far as amending, so these start with every quarter closed, and
+// date each added entry in the quarter that's amended.
+test "amendments agree with a plain list of entries" (amendments: Amendments, has_rates: Bool) {
+  set_time_limit(5m)
+  var actions: List<Action> = [
+    :fill_up(:in_spring, :level, :oklahoma),
+    :fill_up(:in_spring, :far, :oklahoma),
+    sent(:partial_fill, :in_summer, :level, :oklahoma),
+    :fill_up(:in_summer, :far, :oklahoma),
+    :fill_up(:in_autumn, :near, :oklahoma),
+  ]
+  for number in 2..=4 {
+    if has_rates or number == 2 { actions.push(:set_rates(number, number)) }
+    actions.push(:close(number))
+  }
+
+  for wanted in amendments {
+    moments = When.all.filter(when => is_in(wanted.number, when.moment()))
+    adds = wanted.adds.map(each => Reading { ..each, when: moments[Int(each.when) % moments.size] })
+    actions.push(:amend(Amendment { ..wanted, adds }))
+  }
+
+  agrees_with_a_list(actions)
 }
