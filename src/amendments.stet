@@ -19,7 +19,8 @@ import ./report { Report }
 import ./units { Miles, Usd }
 
 pub fn add_routes(edit router: http.Router<Login>) {
-  router.with(http.Options { cpu: 10s, memory: 1 << 30, time_limit: 5m }, group => {
+  // The reply is one more copy of each report, so this needs more memory than the close did.
+  router.with(http.Options { cpu: 10s, memory: 2 << 30, time_limit: 5m }, group => {
     group.change("POST /quarters/:quarter/amendments", amend)
     group.query("GET /quarters/:quarter/amendments", list_returns)
     group.query("GET /quarters/:quarter/amendments/:number", show_return)
@@ -106,7 +107,7 @@ fn amend(
       reason: new.reason,
       filed_by: clerk.account_id(),
       filed_at: now,
-      corrections: made,
+      corrections: copy made,
       changes,
       due: changes.map(amounts => amounts.values().sum()),
     }

@@ -1,6 +1,6 @@
 #!/usr/bin/env python3
 # Reports on a large fleet's quarter, and closes it on one copy of the server while drivers write
-# to another. Then closes a quarter in which every leg is missing.
+# to another. Then closes a quarter in which every leg is missing, and amends both.
 import json, os, subprocess, threading, time, urllib.error, urllib.request
 
 TOKEN = "a token for the large fleet"
@@ -23,7 +23,7 @@ def expect(status, method, path, body=None):
     started = time.time()
     found, reply = call(method, path, body)
     assert found == status, (method, path, found, reply)
-    if path.startswith("/quarters") and not body:
+    if path.startswith("/quarters") and method != "PUT":
         print(f"{method} {path}: {time.time() - started:.1f} s")
     return reply
 
@@ -82,6 +82,34 @@ def close_with_missing_legs():
     assert len(closed["missing_legs"]) == TRUCKS * ENTRIES_EACH
 
 
+# The largest amendment, sent to one copy of the server while the other sets a rate. Each truck's
+# added crossing makes its first leg of Q2 a known one, so it reaches the largest return too.
+def amend_both():
+    path, count = "/quarters/2025-Q1/amendments", 200
+    crossings = [
+        {"truck_id": truck, "kind": "border", "at": "2025-03-31T23:00:00Z", "odometer": ENTRIES_EACH * 100,
+         "region": "TX", "to_region": "OK"} for truck in range(2, 2 + count)]
+    miles = (TRUCKS * ENTRIES_EACH - count) * 10
+    body = {"reason": "\N{DELIVERY TRUCK}" * 500, "add": crossings, "accept_unexplained_miles": {"2025-Q2": miles}}
+    assert len(expect(200, "POST", f"{path}?preview=true", body)["returns"]) == 2
+
+    others = []
+    rate = {"reason": "a typo", "rates": {"OK": 0.29}}
+    other = threading.Thread(target=lambda: others.append(call("POST", path, rate, PORT + 1)))
+    other.start()
+    first, second = expect(201, "POST", path, body)["returns"]
+    other.join()
+
+    [(status, reply)] = others
+    assert status == 201, reply
+    [priced] = reply["returns"]
+    assert sorted([first["number"], priced["number"]]) == [1, 2] and first["due"] == 0
+    assert priced["due"] == priced["report"]["regions"][0]["burned_gallons"] / 10, priced["changes"]
+    assert len(second["report"]["missing_legs"]) == TRUCKS * ENTRIES_EACH - count
+    assert expect(200, "GET", "/quarters/2025-Q2/amendments/1") == second
+    assert len(expect(200, "GET", "/quarters/2025-Q2/amendments")["items"]) == 1
+
+
 def main():
     for region, rate in [("TX", 0.2), ("OK", 0.19)]:
         expect(204, "PUT", f"/regions/{region}", {"name": region})
@@ -121,6 +149,7 @@ try:
     wait_for(PORT + 1)
     main()
     close_with_missing_legs()
+    amend_both()
 finally:
     for server in servers:
         server.terminate()
