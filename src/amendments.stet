@@ -62,6 +62,17 @@ data Return { heading: format.Flat<Heading>, report: Report }
 Heading is Json { writes_null = true }
 Return is Json
 
+// Whether it has the next number, and what's due takes each region to this report's amount.
+spec fn Heading.follows(self, previous: Filed, final: Report) -> Bool {
+  @number == previous.number + 1
+    and if previous.report.is_priced() {
+      @changes is some(changes)
+        and figures.are_changes(changes, previous.report, figures.of(final))
+        and @due is some(due)
+        and due.units == changes.values().sum(change => change.units)
+    }
+}
+
 data Outcome is Json { returns: List<RawJson> }
 
 data Mode is http.Query { preview: Bool = false }
@@ -74,6 +85,31 @@ fn amend(
   mode: Mode,
   new: NewAmendment,
 ) -> http.Response {
+  // It takes the lock on writes, then corrects the log, and only then works out any return.
+  claim before books.closed_from(_, _) { books.lock_for_closing returned _ }
+  claim before corrections.apply(_, _, corrected, _) {
+    corrected == quarter and books.lock_for_closing returned _ and rework never called
+  }
+
+  claim before rework(_, _, _, amendment, asked, given) {
+    corrections.apply returned _
+      and amendment.corrections.quarter == quarter
+      and asked == mode
+      and identical(given, new)
+  }
+
+  // No correction is kept unless its quarter and each later closed one have been worked out again.
+  claim if succeeds {
+    any books.closed_from(_, first) returned listed {
+      first == quarter
+        and listed.has(quarter)
+        and every each in listed { rework(quarter: each) returned _ }
+    }
+  }
+
+  claim if mode.preview { file never called }
+  claim if mode.preview and succeeds { db.Tx.rollback called }
+
   error.check(
     1 <= new.corrections.value.count() <= max_corrections,
     "an amendment needs 1 to {max_corrections} corrections",
@@ -85,37 +121,16 @@ fn amend(
     fail error.conflict("the quarter isn't closed", code: "quarter_not_closed")
   }
 
-  now = Clock.now()
   id = begin(clerk, edit tx, quarter)
   made = corrections.apply(clerk, edit tx, quarter, new.corrections.value)
+  amendment = Amendment { id, filed_at: Clock.now(), corrections: made }
 
   // A correction can reach any later quarter, as when a tank is burned across a quarter's end.
   var returns = List<RawJson>()
-  for each in closed {
-    (last_number, previous) = latest(clerk.staff, edit tx, each)
-    final = filing.draft(clerk.staff, edit tx, each)
-    next = figures.of(final)
-    if each != quarter and not figures.differ(previous, next) { continue }
-    if not mode.preview and filing.refusal(final, new.accepted(each)) is some(found) {
-      fail error.conflict("{each.year}-Q{each.number}: {found.reason}", code: found.code)
-    }
+  for at, each in closed {
+    invariant every done in closed[..at] { rework(quarter: done) returned _ }
 
-    changes = figures.changes(previous, next)
-    heading = Heading {
-      quarter: each,
-      number: last_number + 1,
-      reason: new.reason,
-      filed_by: clerk.account_id(),
-      filed_at: now,
-      corrections: copy made,
-      changes,
-      due: changes.map(amounts => amounts.values().sum()),
-    }
-
-    amended = Return { heading: format.Flat(heading), report: final }
-    returns.push(
-      if mode.preview { json.encode_raw(amended) } else { file(clerk, edit tx, id, amended) }
-    )
+    if rework(clerk, edit tx, each, amendment, mode, new) is some(body) { returns.push(body) }
   }
 
   if mode.preview {
@@ -127,6 +142,76 @@ fn amend(
   http.json(201, json.encode(Outcome { returns })).any_repeat()
 }
 
+data Amendment { id: Int, filed_at: Moment, corrections: Corrections }
+
+// Works a closed quarter out again, and returns its amended return, or none if it needs none.
+fn rework(
+  clerk: Clerk,
+  edit tx: Tx,
+  quarter: Quarter,
+  amendment: Amendment,
+  mode: Mode,
+  new: NewAmendment,
+) -> RawJson? {
+  // What's filed is this quarter's draft, with the changes from its latest return.
+  claim before file(_, _, _, heading, final) {
+    heading.quarter == quarter
+      and last filing.draft(_, _, quarter) returned found
+      and identical(found, final)
+  }
+
+  claim before file(_, _, _, heading, final) {
+    last latest(_, _, quarter) returned previous and heading.follows(previous, final)
+  }
+
+  // None is filed with a missing leg, unless the clerk accepted just those miles for this quarter.
+  claim before file(_, _, _, _, final) {
+    final.missing_legs.is_empty()
+      or (new.accept_unexplained_miles.get(quarter) is some(figure)
+        and Miles.read(figure.text()) == some(final.unexplained_miles))
+  }
+
+  // The corrected quarter always gets a return, and a later one does just if its figures differ.
+  claim if succeeds {
+    last latest(_, _, quarter) returned previous
+      and last filing.draft(_, _, quarter) returned final
+      and (result is none)
+        == (quarter != amendment.corrections.quarter
+          and figures.are_same(previous.report, figures.of(final)))
+  }
+
+  claim if succeeds {
+    (file returned _) == (result is not none and not mode.preview)
+  }
+
+  claim if mode.preview { file never called }
+
+  previous = latest(clerk.staff, edit tx, quarter)
+  final = filing.draft(clerk.staff, edit tx, quarter)
+  next = figures.of(final)
+  is_later = quarter != amendment.corrections.quarter
+  if is_later and not figures.differ(previous.report, next) { return none }
+
+  changes = figures.changes(previous.report, next)
+  heading = Heading {
+    quarter,
+    number: previous.number + 1,
+    reason: new.reason,
+    filed_by: clerk.account_id(),
+    filed_at: amendment.filed_at,
+    corrections: amendment.corrections,
+    changes,
+    due: changes.map(amounts => amounts.values().sum()),
+  }
+
+  if mode.preview { return encode(heading, final) }
+  if filing.refusal(final, new.accepted(quarter)) is some(found) {
+    fail error.conflict("{quarter.year}-Q{quarter.number}: {found.reason}", code: found.code)
+  }
+
+  file(clerk, edit tx, amendment.id, heading, final)
+}
+
 // Returns the amendment's id. Its row has the database take corrections to the quarter, from this
 // transaction alone, until a return is filed.
 fn begin(clerk: Clerk, edit tx: Tx, quarter: Quarter) -> Int {
@@ -136,10 +221,25 @@ fn begin(clerk: Clerk, edit tx: Tx, quarter: Quarter) -> Int {
     """))
 }
 
+fn encode(heading: Heading, take report: Report) -> RawJson {
+  json.encode_raw(Return { heading: format.Flat(heading), report })
+}
+
 // Like an original, it's kept as it was sent.
-fn file(clerk: Clerk, edit tx: Tx, amendment_id: Int, amended: Return) -> RawJson {
-  heading = amended.heading.value
-  body = json.encode_raw(amended)
+fn file(
+  clerk: Clerk,
+  edit tx: Tx,
+  amendment_id: Int,
+  heading: Heading,
+  take final: Report,
+) -> RawJson {
+  // It keeps every rule that an original does.
+  proved require final.jumps.is_empty()
+  proved require final.owed is not none and final.refundable is not none
+  proved require final.adds_up() and final.is_taxed()
+  proved require final.quarter == heading.quarter
+
+  body = encode(heading, final)
   tx.execute("""
     insert into {access.amended_returns_to_edit(clerk)} (quarter, number, amendment_id, heading, body)
     values ({heading.quarter}, {heading.number}, {amendment_id}, {json.encode(heading)}, {body.text()})
@@ -150,18 +250,15 @@ fn file(clerk: Clerk, edit tx: Tx, amendment_id: Int, amended: Return) -> RawJso
 data Filed { number: Int, report: Figures }
 Filed is Json { is_saved = true }
 
-// Returns the number and the figures of a closed quarter's latest return. The original's is 0.
-fn latest(clerk: Staff<Login>, edit tx: Tx, quarter: Quarter) -> (Int, Figures) {
+// Returns a closed quarter's latest return. The original's number is 0.
+fn latest(clerk: Staff<Login>, edit tx: Tx, quarter: Quarter) -> Filed {
   body = tx.one<Text>("""
     select body from {access.amended_returns(clerk)} where quarter = {quarter}
     order by number desc limit 1
     """)
-  if body is some(text) {
-    filed = read_back<Filed>(text)
-    return (filed.number, filed.report)
-  }
-
-  (0, read_back<Figures>(row.required(filing.filed(clerk, edit tx, quarter))))
+  if body is some(text) { return read_back<Filed>(text) }
+  original = row.required(filing.filed(clerk, edit tx, quarter))
+  Filed { number: 0, report: read_back<Figures>(original) }
 }
 
 // A json.Error would blame the request.

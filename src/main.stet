@@ -18,10 +18,17 @@ import ./rates
 import ./regions
 import ./trucks
 
-// Only a close files a report, so none is filed without its lock and its checks.
+// Only a close files an original, so none is filed without its lock and its checks.
 claim never uses filing.file except [filing.close]
 claim never uses access.closed_quarters except [filing.filed]
 claim never uses access.closed_quarters_to_edit except [filing.file]
+
+// The same goes for an amended return, and nothing else opens a closed quarter to corrections.
+claim never uses amendments.file except [amendments.rework]
+claim never uses amendments.rework except [amendments.amend]
+claim never uses amendments.begin except [amendments.amend]
+claim never uses access.amended_returns_to_edit except [amendments.file]
+claim never uses access.amendments_to_edit except [amendments.begin]
 
 fn add_routes(edit router: http.Router<Login>) {
   accounts.add_routes(edit router)
