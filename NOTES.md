@@ -89,7 +89,7 @@ Closing
 - A region needs a rate only if the gallons burned and bought there differ. Until it has one, its
   amounts and the totals are null. Rates don't carry over to the next quarter.
 - A close freezes every entry and rate up to the quarter's end, so earlier quarters that have entries
-  close first. Closing a quarter again returns the same report.
+  close first. Closing a quarter again returns the original report, even after an amendment.
 - `accept_unexplained_miles` is plain digits, with at most one after the point. So `900.00`, `9e2` and
   an empty figure each get a 400, even where a good one would be ignored. That goes for the numbers
   in an amendment's body too.
@@ -107,5 +107,7 @@ Amending
   has since been removed stops an amendment, and a quarter that was closed under older rules can get
   an amended return that the corrections didn't cause.
 - An empty quarter that a later close froze has to be closed itself before it can be amended.
+- A retry with the same `idempotency-key` files nothing more. It gets the first reply, or a 409 if that
+  was over 1 MiB. A preview doesn't use up its key.
 - The ids of a preview's added entries are never used again, so filing gives them others.
 - Drivers' writes wait while an amendment or a preview is worked out, as they do for a close.

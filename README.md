@@ -3,7 +3,8 @@
 An HTTP service on Postgres that traces a trucking fleet's fuel from the pump to the regions where
 it was burned. Drivers submit fill-ups and odometer readings, and a clerk supplies the map and the
 rates. Each quarter's report says what every region is owed or has to refund, and lists the missing
-legs and implausible purchases to investigate. NOTES.md has the rules that the spec left open.
+legs and implausible purchases to investigate. A return that has been filed can be amended. NOTES.md
+has the rules that the spec left open.
 
 ## Running it
 Build it with `stet build`, which writes tmp/main. It needs Postgres 14 or later, and makes its own
@@ -31,8 +32,8 @@ It burned 20 gallons in Texas and 80 in Oklahoma, but paid tax on 150 and 100. S
 $26.00 and Oklahoma $3.80.
 
 ## Routes
-Every route but `GET /healthz` takes a bearer token. Accounts, trucks and entries are listed in
-pages, by `limit` and `after`. An error is `{"error": …}`, and a 409 for a rule has a `code`.
+Every route but `GET /healthz` takes a bearer token. Accounts, trucks, entries and amended returns are
+listed in pages, by `limit` and `after`. An error is `{"error": …}`, and a 409 for a rule has a `code`.
 
 | Route | Who | What |
 |-|-|-|
@@ -48,8 +49,11 @@ pages, by `limit` and `after`. An error is `{"error": …}`, and a 409 for a rul
 | `DELETE /entries/:id` | either | Voids an entry. A driver can void only their own |
 | `GET /quarters/:quarter/rates` | clerk | The rates of a quarter, such as `2026-Q4` |
 | `PUT /quarters/:quarter/rates/:region` | clerk | `per_gallon`, in dollars to four places |
-| `GET /quarters/:quarter` | clerk | The report so far, or as it was closed |
+| `GET /quarters/:quarter` | clerk | The report so far, or the original as it was closed |
 | `POST /quarters/:quarter/close` | clerk | Closes it, or refuses with `region_jump`, `missing_rate`, `quarter_not_over`, `earlier_quarter_open` or `missing_legs` |
+| `POST /quarters/:quarter/amendments` | clerk | Corrects a closed quarter, and files amended returns. With `?preview=true`, it only shows them |
+| `GET /quarters/:quarter/amendments` | clerk | Its amended returns, oldest first and without their reports |
+| `GET /quarters/:quarter/amendments/:number` | clerk | A whole one, as it was filed |
 
 | An entry's `kind` | Also needs | Means |
 |-|-|-|
@@ -69,7 +73,8 @@ is in `jumps`, `missing_legs`, `implausible_purchases` and `missing_rates`.
 A leg is missing if it's longer than 1,500 miles plus 100 miles an hour for the time between its two
 entries, with part hours in proportion. The entry is still accepted, but the leg's miles and fuel are
 unexplained. That catches a large odometer typo, and smaller ones pass. Void a typo rather than
-accept its miles, since once it's filed, the truck's true readings are refused.
+accept its miles, since once it's filed, the truck's true readings are refused until an amendment
+voids it.
 
 While the report lists a missing leg, a close is refused with `missing_legs`, and the message gives
 the unexplained miles. If the readings can't be recovered, add `?accept_unexplained_miles=900.0` to
@@ -78,7 +83,33 @@ that's 0. Accepting changes no figure and overrides no other refusal. With no mi
 quarter that's already closed, the figure is ignored.
 
 There's no quota on entries. A request may use 1 GiB of memory, so a quarter with 900,000 missing legs
-still closes, but one with a million fails with a 500. Entries can only be voided one at a time.
+still closes, but one with a million fails with a 500. Entries can only be voided one at a time, or
+200 in an amendment.
+
+## Amending a return
+After the example above, a receipt for 30 gallons turns up:
+
+    api POST /quarters/2026-Q4/amendments '{"reason":"A late receipt","add":[{"truck_id":1,"kind":"partial_fill","at":"2026-10-05T09:00:00Z","odometer":1060,"region":"TX","gallons":30}]}'
+
+The truck burned 130 gallons, so Texas refunds $4.80 more, and Oklahoma's amount rises by $4.56.
+
+The body has a `reason` of 1 to 500 characters, and 1 to 200 corrections in all: `void` is a list of
+entry ids, `add` a list of entries with their `truck_id`, and `rates` a map from region to dollars a
+gallon. The entries have to be dated in the quarter, and it has to be closed, or the code is
+`quarter_not_closed`. Otherwise each correction is refused as it would be in an open quarter.
+
+The reply's `returns` has one for the quarter, and one for each later closed quarter whose figures
+now differ. Each has its `quarter`, `number`, `reason`, `filed_by` (an account's id), `filed_at`,
+`corrections` and `report`. Its `changes` say by how much each region's amount, owed less refundable,
+has moved since the quarter's previous return. `due` is their sum, and below zero it's a refund.
+
+Each return is refused as a close would be, and the message names its quarter. Miles are accepted
+afresh each time, as in `"accept_unexplained_miles":{"2026-Q4":900.0}`. After a refusal nothing is
+saved. A preview isn't stopped by jumps, missing rates or missing legs, so use it to find them. While
+a return lacks a rate, its `changes` and `due` are null. To retry safely, send an `idempotency-key`.
+
+An amendment takes about as long as closing its quarter and every later one, and may use 2 GiB for
+all of its returns together. One with 900,000 missing legs is filed in about seven seconds.
 
 ## What's proved
 The proofs start from the rows that the database returns, and end at the report before it's written
@@ -105,7 +136,7 @@ For one truck's quarter, given a log that's in order and goes back far enough:
   to its `worst_mpg`.
 - It lists a jump exactly when its log has one that touches the quarter.
 
-For the fleet's report, open or as it's filed:
+For the fleet's report, whether it's open, an original or in an amended return:
 - It has every truck that was loaded, with that truck's figures and flags.
 - Each region that was visited has one line, with the sum of the trucks' miles and gallons there. The
   lines plus what's unexplained equal the trucks' odometer differences and the fuel they consumed.
@@ -113,14 +144,23 @@ For the fleet's report, open or as it's filed:
   the nearest cent. The totals are the sums of the lines, and are null just while a rate is missing.
 - It lists a jump if any truck has one, and none is filed with a jump or without its totals.
 - It lists a missing leg if any truck has one that ends in the quarter, even with no miles. None is
-  filed with one, unless the close accepted exactly its unexplained miles.
-- Only a close files a report, and it reads the report after it has asked for the lock on writes.
+  filed with one, unless the close or the amendment accepted exactly its unexplained miles.
+- Only a close files an original, and only an amendment an amended return. Each reads the report after
+  it has asked for the lock on writes, and an amendment after it has made its corrections.
+
+For an amendment, given the closed quarters and latest returns that were read from the database:
+- Its quarter gets a return. Each later closed quarter gets one exactly when its unexplained miles or
+  gallons, or a region's miles, gallons or amounts, differ from its latest return.
+- A filed return has the next number. Its `changes` take each region's amount from the latest return's
+  to its own, with no zeros, and `due` is their sum. So the original plus all changes is the latest.
+- A preview files nothing, and asks for its transaction to be rolled back.
 
 ## What's checked as it runs
 The database refuses these, whichever route or program sends them:
 - Adding or voiding an entry, or changing a rate, in a closed quarter or before one. A write that
-  races a close is either in the report or refused.
-- Editing, deleting or restoring an entry, or changing a closed report.
+  races a close is either in the report or refused. The one exception is an amendment's own quarter,
+  in the transaction that goes on to file a return for it. The database doesn't check what that says.
+- Editing, deleting or restoring an entry, or changing or deleting a return, original or amended.
 - A reading that would make an odometer run backward.
 - A second copy of a receipt, as any kind of fill.
 
@@ -138,9 +178,13 @@ loaded, and the report fails if one runs backward.
   as does one whose unexplained miles are accepted.
 - `unmeasured_miles`, `mpg`, what each listed jump says, and the report's JSON. Most figures are
   also compared with a slow model on generated logs.
-- That the database's checks above work, and that the locks hold while drivers race a close.
+- That an amendment makes and refuses the right corrections, finds the later closed quarters, reads
+  back the latest return's figures, and saves nothing if it's refused or a preview. Amendments are
+  compared with the plain list too.
+- That the database's checks above work, and that the locks hold while drivers, closes and amendments
+  race each other.
 - That no write is saved with a token that has been replaced. A read that had begun can still finish.
 - Who may do what, and that no reply tells a driver what another bought, or where. A refusal can
   still tell them another's odometer reading and its time, or confirm an exact guess at an entry.
 - Size. A quarter of 500 trucks and 360,000 entries closes in about two seconds. One with
-  300,000 missing legs closes too.
+  300,000 missing legs closes too, and 200 corrections amend both in about five seconds.
