@@ -3,10 +3,11 @@
 ## Open questions
 Each has the answer that the program gives today.
 
-- **If two of an amendment's returns would be refused, which refusal is given?** The earlier
-  quarter's, whatever its code. So Q2's `missing_legs` comes before Q3's `region_jump`.
-- **Should a later return be amended if only its flags change?** It isn't. So if a correction gives it
-  an implausible purchase, or a missing leg with no miles or fuel, its latest return doesn't list that.
+- **If the zone changes after a close, where do the hours between the two midnights count?** Where the
+  close put them. A closed quarter keeps its start and end, for amendments too, and an open one beside
+  it meets it there, and not at the new zone's midnight. Otherwise those hours would be in two returns
+  or in none, against rules 1, 2 and 16. So if Q2 was closed in UTC, a receipt from 9 in the evening
+  on June 30 in Chicago stays in Q3, and only Q3's end moves.
 
 ## Rules that must always hold
 1. No mile is lost or invented: regional miles plus unexplained miles equal the odometer difference
@@ -32,6 +33,10 @@ Each has the answer that the program gives today.
     arrives at once. Outside an amendment they're frozen, in the database too.
 17. Every rule that an original report keeps holds for an amended one.
 18. A preview or a refused amendment saves nothing.
+19. The same moment counts in the same quarter, whichever offset it was written with.
+20. A carrier that never sets a zone gets every answer that it got before there were zones.
+21. Every entry is in exactly one quarter, and no change of zone moves one into or out of a closed
+    quarter, even if it arrives during the close.
 
 ## Other rules
 The log
@@ -83,8 +88,14 @@ Fuel
 - The tax on refrigeration fuel isn't refunded here. The report gives its gallons by region, for a
   separate claim.
 
+The time zone
+- A name is matched exactly, capitals included. An old one such as `US/Central` is accepted, and reads
+  back as it was sent.
+- If the clocks show midnight twice, a quarter begins at the first.
+- 1970-Q1 begins at midnight UTC in every zone, since the earliest entries have no other quarter.
+- Setting the zone waits for a close or an amendment that's under way.
+
 Closing
-- A quarter ends at midnight UTC.
 - Each region's amount is rounded once for the whole fleet, with half a cent going away from zero.
 - A region needs a rate only if the gallons burned and bought there differ. Until it has one, its
   amounts and the totals are null. Rates don't carry over to the next quarter.
@@ -103,6 +114,9 @@ Amending
 - The quarter always gets an amended return. A later closed quarter gets one if its unexplained miles
   or gallons, or any region's miles, gallons or amounts, differ from its latest return. A region with
   no line counts as zeros. A later quarter that gets none isn't checked, and needs no miles accepted.
+- A later return isn't amended if only its flags change. So if a correction gives it an implausible
+  purchase, or a missing leg with no miles or fuel, its latest return doesn't list that.
+- If two returns would be refused, the earlier quarter's refusal is given, whatever its code.
 - Every quarter is worked out by the rules, borders and tank sizes as they are now. So a border that
   has since been removed stops an amendment, and a quarter that was closed under older rules can get
   an amended return that the corrections didn't cause.
