@@ -10,6 +10,7 @@ import server/row
 import server/verbs { Verbs }
 import ./access { Clerk, Login }
 import ./books
+import ./calendar
 import ./corrections { Corrections }
 import ./figures { Figures }
 import ./filing
@@ -88,7 +89,7 @@ fn amend(
   // It takes the lock on writes, then corrects the log, and only then works out any return.
   claim before books.closed_from(_, _) { books.lock_for_closing returned _ }
   claim before corrections.apply(_, _, corrected, _) {
-    corrected == quarter and books.lock_for_closing returned _ and rework never called
+    corrected.quarter == quarter and books.lock_for_closing returned _ and rework never called
   }
 
   claim before rework(_, _, _, amendment, asked, given) {
@@ -122,7 +123,7 @@ fn amend(
   }
 
   id = begin(clerk, edit tx, quarter)
-  made = corrections.apply(clerk, edit tx, quarter, new.corrections.value)
+  made = corrections.apply(clerk, edit tx, calendar.period(quarter), new.corrections.value)
   amendment = Amendment { id, filed_at: Clock.now(), corrections: made }
 
   // A correction can reach any later quarter, as when a tank is burned across a quarter's end.
@@ -156,7 +157,8 @@ fn rework(
   // What's filed is this quarter's draft, with the changes from its latest return.
   claim before file(_, _, _, heading, final) {
     heading.quarter == quarter
-      and last filing.draft(_, _, quarter) returned found
+      and last calendar.period(quarter) returned period
+      and last filing.draft(_, _, period) returned found
       and identical(found, final)
   }
 
@@ -174,7 +176,8 @@ fn rework(
   // The corrected quarter always gets a return, and a later one does just if its figures differ.
   claim if succeeds {
     last latest(_, _, quarter) returned previous
-      and last filing.draft(_, _, quarter) returned final
+      and last calendar.period(quarter) returned period
+      and last filing.draft(_, _, period) returned final
       and (result is none)
         == (quarter != amendment.corrections.quarter
           and figures.are_same(previous.report, figures.of(final)))
@@ -187,7 +190,7 @@ fn rework(
   claim if mode.preview { file never called }
 
   previous = latest(clerk.staff, edit tx, quarter)
-  final = filing.draft(clerk.staff, edit tx, quarter)
+  final = filing.draft(clerk.staff, edit tx, calendar.period(quarter))
   next = figures.of(final)
   is_later = quarter != amendment.corrections.quarter
   if is_later and not figures.differ(previous.report, next) { return none }

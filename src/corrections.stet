@@ -3,6 +3,7 @@ import error
 import json { Json }
 import server/db { Tx }
 import ./access { Clerk }
+import ./calendar { Period }
 import ./entries { LateEntry }
 import ./logbook { Entry }
 import ./quarter { Quarter }
@@ -26,16 +27,14 @@ pub data Corrections is Json {
 }
 
 // The database refuses these unless an amendment to the quarter is under way.
-pub fn apply(clerk: Clerk, edit tx: Tx, quarter: Quarter, wanted: Wanted) -> Corrections {
+pub fn apply(clerk: Clerk, edit tx: Tx, period: Period, wanted: Wanted) -> Corrections {
   for at, id in wanted.void {
-    entries.void_late(clerk, edit tx, quarter, id) catch e {
-      fail error.with_field(e, "void[{at}]")
-    }
+    entries.void_late(clerk, edit tx, period, id) catch e { fail error.with_field(e, "void[{at}]") }
   }
 
   var added = List<Entry>()
   for at, late in wanted.add {
-    entry = entries.add_late(clerk, edit tx, quarter, late) catch e {
+    entry = entries.add_late(clerk, edit tx, period, late) catch e {
       fail error.with_field(e, "add[{at}]")
     }
 
@@ -43,10 +42,10 @@ pub fn apply(clerk: Clerk, edit tx: Tx, quarter: Quarter, wanted: Wanted) -> Cor
   }
 
   for region, rate in wanted.rates {
-    rates.correct(clerk, edit tx, quarter, region, rate) catch e {
+    rates.correct(clerk, edit tx, period.quarter, region, rate) catch e {
       fail error.with_field(e, "rates.{region}")
     }
   }
 
-  Corrections { quarter, void: wanted.void, add: added, rates: wanted.rates }
+  Corrections { quarter: period.quarter, void: wanted.void, add: added, rates: wanted.rates }
 }

@@ -10,8 +10,8 @@ import server/row_ids { Id }
 import server/verbs { Verbs }
 import ./access { Clerk, Entries, Login, Trucks, Writer }
 import ./books
+import ./calendar { Period }
 import ./logbook { Entry, Kind }
-import ./quarter { Quarter }
 import ./regions { Code }
 import ./trucks { Truck }
 import ./units { Odometer, Purchase }
@@ -58,15 +58,15 @@ pub data LateEntry { truck_id: Int, entry: format.Flat<NewEntry> }
 pub LateEntry is Json
 
 // Adds an entry to the quarter that's being amended.
-pub fn add_late(clerk: Clerk, edit tx: Tx, amended: Quarter, late: LateEntry) -> Entry {
+pub fn add_late(clerk: Clerk, edit tx: Tx, amended: Period, late: LateEntry) -> Entry {
   new = late.entry.value
   check_entry(edit tx, late.truck_id, new)
   check_dated_in(amended, new.at)
   insert(edit tx, access.entries_to_amend(clerk), clerk.account_id(), late.truck_id, new)
 }
 
-fn check_dated_in(amended: Quarter, at: Moment) {
-  error.check(amended.start() <= at < amended.end(), "the entry is dated outside the quarter")
+fn check_dated_in(amended: Period, at: Moment) {
+  error.check(amended.has(at), "the entry is dated outside the quarter")
 }
 
 // A crossing between regions with no border is still recorded, so that the report can show it.
@@ -111,7 +111,7 @@ fn void_entry(writer: Writer, edit tx: Tx, id: Int) {
 }
 
 // Voids an entry in the quarter that's being amended.
-pub fn void_late(clerk: Clerk, edit tx: Tx, amended: Quarter, id: Int) {
+pub fn void_late(clerk: Clerk, edit tx: Tx, amended: Period, id: Int) {
   listed = error.found(tx.find<Listed>(access.entries_to_amend(clerk), id))
   check_dated_in(amended, listed.entry.value.at)
 
@@ -156,7 +156,7 @@ pub fn log_around(
   clerk: Staff<Login>,
   edit tx: Tx,
   truck_id: Id<Trucks>,
-  quarter: Quarter,
+  period: Period,
 ) -> List<Entry> {
   claim if succeeds {
     logbook.is_in_order(result) and logbook.follows_trips(result)
@@ -164,7 +164,7 @@ pub fn log_around(
 
   log = access.fleet_log(clerk).where("truck_id = {truck_id}")
   last_full = tx.one<Moment>("""
-    select at from {log} where at < {quarter.start()} and kind = {Kind.full_fill}
+    select at from {log} where at < {period.start} and kind = {Kind.full_fill}
     order by at desc limit 1
     """)
     else Moment.epoch()
@@ -173,9 +173,9 @@ pub fn log_around(
     order by at desc, odometer desc, id desc limit 1
     """)
   first = if last_mark is some(mark) and mark.kind is :trip_end { mark.at } else { last_full }
-  next = tx.one<Moment>("select at from {log} where at >= {quarter.end()} order by at limit 1")
+  next = tx.one<Moment>("select at from {log} where at >= {period.end} order by at limit 1")
   var rows = tx.all<Entry>("""
-    select * from {log} where at between {first} and {next else quarter.end()}
+    select * from {log} where at between {first} and {next else period.end}
     order by at, odometer, id
     """)
   logbook.order_handovers(edit rows)

@@ -7,6 +7,7 @@ import server/http { Staff }
 import server/verbs { Verbs }
 import ./access { Clerk, Login }
 import ./books
+import ./calendar { Period }
 import ./entries
 import ./quarter { Quarter }
 import ./rates
@@ -29,7 +30,7 @@ Filing is Json { writes_null = true }
 
 fn show(clerk: Staff<Login>, edit tx: Tx, quarter: Quarter) -> http.Response {
   if filed(clerk, edit tx, quarter) is some(text) { return http.json(200, text) }
-  so_far = format.Flat(draft(clerk, edit tx, quarter))
+  so_far = format.Flat(draft(clerk, edit tx, calendar.period(quarter)))
   http.json(200, json.encode(Filing { status: :open, closed_at: none, report: so_far }))
 }
 
@@ -71,52 +72,55 @@ pub fn refusal(final: Report, accepted: Miles?) -> Refusal? {
 fn close(clerk: Clerk, edit tx: Tx, quarter: Quarter, acceptance: Acceptance) -> http.Response {
   // What's filed is this quarter's draft, which was read after the last write to it had ended.
   claim before draft(_, _, _) { books.lock_for_closing returned _ }
-  claim before file(_, _, closing, _) {
-    last draft(_, _, quarter) returned found and identical(found, closing)
+  claim before file(_, _, frozen, closing, _) {
+    frozen.quarter == quarter
+      and last draft(_, _, frozen) returned found
+      and identical(found, closing)
   }
 
   // None is filed with a missing leg, unless the clerk accepted just the miles that are filed.
-  claim before file(_, _, closing, _) {
+  claim before file(_, _, _, closing, _) {
     closing.missing_legs.is_empty()
       or (acceptance.accept_unexplained_miles is some(figure)
         and Miles.read(figure) == some(closing.unexplained_miles))
   }
 
   now = Clock.now()
-  if now < quarter.end() {
+  period = calendar.period(quarter)
+  if now < period.end {
     fail error.conflict("the quarter isn't over", code: "quarter_not_over")
   }
 
   books.lock_for_closing(edit tx)
   if filed(clerk.staff, edit tx, quarter) is some(text) { return http.json(200, text) }
-  if has_open_entries_before(clerk.staff, edit tx, quarter) {
+  if has_open_entries_before(clerk.staff, edit tx, period) {
     fail error.conflict(
       "an earlier quarter has entries and isn't closed",
       code: "earlier_quarter_open",
     )
   }
 
-  final = draft(clerk.staff, edit tx, quarter)
+  final = draft(clerk.staff, edit tx, period)
   if refusal(final, acceptance.miles()) is some(found) {
     fail error.conflict(found.reason, code: found.code)
   }
 
-  http.json(200, file(clerk, edit tx, final, now))
+  http.json(200, file(clerk, edit tx, period, final, now))
 }
 
 // The report is kept as it was sent, so no later change to a truck, a border or this program can
 // alter it.
-fn file(clerk: Clerk, edit tx: Tx, take final: Report, now: Moment) -> Text {
+fn file(clerk: Clerk, edit tx: Tx, period: Period, take final: Report, now: Moment) -> Text {
   // A quarter can't close while a trip jumps between regions that share no border.
   proved require final.jumps.is_empty()
   proved require final.owed is not none and final.refundable is not none
   proved require final.adds_up() and final.is_taxed()
+  proved require final.quarter == period.quarter
 
-  quarter = final.quarter
   text = json.encode(Filing { status: :closed, closed_at: now, report: format.Flat(final) })
   tx.execute("""
     insert into {access.closed_quarters_to_edit(clerk)} (quarter, ends_at, closed_by, report)
-    values ({quarter}, {quarter.end()}, {clerk.account_id()}, {text})
+    values ({period.quarter}, {period.end}, {clerk.account_id()}, {text})
     """)
   text
 }
@@ -125,18 +129,18 @@ pub fn filed(clerk: Staff<Login>, edit tx: Tx, quarter: Quarter) -> Text? {
   tx.one<Text>("select report from {access.closed_quarters(clerk)} where quarter = {quarter}")
 }
 
-fn has_open_entries_before(clerk: Staff<Login>, edit tx: Tx, quarter: Quarter) -> Bool {
+fn has_open_entries_before(clerk: Staff<Login>, edit tx: Tx, period: Period) -> Bool {
   since = books.open_since(edit tx)
   found = tx.one<Int>("""
-    select id from {access.fleet_log(clerk)} where at >= {since} and at < {quarter.start()} limit 1
+    select id from {access.fleet_log(clerk)} where at >= {since} and at < {period.start} limit 1
     """)
   found is not none
 }
 
 // Only one truck's log is in memory at a time.
-pub fn draft(clerk: Staff<Login>, edit tx: Tx, quarter: Quarter) -> Report {
+pub fn draft(clerk: Staff<Login>, edit tx: Tx, period: Period) -> Report {
   claim if succeeds {
-    result.quarter == quarter and result.adds_up() and result.is_taxed()
+    result.quarter == period.quarter and result.adds_up() and result.is_taxed()
   }
 
   // It has every truck that was loaded, each with its own log.
@@ -147,8 +151,8 @@ pub fn draft(clerk: Staff<Login>, edit tx: Tx, quarter: Quarter) -> Report {
   }
 
   claim before report.review(truck, log, _, reviewed) {
-    reviewed == quarter
-      and last entries.log_around(_, _, truck.id, quarter) returned found
+    reviewed == period
+      and last entries.log_around(_, _, truck.id, period) returned found
       and found == log
   }
 
@@ -164,7 +168,8 @@ pub fn draft(clerk: Staff<Login>, edit tx: Tx, quarter: Quarter) -> Report {
 
   claim if succeeds {
     any rates.list_rates(_, _, asked) returned found {
-      asked == quarter and every line in result.regions { line.rate == found.get(line.region) }
+      asked == period.quarter
+        and every line in result.regions { line.rate == found.get(line.region) }
     }
   }
 
@@ -175,9 +180,9 @@ pub fn draft(clerk: Staff<Login>, edit tx: Tx, quarter: Quarter) -> Report {
       any each in reviews { identical(each, found) }
     }
 
-    log = entries.log_around(clerk, edit tx, truck.id, quarter)
-    reviews.push(report.review(truck, log, borders, quarter))
+    log = entries.log_around(clerk, edit tx, truck.id, period)
+    reviews.push(report.review(truck, log, borders, period))
   }
 
-  report.build(quarter, reviews, rates.list_rates(clerk, edit tx, quarter))
+  report.build(period.quarter, reviews, rates.list_rates(clerk, edit tx, period.quarter))
 }

@@ -104,7 +104,7 @@ fn Model.report(self, number: Int) -> Report {
 
 fn Model.draft(self, number: Int) -> Report {
   log = logbook.follow_trips(@in_reading_order())
-  review = report.review(samples.truck(), log, samples.borders(), in_2026(number))
+  review = report.review(samples.truck(), log, samples.borders(), samples.in_utc(2026, number))
   report.build(in_2026(number), [review], @rates.get(number) else Map())
 }
 

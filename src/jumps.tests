@@ -1,7 +1,7 @@
-import ./samples { borders, crossed, on, seen }
+import ./samples { borders, crossed, in_utc, on, seen }
 
 fn jumps_in(number: Int, log: [Entry]) -> List<Text> {
-  found = find(borders(), log, Quarter { year: 2026, number })
+  found = find(borders(), log, in_utc(2026, number))
   found.map(jump => "{jump.from_region}-{jump.to_region}")
 }
 

@@ -29,8 +29,6 @@ pub fn Quarter.end(self) -> Moment {
   if @number == 4 { first_moment(@year + 1, 1) } else { first_moment(@year, @number * 3 + 1) }
 }
 
-pub spec fn Quarter.has(self, moment: Moment) -> Bool { @start() <= moment < @end() }
-
 fn first_moment(year: Int, month: Int) -> Moment {
   (Date.of(year, month, 1) else panic("every month has a first day")).start_of_day()
 }

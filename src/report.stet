@@ -2,6 +2,7 @@
 part proofs/report
 
 import json { Json }
+import ./calendar { Period }
 import ./jumps { Borders, Jump }
 import ./legs { MissingLeg }
 import ./logbook { Entry }
@@ -28,16 +29,16 @@ pub spec fn Review.adds_up(self) -> Bool {
 }
 
 // The log has to reach from the last full tank before the quarter to the first entry after it.
-pub fn review(truck: Truck, log: [Entry], borders: Borders, quarter: Quarter) -> Review {
+pub fn review(truck: Truck, log: [Entry], borders: Borders, period: Period) -> Review {
   proved require logbook.is_in_order(log) and logbook.follows_trips(log)
   claim result.jumps.is_empty()
-    == every at in 0..log.size { not jumps.jumps_at(borders, log, at, quarter) }
+    == every at in 0..log.size { not jumps.jumps_at(borders, log, at, period) }
 
   claim result.summary.truck_id == truck.id and result.adds_up()
 
   // The quarter's own entries are those from `from` up to `to`.
-  spec from = summary.count_before(log, quarter.start())
-  spec to = summary.count_before(log, quarter.end())
+  spec from = summary.count_before(log, period.start)
+  spec to = summary.count_before(log, period.end)
   claim result.summary.covers(log, from, to)
 
   // Any missing leg stops a close, even one with no miles.
@@ -55,15 +56,14 @@ pub fn review(truck: Truck, log: [Entry], borders: Borders, quarter: Quarter) ->
     to - full,
   )
 
-  start = quarter.start()
-  part = summary.window(log, quarter)
+  part = summary.window(log, period)
   proof summary.window_is_enough(log, from, to)
   flags = tank.implausible_purchases(truck, part.fueled)
   Review {
     summary: summary.summarize(truck, part),
-    jumps: jumps.find(borders, log, quarter),
+    jumps: jumps.find(borders, log, period),
     missing_legs: legs.missing(part.driven),
-    implausible_purchases: flags.filter(flag => flag.purchase.at >= start),
+    implausible_purchases: flags.filter(flag => flag.purchase.at >= period.start),
   }
 }
 

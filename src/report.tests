@@ -1,7 +1,7 @@
 // Compares a year's reports with a slow model, which is written from the spec and NOTES.md.
 import time { Date }
 import ./logbook { Kind }
-import ./samples { borders, truck }
+import ./samples { borders, in_utc, truck }
 
 table Place | code: Str {
   texas     | "TX"
@@ -106,7 +106,8 @@ test "a fleet's reports agree with the model" (one: List<Step>, other: List<Step
   logs = [log_of(one), log_of(other)]
   for number in 1..=4 {
     quarter = Quarter { year: 2026, number }
-    found = build(quarter, logs.map(log => review(truck(), log, borders(), quarter)), Map())
+    period = in_utc(2026, number)
+    found = build(quarter, logs.map(log => review(truck(), log, borders(), period)), Map())
     models = logs.map(log => model_of(log, quarter))
 
     // A leg's fuel may be off by a thousandth of a gallon.
@@ -138,12 +139,13 @@ test "over all quarters, every mile, gallon and flag is reported once" (steps: L
   for year in 2025..=time.date(last.at).year {
     for number in 1..=4 {
       quarter = Quarter { year, number }
-      found = build(quarter, [review(truck(), log, borders(), quarter)], Map())
+      period = in_utc(year, number)
+      found = build(quarter, [review(truck(), log, borders(), period)], Map())
       miles += found.regions.sum(line => line.miles) + found.unexplained_miles
       burned += found.regions.sum(line => line.burned_gallons) + found.unexplained_gallons
 
       // The tank's room is followed from the last full tank before the quarter.
-      full = log.find_last_where(each => each.kind is :full_fill and each.at < quarter.start())
+      full = log.find_last_where(each => each.kind is :full_fill and each.at < period.start)
       flags = tank.implausible_purchases(truck(), log[(full else 0)..])
       expect found.implausible_purchases == flags.filter(flag => is_in(flag.purchase, quarter))
     }
@@ -163,7 +165,7 @@ test "over all quarters, every mile, gallon and flag is reported once" (steps: L
 test "a quarter's end gives a full tank its headspace again, but only once" {
   top_up = samples.bought(:full_fill, 0, "TX", 10)
   log = ["2025-12-30", "2025-12-31", "2026-01-01", "2026-01-02"].map(day => samples.on(day, top_up))
-  found = review(truck(), log, borders(), Quarter { year: 2026, number: 1 })
+  found = review(truck(), log, borders(), in_utc(2026, 1))
   expect found.implausible_purchases.map(flag => flag.purchase) == [log[3]]
 }
 
@@ -173,7 +175,7 @@ test "no fill or checkpoint explains the miles between two trips" (steps: List<S
   (end, start) = (Step { ..any_step, kind: :trip_end }, Step { ..any_step, kind: :trip_start })
   log = log_of([end] + stops + [start])
   for number in 1..=4 {
-    found = review(truck(), log, borders(), Quarter { year: 2026, number }).summary
+    found = review(truck(), log, borders(), in_utc(2026, number)).summary
     expect found.miles.regions.all((_, miles) => miles == 0)
   }
 }

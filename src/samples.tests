@@ -2,8 +2,10 @@
 import time { Date }
 import server/row_ids { Id }
 import ./access { Entries, Trucks }
+import ./calendar { Period }
 import ./jumps { Borders }
 import ./logbook { Entry, Kind }
+import ./quarter { Quarter }
 import ./regions { Code }
 import ./trucks { Truck }
 import ./units { Odometer, Purchase }
@@ -27,6 +29,8 @@ pub fn truck() -> Truck {
 pub fn on(day: Str, entry: Entry) -> Entry {
   Entry { ..entry, at: (Date.parse(day) else panic("that's no date")).start_of_day() }
 }
+
+pub fn in_utc(year: Int, number: Int) -> Period { calendar.period(Quarter { year, number }) }
 
 // Texas borders Oklahoma, which borders Kansas.
 pub fn borders() -> Borders {

@@ -4,10 +4,10 @@ part proofs/summary
 import json { Json }
 import server/row_ids { Id }
 import ./access { Trucks }
+import ./calendar { Period }
 import ./fuel
 import ./legs
 import ./logbook { Entry }
-import ./quarter { Quarter }
 import ./regions { Code }
 import ./tally { Tally }
 import ./trucks { Truck }
@@ -83,20 +83,19 @@ pub spec fn count_before(log: [Entry], moment: Moment) -> Int {
   log.find_where(entry => entry.at >= moment) else log.size
 }
 
-pub fn window(log: [Entry], quarter: Quarter) -> Window {
+pub fn window(log: [Entry], period: Period) -> Window {
   proved require logbook.is_in_order(log)
 
-  spec from = count_before(log, quarter.start())
-  spec to = count_before(log, quarter.end())
-  claim result.entries == log.filter(entry => quarter.has(entry.at))
+  spec from = count_before(log, period.start)
+  spec to = count_before(log, period.end)
+  claim result.entries == log.filter(entry => period.has(entry.at))
   claim from <= to and result.entries == log[from..to]
   claim result.driven == log[max(from - 1, 0)..to]
   claim result.fueled
     == log[(log[..from].find_last_where(entry => entry.kind is :full_fill) else 0)..to]
 
-  (start, end) = (quarter.start(), quarter.end())
-  until = log.partition_point(entry => entry.at < end)
-  first = log[..until].partition_point(entry => entry.at < start)
+  until = log.partition_point(entry => entry.at < period.end)
+  first = log[..until].partition_point(entry => entry.at < period.start)
   last_full = log[..first].find_last_where(entry => entry.kind is :full_fill) else 0
   Window {
     entries: log[first..until],

@@ -1,7 +1,7 @@
-import ./samples { bought, crossed, on, seen, truck }
+import ./samples { bought, crossed, in_utc, on, seen, truck }
 
 fn in_quarter(number: Int, log: [Entry]) -> Summary {
-  summarize(truck(), window(log, Quarter { year: 2026, number }))
+  summarize(truck(), window(log, in_utc(2026, number)))
 }
 
 fn over_the_end_of_march() -> List<Entry> {
