@@ -11,7 +11,7 @@ import server/http { MaybeStaff, SignedIn, Staff }
 import server/row_ids
 import server/tables
 import server/verbs
-import ./quarter { Quarter }
+import ./calendar { Period }
 import ./regions { Code }
 import ./units { Odometer, Purchase }
 
@@ -206,9 +206,9 @@ pub fn closed_quarters_to_edit(_: Clerk) -> sql.Writable<ClosedQuarters, sql.Eve
 }
 
 // A driver's write needs to know what's closed, but not what the reports say.
-pub data Closing is Row { quarter: Quarter, ends_at: Moment }
-
-pub fn closings() -> sql.Rows<Closing> { "select quarter, ends_at from {ClosedQuarters.rows()}" }
+pub fn closings() -> sql.Rows<Period> {
+  "select quarter, starts_at, ends_at from {ClosedQuarters.rows()}"
+}
 
 pub type Amendments {}
 Amendments is tables.Shared { name = "amendment" }

@@ -10,7 +10,6 @@ import server/row
 import server/verbs { Verbs }
 import ./access { Clerk, Login }
 import ./books
-import ./calendar
 import ./corrections { Corrections }
 import ./figures { Figures }
 import ./filing
@@ -123,7 +122,7 @@ fn amend(
   }
 
   id = begin(clerk, edit tx, quarter)
-  made = corrections.apply(clerk, edit tx, calendar.period(quarter), new.corrections.value)
+  made = corrections.apply(clerk, edit tx, books.period(edit tx, quarter), new.corrections.value)
   amendment = Amendment { id, filed_at: Clock.now(), corrections: made }
 
   // A correction can reach any later quarter, as when a tank is burned across a quarter's end.
@@ -157,7 +156,7 @@ fn rework(
   // What's filed is this quarter's draft, with the changes from its latest return.
   claim before file(_, _, _, heading, final) {
     heading.quarter == quarter
-      and last calendar.period(quarter) returned period
+      and last books.period(_, quarter) returned period
       and last filing.draft(_, _, period) returned found
       and identical(found, final)
   }
@@ -176,7 +175,7 @@ fn rework(
   // The corrected quarter always gets a return, and a later one does just if its figures differ.
   claim if succeeds {
     last latest(_, _, quarter) returned previous
-      and last calendar.period(quarter) returned period
+      and last books.period(_, quarter) returned period
       and last filing.draft(_, _, period) returned final
       and (result is none)
         == (quarter != amendment.corrections.quarter
@@ -190,7 +189,7 @@ fn rework(
   claim if mode.preview { file never called }
 
   previous = latest(clerk.staff, edit tx, quarter)
-  final = filing.draft(clerk.staff, edit tx, calendar.period(quarter))
+  final = filing.draft(clerk.staff, edit tx, books.period(edit tx, quarter))
   next = figures.of(final)
   is_later = quarter != amendment.corrections.quarter
   if is_later and not figures.differ(previous.report, next) { return none }

@@ -6,6 +6,7 @@
 import error
 import server/db { Tx }
 import ./access
+import ./calendar { Period }
 import ./quarter { Quarter }
 
 // The triggers in database.stet have this number too.
@@ -14,10 +15,22 @@ const lock_key = 1
 // Call this before changing anything that's dated `at`. It stays open until the transaction ends.
 // The database makes the same check, but its refusal is a 500.
 pub fn hold_open(edit tx: Tx, at: Moment) {
+  lock_for_writing(edit tx)
+  if at < open_since(edit tx) { fail frozen() }
+}
+
+// The same, for a quarter's rates.
+pub fn hold_rates_open(edit tx: Tx, quarter: Quarter) {
+  lock_for_writing(edit tx)
+  if not closed_from(edit tx, quarter).is_empty() { fail frozen() }
+}
+
+fn frozen() -> error.Error {
+  error.conflict("that quarter, or a later one, is closed", code: "quarter_closed")
+}
+
+fn lock_for_writing(edit tx: Tx) {
   tx.execute("select pg_advisory_xact_lock_shared({lock_key})")
-  if at < open_since(edit tx) {
-    fail error.conflict("that quarter, or a later one, is closed", code: "quarter_closed")
-  }
 }
 
 pub fn lock_for_closing(edit tx: Tx) { tx.execute("select pg_advisory_xact_lock({lock_key})") }
@@ -30,6 +43,10 @@ pub fn open_since(edit tx: Tx) -> Moment {
 // Returns this quarter if it's closed, and each later one that is, in order.
 pub fn closed_from(edit tx: Tx, first: Quarter) -> List<Quarter> {
   tx.all<Quarter>(
-    "select quarter from {access.closings()} where ends_at >= {first.end()} order by ends_at"
+    "select quarter from {access.closings()} where quarter >= {first} order by quarter"
   )
+}
+
+pub fn period(edit tx: Tx, quarter: Quarter) -> Period {
+  calendar.period(quarter, tx.all<Period>("select * from {access.closings()}"))
 }

@@ -1,11 +1,27 @@
 // When each quarter begins and ends.
+import sql { Row }
 import ./quarter { Quarter }
 
 // Its end is the next quarter's start, and isn't in this one.
 pub data Period { quarter: Quarter, start: Moment, end: Moment } where start < end
 
+pub Period is Row {
+  start as "starts_at"
+  end as "ends_at"
+}
+
 pub fn Period.has(self, moment: Moment) -> Bool { @start <= moment < @end }
 
-pub fn period(quarter: Quarter) -> Period {
-  Period { quarter, start: quarter.start(), end: quarter.end() }
+// A closed quarter keeps the period that it was closed with, and an open one meets it there.
+pub fn period(quarter: Quarter, closed: [Period]) -> Period {
+  if find(closed, quarter.index()) is some(kept) { return kept }
+  Period {
+    quarter,
+    start: find(closed, quarter.index() - 1)?.end else quarter.start(),
+    end: find(closed, quarter.index() + 1)?.start else quarter.end(),
+  }
+}
+
+fn find(closed: [Period], index: Int) -> Period? {
+  closed.first_where(each => each.quarter.index() == index)
 }

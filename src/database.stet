@@ -260,5 +260,61 @@ pub Migrations is db.Schema {
         end $$
         """,
     ),
+
+    // Every quarter that was closed before this step began at midnight UTC.
+    db.step(
+      "keep_closed_quarter_start",
+      """
+        alter table closed_quarter add column starts_at timestamptz, disable trigger user;
+        update closed_quarter set starts_at = make_timestamptz(
+          left(quarter, 4)::int, right(quarter, 1)::int * 3 - 2, 1, 0, 0, 0, 'UTC');
+        alter table closed_quarter alter column starts_at set not null, enable trigger user
+        """,
+    ),
+
+    // These work out no quarter's dates. An entry goes by those that were closed, and a rate by its
+    // quarter's name, which sorts in order of time.
+    db.step(
+      "freeze_quarters_as_closed",
+      """
+        create function lock_for_writing() returns void language plpgsql as $$
+        begin
+          -- At another level, the caller's check wouldn't see a close that it had waited for.
+          if current_setting('transaction_isolation') <> 'read committed' then
+            raise 'entries and rates can only be written at read committed';
+          end if;
+          perform pg_advisory_xact_lock_shared(1);
+        end $$;
+
+        create function being_amended() returns setof text language sql as $$
+          select quarter from amendment
+          where not exists (select 1 from amended_return where amendment_id = amendment.id)
+        $$;
+
+        create or replace function hold_open(dated timestamptz) returns void language plpgsql as $$
+        begin
+          perform lock_for_writing();
+          if exists (select 1 from closed_quarter where ends_at > dated) then
+            perform from closed_quarter
+              where starts_at <= dated and dated < ends_at and quarter in (select being_amended());
+            if not found then
+              raise 'that quarter, or a later one, is closed';
+            end if;
+          end if;
+        end $$;
+
+        create or replace function hold_rate_open() returns trigger language plpgsql as $$
+        begin
+          perform lock_for_writing();
+          if exists (
+            select 1 from unnest(array[old.quarter, new.quarter]) changed, closed_quarter
+            where quarter >= changed and changed not in (select being_amended())
+          ) then
+            raise 'that quarter, or a later one, is closed';
+          end if;
+          return coalesce(new, old);
+        end $$
+        """,
+    ),
   ]
 }

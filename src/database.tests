@@ -296,3 +296,21 @@ test "an amended return is never changed or deleted" {
     expect not are_saved(["delete from amended_return", "delete from amendment"])
   })
 }
+
+test "a quarter that was closed before its start was kept began at midnight UTC, and is still final" {
+  old_rows: Sql = """
+    insert into closed_quarter values ('2025-Q4', '2026-01-01Z', 1, ''), ('2026-Q2', '2026-07-01Z', 1, '')
+    """
+  test_db.run(main.main, Migrations.steps[..25], inserts: [old_rows], () => {
+    starts = test_db.rows("select starts_at at time zone 'UTC' from closed_quarter order by 1")
+    expect starts.map(row => row[0] else "") == ["2025-10-01 00:00:00", "2026-04-01 00:00:00"]
+    expect not is_saved("update closed_quarter set starts_at = starts_at + interval '1 hour'")
+  })
+}
+
+test "an amendment opens no rate of an empty quarter that its own close froze" {
+  (begin, finish) = (amendment("2026-Q3"), amended_return("2026-Q3"))
+  with_closed_quarter(() => {
+    expect not are_saved([begin, "insert into rate values ('2026-Q2', 'OK', 1)", finish])
+  })
+}

@@ -30,7 +30,7 @@ Filing is Json { writes_null = true }
 
 fn show(clerk: Staff<Login>, edit tx: Tx, quarter: Quarter) -> http.Response {
   if filed(clerk, edit tx, quarter) is some(text) { return http.json(200, text) }
-  so_far = format.Flat(draft(clerk, edit tx, calendar.period(quarter)))
+  so_far = format.Flat(draft(clerk, edit tx, books.period(edit tx, quarter)))
   http.json(200, json.encode(Filing { status: :open, closed_at: none, report: so_far }))
 }
 
@@ -86,12 +86,12 @@ fn close(clerk: Clerk, edit tx: Tx, quarter: Quarter, acceptance: Acceptance) ->
   }
 
   now = Clock.now()
-  period = calendar.period(quarter)
+  books.lock_for_closing(edit tx)
+  period = books.period(edit tx, quarter)
   if now < period.end {
     fail error.conflict("the quarter isn't over", code: "quarter_not_over")
   }
 
-  books.lock_for_closing(edit tx)
   if filed(clerk.staff, edit tx, quarter) is some(text) { return http.json(200, text) }
   if has_open_entries_before(clerk.staff, edit tx, period) {
     fail error.conflict(
@@ -119,8 +119,9 @@ fn file(clerk: Clerk, edit tx: Tx, period: Period, take final: Report, now: Mome
 
   text = json.encode(Filing { status: :closed, closed_at: now, report: format.Flat(final) })
   tx.execute("""
-    insert into {access.closed_quarters_to_edit(clerk)} (quarter, ends_at, closed_by, report)
-    values ({period.quarter}, {period.end}, {clerk.account_id()}, {text})
+    insert into {access.closed_quarters_to_edit(clerk)}
+      (quarter, starts_at, ends_at, closed_by, report)
+    values ({period.quarter}, {period.start}, {period.end}, {clerk.account_id()}, {text})
     """)
   text
 }

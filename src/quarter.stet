@@ -22,6 +22,9 @@ pub Quarter is FromText {
   }
 }
 
+// The next quarter's is one more.
+pub fn Quarter.index(self) -> Int { @year * 4 + @number }
+
 pub fn Quarter.start(self) -> Moment { first_moment(@year, @number * 3 - 2) }
 
 // This is the next quarter's start, and isn't in this one.

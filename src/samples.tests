@@ -30,7 +30,7 @@ pub fn on(day: Str, entry: Entry) -> Entry {
   Entry { ..entry, at: (Date.parse(day) else panic("that's no date")).start_of_day() }
 }
 
-pub fn in_utc(year: Int, number: Int) -> Period { calendar.period(Quarter { year, number }) }
+pub fn in_utc(year: Int, number: Int) -> Period { calendar.period(Quarter { year, number }, []) }
 
 // Texas borders Oklahoma, which borders Kansas.
 pub fn borders() -> Borders {
