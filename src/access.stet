@@ -194,6 +194,13 @@ Rates is tables.Shared { name = "rate" }
 pub fn rates(_: Staff<Login>) -> sql.Rows<Rates> { Rates.rows().read_only() }
 pub fn rates_to_edit(_: Clerk) -> sql.Writable<Rates, sql.Everyone> { Rates.rows() }
 
+// It has exactly one row.
+pub type TimeZone {}
+TimeZone is tables.Shared { name = "time_zone" }
+
+pub fn time_zone() -> sql.Rows<TimeZone> { TimeZone.rows().read_only() }
+pub fn time_zone_to_edit(_: Clerk) -> sql.Writable<TimeZone, sql.Everyone> { TimeZone.rows() }
+
 pub type ClosedQuarters {}
 ClosedQuarters is tables.Shared { name = "closed_quarter" }
 

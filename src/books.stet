@@ -1,13 +1,15 @@
 // Closing a quarter freezes everything that's dated before its end, except to an amendment.
 //
-// Writes to entries and rates share one lock, and a close or an amendment takes it alone. So a
-// write either is in the closed report or is refused. It's an advisory lock because those are
-// granted in turn, while a steady stream of drivers could keep a close from ever locking a row.
+// Writes to entries, rates and the time zone share one lock, and a close or an amendment takes it
+// alone. So a write either is in the closed report or comes after it. It's an advisory lock because
+// those are granted in turn, while a steady stream of drivers could keep a close from ever locking
+// a row.
 import error
 import server/db { Tx }
 import ./access
 import ./calendar { Period }
 import ./quarter { Quarter }
+import ./time_zone
 
 // The triggers in database.stet have this number too.
 const lock_key = 1
@@ -29,7 +31,7 @@ fn frozen() -> error.Error {
   error.conflict("that quarter, or a later one, is closed", code: "quarter_closed")
 }
 
-fn lock_for_writing(edit tx: Tx) {
+pub fn lock_for_writing(edit tx: Tx) {
   tx.execute("select pg_advisory_xact_lock_shared({lock_key})")
 }
 
@@ -47,6 +49,8 @@ pub fn closed_from(edit tx: Tx, first: Quarter) -> List<Quarter> {
   )
 }
 
+// Call this in a snapshot, or after `lock_for_closing`, since an open quarter's period can change.
 pub fn period(edit tx: Tx, quarter: Quarter) -> Period {
-  calendar.period(quarter, tx.all<Period>("select * from {access.closings()}"))
+  closed = tx.all<Period>("select * from {access.closings()}")
+  calendar.period(quarter, time_zone.current(edit tx), closed)
 }

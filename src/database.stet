@@ -316,5 +316,16 @@ pub Migrations is db.Schema {
         end $$
         """,
     ),
+
+    // An older build would work every quarter out in UTC, and could put an entry in two returns.
+    db.step(
+      "create_time_zone",
+      """
+        create table time_zone (
+          is_only_row boolean primary key default true check (is_only_row),
+          name text not null);
+        insert into time_zone (name) values ('UTC')
+        """,
+    ).block_rollback(),
   ]
 }

@@ -75,7 +75,7 @@ data Model {
 fn in_2026(number: Int) -> Quarter { Quarter { year: 2026, number } }
 
 fn Model.is_frozen(self, at: Moment) -> Bool {
-  @closed.any((number, _) => at < in_2026(number).end())
+  @closed.any((number, _) => at < samples.in_utc(2026, number).end)
 }
 
 // Ties go by arrival, except that a start comes just after the last end that it's tied with.
@@ -164,7 +164,7 @@ fn Model.void(edit self, pick: Int) {
 }
 
 fn Model.set_rates(edit self, number: Int, rate: TaxRate) {
-  is_frozen = @is_frozen(in_2026(number).start())
+  is_frozen = @is_frozen(samples.in_utc(2026, number).start)
   for place in Place.all {
     reply = clerk().put("/quarters/2026-Q{number}/rates/{place.code}", "\{\"per_gallon\":{rate}}")
     expect reply.status() == if is_frozen { 409 } else { 204 }
@@ -178,7 +178,7 @@ fn Model.set_rates(edit self, number: Int, rate: TaxRate) {
 fn Model.close(edit self, number: Int) {
   reply = clerk().post("/quarters/2026-Q{number}/close", "")
   draft = @report(number)
-  if @log.any(entry => entry.at < in_2026(number).start() and not @is_frozen(entry.at)) {
+  if @log.any(entry => entry.at < samples.in_utc(2026, number).start and not @is_frozen(entry.at)) {
     expect reply.text_at("code") == "earlier_quarter_open"
   } else if not draft.jumps.is_empty() {
     expect reply.text_at("code") == "region_jump"
@@ -219,7 +219,9 @@ fn compared(found: Report) -> Map<Text, Int?> {
   all
 }
 
-fn is_in(number: Int, at: Moment) -> Bool { in_2026(number).start() <= at < in_2026(number).end() }
+fn is_in(number: Int, at: Moment) -> Bool {
+  samples.in_utc(2026, number).start <= at < samples.in_utc(2026, number).end
+}
 
 // Makes the corrections, and returns the fields that send them and the status of any refusal.
 fn Model.correct(edit self, wanted: Amendment) -> (Text, Int?) {

@@ -16,6 +16,7 @@ import ./entries
 import ./filing
 import ./rates
 import ./regions
+import ./time_zone
 import ./trucks
 
 // Only a close files an original, so none is filed without its lock and its checks.
@@ -36,6 +37,7 @@ fn add_routes(edit router: http.Router<Login>) {
   trucks.add_routes(edit router)
   entries.add_routes(edit router)
   rates.add_routes(edit router)
+  time_zone.add_routes(edit router)
   filing.add_routes(edit router)
   amendments.add_routes(edit router)
   router.health("/healthz", () => true)

@@ -54,6 +54,7 @@ fn set_up_driver(name: Str) -> Customer {
   for body in entries_at(at) { expect driver.post(log, body).status() == 201 }
 
   expect clerk().put("/quarters/2027-Q1/rates/TX", `{"per_gallon":0.2}`).status() == 204
+  scenes.set_zone("America/Chicago")
   amend(name, minute)
   _ = driver.get("{log}?after={driver.get("{log}?limit=1").text_at("next")}")
   Customer {
@@ -64,6 +65,7 @@ fn set_up_driver(name: Str) -> Customer {
       "/borders/*",
       "/quarters/*",
       "PUT /regions/:code",
+      "PUT /time_zone",
       "POST /trucks",
       "PATCH /trucks/:id",
     ],
@@ -76,6 +78,7 @@ test "each route keeps drivers apart" {
   set_time_limit(5m)
   access_test.run(with_fleet, set_up_driver, [
     :shared("GET /regions"),
+    :shared("GET /time_zone"),
     :shared("GET /trucks"),
     :shared_input("GET /trucks/:truck_id/entries", "truck_id"),
     :shared_input("POST /trucks/:truck_id/entries", "truck_id"),

@@ -1,5 +1,6 @@
 // Short ways to write a log in a test.
 import time { Date }
+import zone { Zone }
 import server/row_ids { Id }
 import ./access { Entries, Trucks }
 import ./calendar { Period }
@@ -30,7 +31,9 @@ pub fn on(day: Str, entry: Entry) -> Entry {
   Entry { ..entry, at: (Date.parse(day) else panic("that's no date")).start_of_day() }
 }
 
-pub fn in_utc(year: Int, number: Int) -> Period { calendar.period(Quarter { year, number }, []) }
+pub fn in_utc(year: Int, number: Int) -> Period {
+  calendar.period(Quarter { year, number }, Zone.new_utc(), [])
+}
 
 // Texas borders Oklahoma, which borders Kansas.
 pub fn borders() -> Borders {

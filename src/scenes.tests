@@ -41,6 +41,10 @@ pub fn add_map() {
   expect clerk().put("/borders/OK/KS", "").status() == 204
 }
 
+pub fn set_zone(name: Str) {
+  expect clerk().put("/time_zone", json.object().put("name", name).finish()).status() == 204
+}
+
 // Returns the path of the truck's log.
 pub fn add_truck(unit: Str) -> Text {
   body = json.object().put("unit", unit).put("tank_gallons", 200).put("reefer_tank_gallons", 50)

@@ -1,0 +1,40 @@
+// The home terminal's time zone, which serves the whole fleet.
+import error
+import json { Json }
+import tzdata
+import zone { Zone }
+import server/db { Tx }
+import server/http { SignedIn }
+import server/row
+import server/verbs { Verbs }
+import ./access { Clerk, Login }
+import ./books
+
+pub fn add_routes(edit router: http.Router<Login>) {
+  router.query("GET /time_zone", show_zone)
+  router.change("PUT /time_zone", put_zone)
+}
+
+data Setting is Json { name: Text }
+
+fn show_zone(_: SignedIn<Login>, edit tx: Tx) -> Setting { Setting { name: saved_name(edit tx) } }
+
+fn put_zone(clerk: Clerk, edit tx: Tx, new: Setting) {
+  error.check(
+    tzdata.load(new.name) is not none,
+    "name isn't in the IANA time zone database",
+    code: "unknown_time_zone",
+  )
+
+  // Once this has been answered, no close that read the last zone is still under way.
+  books.lock_for_writing(edit tx)
+  tx.execute("update {access.time_zone_to_edit(clerk)} set name = {new.name}")
+}
+
+fn saved_name(edit tx: Tx) -> Text {
+  row.required(tx.one<Text>("select name from {access.time_zone()}"))
+}
+
+pub fn current(edit tx: Tx) -> Zone {
+  tzdata.load(saved_name(edit tx)) else panic("only a known zone is saved")
+}
