@@ -314,3 +314,46 @@ test "an amendment opens no rate of an empty quarter that its own close froze" {
     expect not are_saved([begin, "insert into rate values ('2026-Q2', 'OK', 1)", finish])
   })
 }
+
+test "the database goes by the period that a quarter was closed with, whatever the zone is now" {
+  (begin, finish) = (amendment("2026-Q3"), amended_return("2026-Q3"))
+  with_server(() => {
+    add_map()
+    _ = add_truck("T1")
+    scenes.set_zone("America/Chicago")
+    for number in 2..=4 {
+      expect clerk().post("/quarters/2026-Q{number}/close", "").status() == 200
+    }
+
+    scenes.set_zone("Europe/Berlin")
+    expect not is_saved(reading("2027-01-01T05:59:59.999999Z", 100))
+    expect is_saved(reading("2027-01-01T06:00:00Z", 100))
+    expect is_saved("insert into rate values ('2027-Q1', 'OK', 1)")
+    for (at, is_in_summer) in [
+      ("2026-07-01T04:59:59.999999Z", false),
+      ("2026-07-01T05:00:00Z", true),
+      ("2026-10-01T04:59:59.999999Z", true),
+      ("2026-10-01T05:00:00Z", false),
+    ] {
+      expect are_saved([begin, reading(at, 100), finish]) == is_in_summer
+    }
+
+    for quarter in ["2026-Q2", "2026-Q3", "2026-Q4"] {
+      rate: Statement = "insert into rate values ({quarter}, 'OK', 1)"
+      expect not is_saved(rate) and are_saved([begin, rate, finish]) == (quarter == "2026-Q3")
+    }
+  })
+}
+
+test "a change of zone waits for a close that's under way" {
+  filed: Statement =
+    "insert into closed_quarter values ('2026-Q4', '2027-01-01Z', 1, '\{}', '2026-10-01Z')"
+  with_closed_quarter(() => {
+    shown = while_saving("select pg_advisory_xact_lock(1)", then: [filed], () => {
+      scenes.set_zone("America/Chicago")
+      clerk().get("/quarters/2026-Q4")
+    })
+
+    expect shown.body == `{}`
+  })
+}

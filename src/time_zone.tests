@@ -1,4 +1,5 @@
 import keys { KeyChecks }
+import tasks
 import time
 import server/scenarios { Reply, anonymous, kill, move_clock, start }
 import ./scenes {
@@ -186,5 +187,72 @@ test "the earliest entry that's accepted has a quarter, in any zone" {
     expect set_rate("1970-Q1", "TX", "0.20").status() == 204
     expect close("1970-Q1").json_at("refundable") == "2.00"
     expect shown("9998-Q4").status() == 200
+  })
+}
+
+test "after a move west, the hours since a closed quarter's end stay in the next one" {
+  with_log(() => {
+    original = close("2026-Q2").body
+    set_zone("America/Chicago")
+    set_clock("2026-07-01T03:00:00Z")
+    expect close("2026-Q2").body == original
+    expect by_region("2026-Q3", "refundable") == "OK 9.50, TX 0.00"
+    expect amend("2026-Q2", `"rates":{"OK":0.19}`).json_at("returns.0.changes") == `{}`
+    expect amend("2026-Q2", `"void":[3]`).status() == 400
+    submit(evening_receipt())
+
+    set_clock("2027-02-01T00:00:00Z")
+    expect close("2026-Q4").text_at("code") == "earlier_quarter_open"
+    expect close("2026-Q3").json_at("regions.0.bought_gallons") == "130.000"
+    expect amend("2026-Q3", `"void":[4]`).json_at("returns.0.due") == "-0.15"
+  })
+}
+
+test "after a move east, a closed quarter's last hours aren't counted again" {
+  name = each("UTC", "Europe/Berlin")
+  with_log(() => {
+    set_zone("America/Chicago")
+    expect close("2026-Q2").json_at("refundable") == "19.50"
+    set_zone(name)
+    expect clerk().post(log, evening_receipt()).text_at("code") == "quarter_closed"
+    expect set_rate("2026-Q3", "OK", "0.29").status() == 204
+    expect close("2026-Q3").json_at("regions") == "[]"
+
+    expect amend("2026-Q3", adding(evening_receipt())).status() == 400
+    expect amend("2026-Q3", `"rates":{"OK":0.19}`).status() == 201
+    filed = amend("2026-Q2", adding(evening_receipt()))
+    expect filed.int_at("returns.size") == 1 and filed.json_at("returns.0.due") == "0.15"
+  })
+}
+
+test "an empty quarter that was left open takes no entry from the closed one after it" {
+  with_log(() => {
+    set_zone("Pacific/Auckland")
+    expect close("2026-Q3").json_at("refundable") == "19.50"
+    set_zone("America/Chicago")
+    expect close("2026-Q2").json_at("regions") == "[]"
+  })
+}
+
+test "a receipt is filed once, even if it races a close and a change of zone" {
+  with_log(() => {
+    ann = add_driver("ann")
+    replies = simulate(only: [], () => tasks.map_index(3, i => match i {
+      0 => close("2026-Q2")
+      1 => clerk().put("/time_zone", `{"name":"America/Chicago"}`)
+      else => ann.post(log, evening_receipt())
+    }))
+
+    expect replies[0].status() == 200 and replies[1].status() == 204
+    expect close("2026-Q3").status() == 200
+    bought = ["2026-Q2", "2026-Q3"].map(quarter => by_region(quarter, "bought_gallons")).join("; ")
+    if replies[2].status() == 201 {
+      expect bought is "OK 130.000, TX 100.000; " | "TX 100.000; OK 130.000, TX 0.000"
+    } else {
+      expect replies[2].text_at("code") == "quarter_closed" and bought == "OK 100.000, TX 100.000; "
+    }
+
+    // The period that the close kept is the one that it reported on.
+    expect amend("2026-Q2", `"rates":{"OK":0.19}`).json_at("returns.0.changes") == `{}`
   })
 }
