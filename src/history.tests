@@ -6,6 +6,7 @@ import time
 import server/row_ids { Id }
 import server/scenarios
 import ./access { Entries }
+import ./calendar { Period }
 import ./logbook { Entry, Kind }
 import ./quarter { Quarter }
 import ./regions { Code }
@@ -46,6 +47,25 @@ table Further | miles: Int {
   too_far     | 201
 }
 
+// Each but UTC takes some of the moments above into another quarter. `summer` is its offset on the
+// first days of April, July and October, and `winter` on January's.
+table Home | zone: Str         | summer: Str | winter: Str {
+  utc      | "UTC"             | "Z"         | "Z"
+  chicago  | "America/Chicago" | "-05:00"    | "-06:00"
+  berlin   | "Europe/Berlin"   | "+02:00"    | "+01:00"
+}
+
+// Quarter 5 is the first of 2027.
+fn Home.midnight(self, number: Int) -> Moment {
+  text = if number == 5 {
+    "2027-01-01T00:00:00{@winter}"
+  } else {
+    "2026-{(number * 3 - 2).zero_pad(2)}-01T00:00:00{@summer}"
+  }
+
+  time.parse(text) else panic("the table has only valid offsets")
+}
+
 type Number = Int where 2 <= it <= 4
 type Pick = Int where 0 <= it < 8
 data Reading { kind: Kind, when: When, further: Further, place: Place, is_large: Bool }
@@ -62,6 +82,7 @@ type Action =
   | set_rates(Number, Pick)
   | close(Number)
   | amend(Amendment)
+  | move(Home)
 
 type Actions = List<Action> where it.size <= 24
 
@@ -70,13 +91,19 @@ data Model {
   rates: Map<Int, Map<Code, TaxRate>> = Map(),
   closed: Map<Int, Report> = Map(),
   amended: Map<Int, List<Report>> = Map(),
+  home: Home = :utc,
+  fixed_starts: Map<Int, Moment> = Map(),  // A close fixes its quarter's, and the next one's.
 }
 
 fn in_2026(number: Int) -> Quarter { Quarter { year: 2026, number } }
 
-fn Model.is_frozen(self, at: Moment) -> Bool {
-  @closed.any((number, _) => at < samples.in_utc(2026, number).end)
+fn Model.start(self, number: Int) -> Moment {
+  @fixed_starts.get(number) else @home.midnight(number)
 }
+
+fn Model.is_in(self, number: Int, at: Moment) -> Bool { @start(number) <= at < @start(number + 1) }
+
+fn Model.is_frozen(self, at: Moment) -> Bool { @closed.any((number, _) => at < @start(number + 1)) }
 
 // Ties go by arrival, except that a start comes just after the last end that it's tied with.
 fn Model.in_reading_order(self) -> List<Entry> {
@@ -104,7 +131,8 @@ fn Model.report(self, number: Int) -> Report {
 
 fn Model.draft(self, number: Int) -> Report {
   log = logbook.follow_trips(@in_reading_order())
-  review = report.review(samples.truck(), log, samples.borders(), samples.in_utc(2026, number))
+  period = Period { quarter: in_2026(number), start: @start(number), end: @start(number + 1) }
+  review = report.review(samples.truck(), log, samples.borders(), period)
   report.build(in_2026(number), [review], @rates.get(number) else Map())
 }
 
@@ -164,7 +192,7 @@ fn Model.void(edit self, pick: Int) {
 }
 
 fn Model.set_rates(edit self, number: Int, rate: TaxRate) {
-  is_frozen = @is_frozen(samples.in_utc(2026, number).start)
+  is_frozen = @is_frozen(@start(number))
   for place in Place.all {
     reply = clerk().put("/quarters/2026-Q{number}/rates/{place.code}", "\{\"per_gallon\":{rate}}")
     expect reply.status() == if is_frozen { 409 } else { 204 }
@@ -178,7 +206,7 @@ fn Model.set_rates(edit self, number: Int, rate: TaxRate) {
 fn Model.close(edit self, number: Int) {
   reply = clerk().post("/quarters/2026-Q{number}/close", "")
   draft = @report(number)
-  if @log.any(entry => entry.at < samples.in_utc(2026, number).start and not @is_frozen(entry.at)) {
+  if @log.any(entry => entry.at < @start(number) and not @is_frozen(entry.at)) {
     expect reply.text_at("code") == "earlier_quarter_open"
   } else if not draft.jumps.is_empty() {
     expect reply.text_at("code") == "region_jump"
@@ -194,6 +222,10 @@ fn Model.close(edit self, number: Int) {
   } else {
     expect reply.text_at("status") == "closed"
     @closed[number] = draft
+  }
+
+  if @closed.has(number) {
+    for fixed in [number, number + 1] { @fixed_starts[fixed] = @start(fixed) }
   }
 }
 
@@ -219,17 +251,13 @@ fn compared(found: Report) -> Map<Text, Int?> {
   all
 }
 
-fn is_in(number: Int, at: Moment) -> Bool {
-  samples.in_utc(2026, number).start <= at < samples.in_utc(2026, number).end
-}
-
 // Makes the corrections, and returns the fields that send them and the status of any refusal.
 fn Model.correct(edit self, wanted: Amendment) -> (Text, Int?) {
   var refusals = List<Int>(), ids = List<Text>(), bodies = List<Text>(), rate = ""
   if wanted.voids.size + wanted.adds.size == 0 and wanted.rate is none { refusals.push(400) }
   if not @closed.has(wanted.number) { refusals.push(409) }
 
-  own = @log.filter(entry => is_in(wanted.number, entry.at))
+  own = @log.filter(entry => @is_in(wanted.number, entry.at))
   for pick in wanted.voids {
     id = own.get(pick % max(own.size, 1))?.id else Id<Entries>(9999)
     if not @log.any(entry => entry.id == id) { refusals.push(404) }
@@ -239,7 +267,7 @@ fn Model.correct(edit self, wanted: Amendment) -> (Text, Int?) {
 
   for reading in wanted.adds {
     (new, body) = entry_of(reading)
-    if not is_in(wanted.number, new.at) { refusals.push(400) }
+    if not @is_in(wanted.number, new.at) { refusals.push(400) }
     if @clash(new) is not none { refusals.push(409) }
     @log.push(new)
     bodies.push(scenes.for_truck(1, body))
@@ -342,6 +370,10 @@ fn agrees_with_a_list(actions: [Action]) {
         :set_rates(number, pick) => model.set_rates(number, TaxRate.units(pick * 1001))
         :close(number) => model.close(number)
         :amend(wanted) => model.amend(wanted)
+        :move(home) => {
+          scenes.set_zone(home.zone)
+          model.home = home
+        }
       }
     }
 
@@ -472,8 +504,13 @@ test "a close freezes the quarter's last moment, and the empty quarters before i
 type Amendments = List<Amendment> where it.size <= 8
 
 // Few generated histories get as far as amending, so these start with every quarter closed, and
-// date each added entry in the quarter that's amended.
-test "amendments agree with a plain list of entries" (amendments: Amendments, has_rates: Bool) {
+// date each added entry in the quarter that's amended, as UTC has it. The zone may change before
+// each close, and after the last.
+test "amendments agree with a plain list of entries" (
+  amendments: Amendments,
+  has_rates: Bool,
+  moves: [Home?; 4],
+) {
   set_time_limit(5m)
   var actions: List<Action> = [
     :fill_up(:in_spring, :level, :oklahoma),
@@ -484,14 +521,31 @@ test "amendments agree with a plain list of entries" (amendments: Amendments, ha
   ]
   for number in 2..=4 {
     if has_rates or number == 2 { actions.push(:set_rates(number, number)) }
+    if moves[number - 2] is some(home) { actions.push(:move(home)) }
     actions.push(:close(number))
   }
 
+  if moves[3] is some(home) { actions.push(:move(home)) }
   for wanted in amendments {
-    moments = When.all.filter(when => is_in(wanted.number, when.moment()))
+    moments = When.all.filter(when => samples.in_utc(2026, wanted.number).has(when.moment()))
     adds = wanted.adds.map(each => Reading { ..each, when: moments[Int(each.when) % moments.size] })
     actions.push(:amend(Amendment { ..wanted, adds }))
   }
 
   agrees_with_a_list(actions)
+}
+
+test "quarters that close in different zones agree with a plain list of entries" (
+  homes: [Home; 4],
+) {
+  set_time_limit(5m)
+  var actions = When.all.map(when => Action.fill_up(when, :level, :texas))
+  for number in 2..=4 {
+    actions += [Action.move(homes[number - 2]), :set_rates(number, number)]
+    actions += When.all.map(when => sent(:reefer_fill, when, Further.all[number - 2], :texas))
+    actions.push(:close(number))
+  }
+
+  new_rate = Amendment { number: 2, voids: [], adds: [], rate: (:texas, 1) }
+  agrees_with_a_list(actions + [Action.move(homes[3]), :amend(new_rate)])
 }
