@@ -51,6 +51,8 @@ pub fn closed_from(edit tx: Tx, first: Quarter) -> List<Quarter> {
 
 // Call this in a snapshot, or after `lock_for_closing`, since an open quarter's period can change.
 pub fn period(edit tx: Tx, quarter: Quarter) -> Period {
+  claim if succeeds { result.quarter == quarter }
+
   closed = tx.all<Period>("select * from {access.closings()}")
   calendar.period(quarter, time_zone.current(edit tx), closed)
 }

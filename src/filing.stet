@@ -78,6 +78,12 @@ fn close(clerk: Clerk, edit tx: Tx, quarter: Quarter, acceptance: Acceptance) ->
       and identical(found, closing)
   }
 
+  // Its period was read under that lock too, and is over.
+  claim before books.period(_, _) { books.lock_for_closing returned _ }
+  claim before file(_, _, frozen, _, closed_at) {
+    last books.period(_, quarter) returned found and found == frozen and frozen.end <= closed_at
+  }
+
   // None is filed with a missing leg, unless the clerk accepted just the miles that are filed.
   claim before file(_, _, _, closing, _) {
     closing.missing_legs.is_empty()
