@@ -1,6 +1,6 @@
 #!/usr/bin/env python3
 # Reports on a large fleet's quarter, and closes it on one copy of the server while drivers write
-# to another. Then closes a quarter in which every leg is missing, and amends both.
+# to another. Then sets a time zone, closes a quarter in which every leg is missing, and amends both.
 import json, os, subprocess, threading, time, urllib.error, urllib.request
 
 TOKEN = "a token for the large fleet"
@@ -63,6 +63,13 @@ def buy_until_closed(truck, statuses):
         statuses.append(status)
         if status != 201:
             return
+
+
+# Q1 closed in UTC, so Q2 still has to count its first five hours.
+def move_to_chicago():
+    zone = {"name": "America/Chicago"}
+    expect(204, "PUT", "/time_zone", zone)
+    assert call("GET", "/time_zone", port=PORT + 1) == (200, zone)
 
 
 # Each truck turns up 10 miles on in the other region, again and again, with no border readings.
@@ -148,6 +155,7 @@ try:
     wait_for(PORT)
     wait_for(PORT + 1)
     main()
+    move_to_chicago()
     close_with_missing_legs()
     amend_both()
 finally:
