@@ -1,11 +1,12 @@
 #!/usr/bin/env python3
 # Reports on a large fleet's quarter, and closes it on one copy of the server while drivers write
 # to another. Then sets a time zone, closes a quarter in which every leg is missing, and amends both.
-import json, os, subprocess, threading, time, urllib.error, urllib.request
+import json, os, subprocess, sys, threading, time, urllib.error, urllib.request
 
 TOKEN = "a token for the large fleet"
 PORT = int(os.environ["PORT"])
-TRUCKS, ENTRIES_EACH, BUSIEST = 500, 600, 60_000
+TRUCKS, BUSIEST = 500, 60_000
+ENTRIES_EACH = int(sys.argv[1]) if sys.argv[1:] else 210  # slow/full_fleet.sh raises this.
 
 
 def call(method, path, body=None, port=PORT):
