@@ -47,6 +47,8 @@ listed in pages, by `limit` and `after`. An error is `{"error": …}`, and a 409
 | `POST /trucks/:id/entries` | either | `kind`, `at`, `odometer`, `region`, and what the kind needs |
 | `GET /trucks/:id/entries` | either | The log, from `since` if that's given. A driver sees only their own entries |
 | `DELETE /entries/:id` | either | Voids an entry. A driver can void only their own |
+| `GET /time_zone` | either | The home terminal's zone, as `name`. It's `UTC` until it's set |
+| `PUT /time_zone` | clerk | `name`, from the IANA database. Any other is a 400 with `unknown_time_zone` |
 | `GET /quarters/:quarter/rates` | clerk | The rates of a quarter, such as `2026-Q4` |
 | `PUT /quarters/:quarter/rates/:region` | clerk | `per_gallon`, in dollars to four places |
 | `GET /quarters/:quarter` | clerk | The report so far, or the original as it was closed |
@@ -86,6 +88,21 @@ There's no quota on entries. A request may use 1 GiB of memory, so a quarter wit
 still closes, but one with a million fails with a 500. Entries can only be voided one at a time, or
 200 in an amendment.
 
+## The time zone
+A quarter begins at the first moment of January 1, April 1, July 1 or October 1 at the home terminal,
+with any daylight saving, wherever a truck is. Times are sent with any offset, and shown in UTC.
+
+    api PUT /time_zone '{"name":"America/Chicago"}'
+
+Open quarters follow a new zone at once. A closed quarter keeps the start and end that it was closed
+with, for amendments too, and an open one beside it meets it there. So if Q2 was closed in UTC, Q3
+runs from midnight UTC on July 1 to midnight in Chicago on October 1.
+
+The zones' rules are built into the program, so a change in the law needs a build with newer ones.
+
+When you upgrade from a build with no zones, stop its copies first. Once the database is migrated,
+that build can't close a quarter or start again.
+
 ## Amending a return
 After the example above, a receipt for 30 gallons turns up:
 
@@ -115,8 +132,14 @@ all of its returns together. One with 900,000 missing legs is filed in about sev
 The proofs start from the rows that the database returns, and end at the report before it's written
 as JSON. They cover the calls that return, so they don't rule out a 500.
 
+For a quarter's start and end, given the zone and the closed quarters that were read:
+- Each is the zone's, unless that quarter or its neighbor on that side is closed.
+- If the closed quarters meet exactly, no zone moves one, and every quarter ends just where the next
+  begins. They still meet once another has closed.
+- A close reads them after it has asked for the lock on writes, and files nothing before that end.
+
 For one truck's quarter, given a log that's in order and goes back far enough:
-- Its entries are just those from the quarter's first moment up to, but not including, the next's.
+- Its entries are just those from the quarter's start up to, but not including, its end.
 - Regional miles plus unexplained miles equal the odometer difference exactly. A region has the
   miles of just the legs that start and end in it during a trip, and aren't too long for their time.
   Every other leg is listed as missing, unless the truck stood still in one region, and those add up
@@ -174,17 +197,20 @@ loaded, and the report fails if one runs backward.
   at one moment, and voided ones.
 - That a handover's `trip_start` is read after its `trip_end`, whichever arrived first. It's proved
   only that putting them in order loses and repeats no entry.
-- When each quarter begins and ends, that quarters close in order, and that a good one does close,
-  as does one whose unexplained miles are accepted.
+- When midnight is in each zone, and that the zone and a closed quarter's start and end are saved and
+  read back. The plain list changes its zone too.
+- That quarters close in order, and that a good one does close, as does one whose unexplained miles
+  are accepted.
 - `unmeasured_miles`, `mpg`, what each listed jump says, and the report's JSON. Most figures are
   also compared with a slow model on generated logs.
 - That an amendment makes and refuses the right corrections, finds the later closed quarters, reads
   back the latest return's figures, and saves nothing if it's refused or a preview. Amendments are
   compared with the plain list too.
-- That the database's checks above work, and that the locks hold while drivers, closes and amendments
-  race each other.
+- That the database's checks above work, and that the locks hold while drivers, closes, amendments
+  and changes of zone race each other.
 - That no write is saved with a token that has been replaced. A read that had begun can still finish.
 - Who may do what, and that no reply tells a driver what another bought, or where. A refusal can
   still tell them another's odometer reading and its time, or confirm an exact guess at an entry.
 - Size. A quarter of 500 trucks and 360,000 entries closes in about two seconds. One with
-  300,000 missing legs closes too, and 200 corrections amend both in about five seconds.
+  300,000 missing legs closes too, and 200 corrections amend both in five to ten seconds. Run
+  slow/full_fleet.sh for those sizes, since the gate uses under half of them.
