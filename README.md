@@ -133,7 +133,8 @@ The proofs start from the rows that the database returns, and end at the report 
 as JSON. They cover the calls that return, so they don't rule out a 500.
 
 For a quarter's start and end, given the zone and the closed quarters that were read:
-- Each is the zone's, unless that quarter or its neighbor on that side is closed.
+- Each is the zone's, unless that quarter or its neighbor on that side is closed. (NOTES.md has one
+  exception, for the start of 1970.)
 - If the closed quarters meet exactly, no zone moves one, and every quarter ends just where the next
   begins. They still meet once another has closed.
 - A close reads them after it has asked for the lock on writes, and files nothing before that end.
