@@ -129,36 +129,41 @@ An amendment takes about as long as closing its quarter and every later one, and
 all of its returns together. One with 900,000 missing legs is filed in about seven seconds.
 
 ## What's proved
-The proofs start from the rows that the database returns, and end at the report before it's written
-as JSON. They cover the calls that return, so they don't rule out a 500.
+The proofs cover working out a report and deciding whether to file it. They take the logs, borders,
+rates, zone and earlier returns as given. Loading the right ones, and saving or sending the result,
+are only tested. The proofs don't rule out a 500.
 
-For a quarter's start and end, given the zone and the closed quarters that were read:
-- Each is the zone's, unless that quarter or its neighbor on that side is closed. (NOTES.md has one
-  exception, for the start of 1970.)
-- If the closed quarters meet exactly, no zone moves one, and every quarter ends just where the next
-  begins. They still meet once another has closed.
-- A close reads them after it has asked for the lock on writes, and files nothing before that end.
+For a quarter's start and end:
+- Each is at the zone's midnight, unless the quarter or its neighbor on that side is closed.
+  (NOTES.md has one exception, for the start of 1970.)
+- No change of zone moves a closed quarter.
+- Each quarter ends just where the next begins, with no gap or overlap, and a close keeps it so.
+  At a year's end, this relies on the program knowing that Q1 follows Q4, which isn't proved. No
+  test changes zone after closing one of those two and then checks the other.
+- A close asks for the lock on writes before it looks up the start and end, and is never dated
+  before that end.
 
-For one truck's quarter, given a log that's in order and goes back far enough:
+For one truck's quarter:
 - Its entries are just those from the quarter's start up to, but not including, its end.
 - Regional miles plus unexplained miles equal the odometer difference exactly. A region has the
   miles of just the legs that start and end in it during a trip, and aren't too long for their time.
   Every other leg is listed as missing, unless the truck stood still in one region, and those add up
   to the rest.
-- Assigned fuel equals fuel consumed, which is what the tractor took after one full tank, up to and
-  including the next. A partial fill never starts or ends a measurement.
+- Regional fuel plus unexplained fuel equals fuel consumed. That's what the tractor took after one
+  full tank, up to and including the next, so it leaves out what was burned before the first full
+  tank or since the last. A partial fill never starts or ends a measurement.
 - Each region gets its legs' shares of each tank by miles, to within a thousandth of a gallon a leg,
   and never less than nothing.
-- Its miles and fuel consumed are what the quarter adds to the log's running totals, so none is lost
-  or counted twice at a quarter's end.
+- No miles or fuel consumed are lost or counted twice at a quarter's end.
 - A purchase is credited where it was made. Refrigeration fuel is counted apart, and neither as
   consumed nor as the tractor's.
 - A purchase is flagged exactly when it's more than the room that NOTES.md gives. So one is flagged
-  if it's larger than its tank. The tractor's unflagged purchases since a full tank in the quarter
-  add up to no more than the miles could have burned, plus 5% of the tank and a thousandth of a
-  gallon a leg. None is flagged if no tank overflowed, each full fill reached 95%, and the truck kept
-  to its `worst_mpg`.
-- It lists a jump exactly when its log has one that touches the quarter.
+  if it's larger than its tank.
+- After a full tank in the quarter, the tractor's unflagged purchases add up to no more than its
+  miles could have burned, plus 5% of the tank and a thousandth of a gallon a leg.
+- Nothing is flagged if no tank overflowed, each full fill reached 95%, and the truck kept to its
+  `worst_mpg` on every leg. A good average isn't enough, so idling can get an honest fill flagged.
+- A jump is listed exactly when the log has one that touches the quarter.
 
 For the fleet's report, whether it's open, an original or in an amended return:
 - It has every truck that was loaded, with that truck's figures and flags.
@@ -172,7 +177,7 @@ For the fleet's report, whether it's open, an original or in an amended return:
 - Only a close files an original, and only an amendment an amended return. Each reads the report after
   it has asked for the lock on writes, and an amendment after it has made its corrections.
 
-For an amendment, given the closed quarters and latest returns that were read from the database:
+For an amendment:
 - Its quarter gets a return. Each later closed quarter gets one exactly when its unexplained miles or
   gallons, or a region's miles, gallons or amounts, differ from its latest return.
 - A filed return has the next number. Its `changes` take each region's amount from the latest return's
@@ -193,15 +198,15 @@ The database's owner can still turn those triggers off. Each log is also checked
 loaded, and the report fails if one runs backward.
 
 ## What's only tested
-- That the queries load the right trucks, borders and rates, and enough of each log. The server is
-  compared with a plain list on generated histories, with entries at the edges of quarters, several
-  at one moment, and voided ones.
+- That a report is given the right trucks, borders and rates, and enough of each log before and after
+  the quarter. The server is compared with a plain list on generated histories, with entries at the
+  edges of quarters, several at one moment, and voided ones.
 - That a handover's `trip_start` is read after its `trip_end`, whichever arrived first. It's proved
   only that putting them in order loses and repeats no entry.
 - When midnight is in each zone, and that the zone and a closed quarter's start and end are saved and
   read back. The plain list changes its zone too.
-- That quarters close in order, and that a good one does close, as does one whose unexplained miles
-  are accepted.
+- That quarters close in order and only once they're over, and that a good one does close, as does
+  one whose unexplained miles are accepted.
 - `unmeasured_miles`, `mpg`, what each listed jump says, and the report's JSON. Most figures are
   also compared with a slow model on generated logs.
 - That an amendment makes and refuses the right corrections, finds the later closed quarters, reads
