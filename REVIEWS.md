@@ -50,3 +50,52 @@ The owner has already accepted these gaps. Each was tried, and works as README.m
   of 50 gallons in five minutes weren't flagged either, but 30 gallons after two days' idling were.
 - A typo that gave 3,500 miles in a day went to its region, and the next true reading was refused.
 - `odometer_backward` told a driver another's reading, to a tenth of a mile.
+
+## 2027-01-08, second review, at 85f00a0
+One bug was found.
+
+### Bug: a border can be left open one way only, and a quarter then closes over it
+- **Input.** TX and ME have a border, entered by mistake. Send `PUT /borders/TX/ME` again and
+  `DELETE /borders/TX/ME` at the same time. It's a race, so it may take several tries: with two clerks
+  on one server, it happened in 17 of 500. Then log a `full_fill` of 100 gallons in ME at odometer 1000,
+  a `border` from ME to TX at 1100 and a `full_fill` of 100 in TX at 1600, all on May 1, 2026. Close Q2,
+  with rates of TX 0.20 and ME 0.30.
+- **The right answer.** The border is there in both directions or in neither, since README.md says
+  that these routes add and remove "a border, in both directions". If it's gone, the close is refused
+  with `region_jump`, by SPEC.md and rule 5. If it stays, a crossing from TX to ME is no jump.
+- **What happened.** Both requests got a 204. `GET /regions` then gave TX as ME's neighbor, but not ME
+  as TX's. Q2 closed with $28.33 refundable, yet a crossing from TX to ME in July stopped Q3 with
+  `region_jump`. A second `DELETE` cleared it.
+
+### What was tried
+All of it was against the built program, on Postgres, and only the first line found a bug.
+- Clerks racing on borders, replacing each other's tokens, and replacing their own four times at once.
+- Paging through 400 entries with ties and microseconds, as a driver and a clerk, and through 230
+  amended returns, whose changes added up. Another caller's `after`, and another's idempotency key.
+- `PATCH /trucks/:id` with nulls and edge values, region codes such as `NULL` and `1E5`, times a
+  nanosecond before a quarter's end, spellings of `preview`, and the quarters 1970-Q1 and 9998-Q4.
+- 18,576 quarter ends in 598 zones, to the microsecond, with every one from 1970 to 2040 that's within
+  three days of a clock change. They matched Python's, apart from dates after 2026 in eleven Canadian
+  and Moroccan names. Python's rules (2025b) are older than the program's (2026f).
+- A dump and restore, and a database whose defaults were serializable, another zone and another date style.
+- Cutting the database connection during an amendment, and hanging up on one and retrying it.
+- Three reports of 900,000 missing legs at once, a close and an amendment, while eight drivers wrote.
+  All 2,764 of their writes were saved.
+- One truck with 2.1 million entries over four years, also with no full fill. No report took over 5 s.
+
+### For the owner to decide
+These follow on from the five questions above.
+
+6. **Should a retry after a day file an amendment again?** NOTES.md says that a retry with the same
+   `idempotency-key` files nothing more, but a key lasts 24 hours. One amendment set TX to 0.25, and a
+   second put it back to 0.20. With the first one's key aged by 25 hours in the database, its retry got
+   a 201, filed a third return, and set 0.25 again.
+7. **Should removing a border wait for a close, as setting the zone does?** `DELETE /borders/TX/OK` got
+   its 204 during a close of 500 trucks, before anything was filed. About a second later, the quarter
+   closed with 350,000 crossings of that border and no jump, as if the close had come first.
+8. **Should one amendment be able to correct two closed quarters?** A trip from TX through OK to KS on
+   June 30, and back on July 1, was logged on the wrong truck. Voiding either quarter's two crossings
+   was refused with `region_jump`, and voiding all four got a 400. It took three amendments, which
+   filed two returns that were known to be wrong, with 300 and 600 unexplained miles accepted.
+9. **Should a close refuse a body?** As with the query in question 1, `POST /quarters/2026-Q2/close`
+   with the body `{"preview":true}` closed the quarter for good.
