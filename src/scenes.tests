@@ -51,6 +51,32 @@ pub fn add_truck(unit: Str) -> Text {
   "/trucks/{clerk().post("/trucks", body.finish()).int_at("id")}/entries"
 }
 
+// Truck 1 has entries 1 to 3, on May 1, so 2026-Q2 is ready to close with 19.50 refundable. Maine
+// has no border.
+pub fn with_may_trip(scene: fn()) {
+  with_server(() => {
+    for (region, rate) in [("TX", "0.20"), ("OK", "0.19"), ("ME", "0.30")] {
+      expect clerk().put("/regions/{region}", "\{\"name\":\"{region}\"}").status() == 204
+      for number in 1..=4 {
+        path = "/quarters/2026-Q{number}/rates/{region}"
+        expect clerk().put(path, "\{\"per_gallon\":{rate}}").status() == 204
+      }
+    }
+
+    expect clerk().put("/borders/TX/OK", "").status() == 204
+    log = add_truck("T1")
+    for body in [
+      fill("full_fill", "2026-05-01T08:00:00Z", "1000", "TX", "100"),
+      crossing("2026-05-01T13:00:00Z", "1300", "TX", "OK"),
+      fill("full_fill", "2026-05-01T18:00:00Z", "1600", "OK", "100"),
+    ] {
+      expect clerk().post(log, body).status() == 201
+    }
+
+    scene()
+  })
+}
+
 // These make an entry's body.
 
 pub fn reading(kind: Str, at: Str, odometer: Str, region: Str, more: Str = "") -> Text {
