@@ -1,7 +1,7 @@
 import keys { KeyChecks }
 import tasks
 import server/scenarios { Reply, TestClient }
-import ./scenes { add_map, add_user, clerk, reading, with_server }
+import ./scenes { Write, add_user, clerk, with_server }
 
 with scenarios
 with Keys, KeyChecks = scenes.fake_keys()
@@ -27,34 +27,21 @@ test "a clerk who's being shut out can't get a new token" {
   })
 }
 
-table Write    | method: Str | path: Str                      | body: Str {
-  add_account  | "POST"      | "/accounts"                    | `{"name":"di","role":"clerk"}`
-  take_account | "POST"      | "/accounts/3/token"            | `{      }`
-  put_region   | "PUT"       | "/regions/NM"                  | `{"name":"New Mexico"}`
-  add_border   | "PUT"       | "/borders/TX/KS"               | `{      }`
-  drop_border  | "DELETE"    | "/borders/TX/OK"               | `{      }`
-  add_truck    | "POST"      | "/trucks"                      | `{"unit":"T2","tank_gallons":9}`
-  change_truck | "PATCH"     | "/trucks/1"                    | `{"tank_gallons":9}`
-  add_entry    | "POST"      | "/trucks/1/entries"            | `{"kind":"trip_end","at":"2026-10-02T00:00:00Z","odometer":9,"region":"TX"}`
-  void_entry   | "DELETE"    | "/entries/1"                   | `{      }`
-  put_rate     | "PUT"       | "/quarters/2026-Q4/rates/TX"   | `{"per_gallon":0}`
-  close        | "POST"      | "/quarters/2026-Q4/close"      | `{      }`
-  amend        | "POST"      | "/quarters/2026-Q3/amendments" | `{"reason":"a typo","rates":{"TX":0}}`
-}
-
 test "no write is saved once its token has been replaced" {
   write = each(Write.all)
   with_server(() => {
-    add_map()
-    (cy, _) = (add_user("cy", "clerk"), add_user("ann", "driver"))
-    expect cy.post(scenes.add_truck("T1"), reading("trip_start", "2026-10-01T00:00:00Z", "0", "TX"))
-        .status()
-      == 201
-    expect cy.post("/quarters/2026-Q3/close", "").status() == 200
+    cy = scenes.prepare_writes()
     expect while_shut_out(cy, write.method, write.path, write.body).status() == 401
 
     // It would have been saved otherwise.
     expect clerk().call(write.method, write.path, write.body).status() is 200 | 201 | 204
+  })
+}
+
+test "a token that has been replaced is refused before an unknown query name is" {
+  with_server(() => {
+    reply = while_shut_out(add_user("cy", "clerk"), "PUT", "/regions/TX?x=1", `{"name":"Texas"}`)
+    expect reply.status() == 401
   })
 }
 

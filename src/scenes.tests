@@ -77,6 +77,33 @@ pub fn with_may_trip(scene: fn()) {
   })
 }
 
+// One for each route that writes. Any of them is saved after `prepare_writes`.
+pub table Write | method: Str | path: Str                      | body: Str {
+  add_account   | "POST"      | "/accounts"                    | `{"name":"di","role":"clerk"}`
+  take_account  | "POST"      | "/accounts/3/token"            | `{      }`
+  put_region    | "PUT"       | "/regions/NM"                  | `{"name":"New Mexico"}`
+  add_border    | "PUT"       | "/borders/TX/KS"               | `{      }`
+  drop_border   | "DELETE"    | "/borders/TX/OK"               | `{      }`
+  add_truck     | "POST"      | "/trucks"                      | `{"unit":"T2","tank_gallons":9}`
+  change_truck  | "PATCH"     | "/trucks/1"                    | `{"tank_gallons":9}`
+  add_entry     | "POST"      | "/trucks/1/entries"            | `{"kind":"trip_end","at":"2026-10-02T00:00:00Z","odometer":9,"region":"TX"}`
+  void_entry    | "DELETE"    | "/entries/1"                   | `{      }`
+  put_rate      | "PUT"       | "/quarters/2026-Q4/rates/TX"   | `{"per_gallon":0}`
+  put_zone      | "PUT"       | "/time_zone"                   | `{"name":"Europe/Berlin"}`
+  close         | "POST"      | "/quarters/2026-Q4/close"      | `{      }`
+  amend         | "POST"      | "/quarters/2026-Q3/amendments" | `{"reason":"a typo","rates":{"TX":0}}`
+}
+
+// Returns a clerk, who's account 2.
+pub fn prepare_writes() -> TestClient {
+  add_map()
+  (cy, _) = (add_user("cy", "clerk"), add_user("ann", "driver"))
+  start = reading("trip_start", "2026-10-01T00:00:00Z", "0", "TX")
+  expect cy.post(add_truck("T1"), start).status() == 201
+  expect cy.post("/quarters/2026-Q3/close", "").status() == 200
+  cy
+}
+
 // These make an entry's body.
 
 pub fn reading(kind: Str, at: Str, odometer: Str, region: Str, more: Str = "") -> Text {
