@@ -37,6 +37,7 @@ Each has the answer that the program gives today.
 20. A carrier that never sets a zone gets every answer that it got before there were zones.
 21. Every entry is in exactly one quarter, and no change of zone moves one into or out of a closed
     quarter, even if it arrives during the close.
+22. A write with a query name that it doesn't take saves nothing.
 
 ## Other rules
 The log

@@ -35,6 +35,10 @@ $26.00 and Oklahoma $3.80.
 Every route but `GET /healthz` takes a bearer token. Accounts, trucks, entries and amended returns are
 listed in pages, by `limit` and `after`. An error is `{"error": …}`, and a 409 for a rule has a `code`.
 
+A `POST`, `PUT`, `PATCH` or `DELETE` with a query name that it doesn't take gets a 400 that names it,
+and saves nothing. Capitals matter. A close also gets a 400 for any body but an empty one or `{}`. A
+401 or a 403 comes first, and reads ignore unknown names.
+
 | Route | Who | What |
 |-|-|-|
 | `GET`, `POST /accounts` | clerk | `name`, and a `role` of `driver` or `clerk` |
@@ -214,6 +218,8 @@ loaded, and the report fails if one runs backward.
   compared with the plain list too.
 - That the database's checks above work, and that the locks hold while drivers, closes, amendments
   and changes of zone race each other.
+- That every route that writes refuses a query name that it doesn't take, and that a close refuses
+  a body.
 - That no write is saved with a token that has been replaced. A read that had begun can still finish.
 - Who may do what, and that no reply tells a driver what another bought, or where. A refusal can
   still tell them another's odometer reading and its time, or confirm an exact guess at an entry.

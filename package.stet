@@ -10,3 +10,6 @@ limits src/main.stet
   only src/filing may use src/access.closed_quarters, src/access.closed_quarters_to_edit
   only src/amendments may use src/access.amendments_to_edit, src/access.amended_returns_to_edit
   nobody may use db.unchecked
+
+  // One file adds the routes that save, so none can ignore a query name.
+  only src/writes may use http.Router.writes

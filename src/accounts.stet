@@ -9,13 +9,14 @@ import server/owned
 import server/row
 import server/verbs { Verbs }
 import ./access { Clerk, Login, Role }
+import ./writes
 
 pub fn add_routes(edit router: http.Router<Login>) {
   router.read("GET /accounts", list_accounts)
-  router.change("POST /accounts", add_account)
+  writes.add(edit router, "POST /accounts", add_account)
 
   // A token is never stored, so a retry can't be sent the same one. It gets a new one.
-  router.change("POST /accounts/:id/token", replace_token, key: :ignored)
+  writes.add(edit router, "POST /accounts/:id/token", replace_token, key: :ignored)
 }
 
 type Name = Text where 1 <= it.char_count() <= 100

@@ -17,11 +17,12 @@ import ./quarter { Quarter }
 import ./regions { Code }
 import ./report { Report }
 import ./units { Miles, Usd }
+import ./writes
 
 pub fn add_routes(edit router: http.Router<Login>) {
   // The reply is one more copy of each report, so this needs more memory than the close did.
   router.with(http.Options { cpu: 10s, memory: 2 << 30, time_limit: 5m }, group => {
-    group.change("POST /quarters/:quarter/amendments", amend)
+    writes.add(edit group, "POST /quarters/:quarter/amendments", amend, query: ["preview"])
     group.query("GET /quarters/:quarter/amendments", list_returns)
     group.query("GET /quarters/:quarter/amendments/:number", show_return)
   })

@@ -15,11 +15,12 @@ import ./logbook { Entry, Kind }
 import ./regions { Code }
 import ./trucks { Truck }
 import ./units { Odometer, Purchase }
+import ./writes
 
 pub fn add_routes(edit router: http.Router<Login>) {
   router.query("GET /trucks/:truck_id/entries", list_entries)
-  router.change("POST /trucks/:truck_id/entries", add_entry)
-  router.change("DELETE /entries/:id", void_entry)
+  writes.add(edit router, "POST /trucks/:truck_id/entries", add_entry)
+  writes.add(edit router, "DELETE /entries/:id", void_entry)
 }
 
 // How far ahead of the server's a driver's clock may be.

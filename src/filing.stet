@@ -15,12 +15,19 @@ import ./regions
 import ./report { Report, Review }
 import ./trucks { Truck }
 import ./units { Miles }
+import ./writes
 
 pub fn add_routes(edit router: http.Router<Login>) {
   // A report reads the whole fleet's quarter, and if a border is missing, it lists most of it.
   router.with(http.Options { cpu: 10s, memory: 1 << 30, time_limit: 5m }, group => {
     group.query("GET /quarters/:quarter", show)
-    group.change("POST /quarters/:quarter/close", close, key: :ignored)
+    writes.add(
+      edit group,
+      "POST /quarters/:quarter/close",
+      close,
+      query: ["accept_unexplained_miles"],
+      key: :ignored,
+    )
   })
 }
 
@@ -50,6 +57,8 @@ Acceptance is http.Query { null_is_none = false }
 
 fn Acceptance.miles(self) -> Miles? { Miles.read(try @accept_unexplained_miles) }
 
+data NoFields is Json {}
+
 pub data Refusal { code: Sentence, reason: Sentence }
 
 // Returns why a report can't be filed, or none if it can.
@@ -69,7 +78,14 @@ pub fn refusal(final: Report, accepted: Miles?) -> Refusal? {
 }
 
 // Closing a quarter again returns the same report, so it's safe to retry.
-fn close(clerk: Clerk, edit tx: Tx, quarter: Quarter, acceptance: Acceptance) -> http.Response {
+fn close(
+  clerk: Clerk,
+  edit tx: Tx,
+  quarter: Quarter,
+  acceptance: Acceptance,
+  sent: http.Body,
+  body: http.Later<NoFields>,
+) -> http.Response {
   // What's filed is this quarter's draft, which was read after the last write to it had ended.
   claim before draft(_, _, _) { books.lock_for_closing returned _ }
   claim before file(_, _, frozen, closing, _) {
@@ -91,6 +107,8 @@ fn close(clerk: Clerk, edit tx: Tx, quarter: Quarter, acceptance: Acceptance) ->
         and Miles.read(figure) == some(closing.unexplained_miles))
   }
 
+  // A body such as {"preview":true} is refused, and not ignored.
+  if not sent.bytes.is_empty() { _ = body.read() }
   now = Clock.now()
   books.lock_for_closing(edit tx)
   period = books.period(edit tx, quarter)

@@ -8,6 +8,7 @@ import system
 import server/config
 import server/db { Db, Tx }
 import server/http
+import server/kept_replies
 import ./access { Login, Role }
 import ./accounts
 import ./amendments
@@ -41,6 +42,7 @@ fn add_routes(edit router: http.Router<Login>) {
   filing.add_routes(edit router)
   amendments.add_routes(edit router)
   router.health("/healthz", () => true)
+  kept_replies.delete_when_expired(edit router)
 }
 
 // HOSTS lists the names that the server answers to, and DATABASE_URL names the database.

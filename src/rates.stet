@@ -10,10 +10,11 @@ import ./books
 import ./quarter { Quarter }
 import ./regions { Code }
 import ./units { TaxRate }
+import ./writes
 
 pub fn add_routes(edit router: http.Router<Login>) {
   router.query("GET /quarters/:quarter/rates", list_rates)
-  router.change("PUT /quarters/:quarter/rates/:region", put_rate)
+  writes.add(edit router, "PUT /quarters/:quarter/rates/:region", put_rate)
 }
 
 data NewRate is Json { per_gallon: TaxRate }

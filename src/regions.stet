@@ -6,12 +6,13 @@ import server/db { Tx }
 import server/http { SignedIn }
 import server/verbs { Verbs }
 import ./access { Clerk, Login }
+import ./writes
 
 pub fn add_routes(edit router: http.Router<Login>) {
   router.read("GET /regions", list_regions)
-  router.change("PUT /regions/:code", put_region)
-  router.change("PUT /borders/:one/:other", add_border)
-  router.change("DELETE /borders/:one/:other", remove_border)
+  writes.add(edit router, "PUT /regions/:code", put_region)
+  writes.add(edit router, "PUT /borders/:one/:other", add_border)
+  writes.add(edit router, "DELETE /borders/:one/:other", remove_border)
 }
 
 // Capitals only, so that a region has one spelling.

@@ -9,10 +9,11 @@ import server/row
 import server/verbs { Verbs }
 import ./access { Clerk, Login }
 import ./books
+import ./writes
 
 pub fn add_routes(edit router: http.Router<Login>) {
   router.query("GET /time_zone", show_zone)
-  router.change("PUT /time_zone", put_zone)
+  writes.add(edit router, "PUT /time_zone", put_zone)
 }
 
 data Setting is Json { name: Text }

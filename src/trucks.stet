@@ -9,11 +9,12 @@ import server/row_ids { Id }
 import server/verbs { Verbs }
 import ./access { Clerk, Login, Trucks }
 import ./units { Capacity, WorstMpg }
+import ./writes
 
 pub fn add_routes(edit router: http.Router<Login>) {
   router.read("GET /trucks", list_trucks)
-  router.change("POST /trucks", add_truck)
-  router.change("PATCH /trucks/:id", change_truck)
+  writes.add(edit router, "POST /trucks", add_truck)
+  writes.add(edit router, "PATCH /trucks/:id", change_truck)
 }
 
 type Unit = Text where 1 <= it.char_count() <= 40
