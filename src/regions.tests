@@ -1,6 +1,9 @@
 import keys { KeyChecks }
 import server/scenarios
-import ./scenes { add_driver, add_map, clerk, with_server }
+import server/test_db
+import ./database
+import ./main
+import ./scenes { add_driver, add_map, clerk, with_may_trip, with_server }
 
 with scenarios
 with Keys, KeyChecks = scenes.fake_keys()
@@ -27,5 +30,57 @@ test "a border runs both ways, between two known regions" {
     expect clerk().delete("/borders/OK/TX").status() == 204
     expect clerk().delete("/borders/TX/OK").status() == 404
     expect clerk().get("/regions").json_at("items.2.neighbors") == "[]"
+  })
+}
+
+// Maine's neighbors, and then Texas's.
+fn neighbors() -> Text {
+  listed = clerk().get("/regions")
+  "{listed.json_at("items.0.neighbors")} {listed.json_at("items.2.neighbors")}"
+}
+
+const both_ways: Str = `["TX"] ["ME","OK"]`
+const neither_way: Str = `[] ["OK"]`
+
+test "a border that's put again while it's being removed isn't left one way" {
+  (held, put) = (each("TX", "ME"), each("TX/ME", "ME/TX"))
+  with_may_trip(() => {
+    expect clerk().put("/borders/TX/ME", "").status() == 204
+    (removed, added) = scenes.overlapping(
+      "select 1 from border where region = {held} for update",
+      () => clerk().delete("/borders/TX/ME"),
+      () => clerk().put("/borders/{put}", ""),
+    )
+
+    expect removed.status() == 204 and added.status() == 204
+    expect [both_ways, neither_way].has(neighbors())
+  })
+}
+
+// Truck 2 crosses from Maine to Texas.
+test "a border that an older build left one way is removed, and filed returns stay" {
+  old_rows: Sql = """
+    insert into region values ('TX', 'Texas'), ('OK', 'Oklahoma'), ('ME', 'Maine');
+    insert into border values ('TX', 'OK'), ('OK', 'TX'), ('ME', 'TX');
+    insert into closed_quarter values ('2026-Q1', '2026-04-01Z', 1, '\{"as":"filed"}', '2026-01-01Z');
+    insert into rate values ('2026-Q2', 'TX', 0.2), ('2026-Q2', 'OK', 0.19), ('2026-Q2', 'ME', 0.3);
+    insert into truck (unit, tank_gallons, reefer_tank_gallons, worst_mpg)
+    values ('T1', 200, 0, 3), ('T2', 200, 0, 3);
+    insert into entry (truck_id, submitted_by, kind, at, odometer, region, to_region, gallons) values
+      (1, 1, 'full_fill', '2026-05-01 08:00Z', 1000, 'TX', null, 100),
+      (1, 1, 'border', '2026-05-01 13:00Z', 1300, 'TX', 'OK', null),
+      (1, 1, 'full_fill', '2026-05-01 18:00Z', 1600, 'OK', null, 100),
+      (2, 1, 'full_fill', '2026-05-01 08:00Z', 1000, 'ME', null, 100),
+      (2, 1, 'border', '2026-05-01 10:00Z', 1100, 'ME', 'TX', null),
+      (2, 1, 'full_fill', '2026-05-01 20:00Z', 1600, 'TX', null, 100)
+    """
+  test_db.run(main.main, database.Migrations.steps[..28], inserts: [old_rows], () => {
+    expect neighbors() == neither_way
+    expect clerk().get("/regions").json_at("items.1.neighbors") == `["TX"]`
+    expect clerk().get("/quarters/2026-Q1").body == `{"as":"filed"}`
+    expect clerk().post("/quarters/2026-Q2/close", "").text_at("code") == "region_jump"
+
+    expect clerk().put("/borders/TX/ME", "").status() == 204
+    expect clerk().post("/quarters/2026-Q2/close", "").json_at("refundable") == "47.83"
   })
 }

@@ -2,8 +2,10 @@
 // clock. The clock starts on 2027-03-01.
 import json
 import keys { FakeKeys }
+import sql { Statement }
+import tasks
 import server/db { Schema }
-import server/scenarios { TestClient, as_user }
+import server/scenarios { Reply, TestClient, as_user }
 import server/test_db
 import ./database
 import ./main
@@ -102,6 +104,45 @@ pub fn prepare_writes() -> TestClient {
   expect cy.post(add_truck("T1"), start).status() == 201
   expect cy.post("/quarters/2026-Q3/close", "").status() == 200
   cy
+}
+
+// Runs `scene` while another transaction holds the locks that `statement` takes. They're let go
+// after `time`.
+pub fn while_locked<T: Owned>(
+  statement: Statement,
+  time: Duration,
+  scene: concurrent fn() -> T,
+) -> T {
+  (_, result) = tasks.all(
+    () => {
+      var other = test_db.of_scene()
+      other.idle_transaction_timeout = none
+      with db.Pool = db.new_pool(), db.Db = other {
+        db.transaction_no_retry(tx => {
+          _ = tx.execute_and_count(statement)
+          _ = tasks.sleep(time)
+        })
+      }
+    },
+    () => {
+      _ = tasks.sleep(200ms)
+      scene()
+    },
+  )
+
+  result
+}
+
+// Sends two requests, of which the second arrives while the first waits for `statement`'s locks.
+pub fn overlapping(
+  statement: Statement,
+  first: concurrent fn() -> Reply,
+  second: concurrent fn() -> Reply,
+) -> (Reply, Reply) {
+  while_locked(statement, 1s, () => tasks.all(first, () => {
+    _ = tasks.sleep(300ms)
+    second()
+  }))
 }
 
 // These make an entry's body.
