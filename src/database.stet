@@ -327,5 +327,17 @@ pub Migrations is db.Schema {
         insert into time_zone (name) values ('UTC')
         """,
     ).block_rollback(),
+
+    // A border that's there in only one direction is removed. The lock keeps an older build from
+    // leaving another before the key is added.
+    db.step(
+      "border_runs_both_ways",
+      """
+        lock table border in share row exclusive mode;
+        delete from border where (neighbor, region) not in (select region, neighbor from border);
+        alter table border add constraint border_runs_both_ways
+          foreign key (neighbor, region) references border deferrable initially deferred
+        """,
+    ),
   ]
 }

@@ -357,3 +357,17 @@ test "a change of zone waits for a close that's under way" {
     expect shown.body == `{}`
   })
 }
+
+test "a border is only added, changed or removed in both directions together" {
+  with_server(() => {
+    add_map()
+    expect not is_saved("insert into border values ('TX', 'KS')")
+    expect not is_saved("update border set neighbor = 'KS' where region = 'TX'")
+    expect not is_saved("delete from border where region = 'TX'")
+    expect are_saved([
+      "insert into border values ('TX', 'KS')",
+      "insert into border values ('KS', 'TX')",
+    ])
+    expect is_saved("delete from border where 'TX' in (region, neighbor)")
+  })
+}

@@ -1,4 +1,5 @@
 import keys { KeyChecks }
+import tasks
 import server/scenarios
 import server/test_db
 import ./database
@@ -53,6 +54,44 @@ test "a border that's put again while it's being removed isn't left one way" {
     )
 
     expect removed.status() == 204 and added.status() == 204
+    expect [both_ways, neither_way].has(neighbors())
+  })
+}
+
+table Request     | method: Str | path: Str {
+  put             | "PUT"       | "/borders/TX/ME"
+  put_reversed    | "PUT"       | "/borders/ME/TX"
+  delete          | "DELETE"    | "/borders/TX/ME"
+  delete_reversed | "DELETE"    | "/borders/ME/TX"
+}
+
+test "any two requests for a border that overlap end as if they had come in turn" {
+  (first, second, held) = (each(Request.all), each(Request.all), each("TX", "ME"))
+  with_may_trip(() => {
+    expect clerk().put("/borders/TX/ME", "").status() == 204
+    replies = scenes.overlapping(
+      "select 1 from border where region = {held} for update",
+      () => clerk().call(first.method, first.path, ""),
+      () => clerk().call(second.method, second.path, ""),
+    )
+
+    is_gone_already = first.method == "DELETE" and second.method == "DELETE"
+    expect replies.0.status() == 204
+      and replies.1.status() == if is_gone_already { 404 } else { 204 }
+    expect [first, second].any(
+      last => neighbors() == if last.method == "PUT" { both_ways } else { neither_way }
+    )
+  })
+}
+
+test "a new border is there both ways or neither, in whatever order its requests race" {
+  with_may_trip(() => {
+    racing = [Request.put, Request.put_reversed, Request.delete]
+    statuses = simulate(
+      only: [],
+      () => tasks.map_index(3, i => clerk().call(racing[i].method, racing[i].path, "").status()),
+    )
+    expect statuses == [204, 204, 204] or (statuses == [204, 204, 404] and neighbors() == both_ways)
     expect [both_ways, neither_way].has(neighbors())
   })
 }
