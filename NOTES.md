@@ -38,6 +38,7 @@ Each has the answer that the program gives today.
 21. Every entry is in exactly one quarter, and no change of zone moves one into or out of a closed
     quarter, even if it arrives during the close.
 22. A write with a query name that it doesn't take saves nothing.
+23. A border is always there both ways or neither, whichever requests race.
 
 ## Other rules
 The log

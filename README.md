@@ -196,6 +196,8 @@ The database refuses these, whichever route or program sends them:
 - Editing, deleting or restoring an entry, or changing or deleting a return, original or amended.
 - A reading that would make an odometer run backward.
 - A second copy of a receipt, as any kind of fill.
+- A border in only one direction. An upgrade removes any that an older build left, and changes no
+  filed return.
 
 So any program that writes entries or rates has to use read committed, which is Postgres's default.
 The database's owner can still turn those triggers off. Each log is also checked for order as it's

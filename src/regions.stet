@@ -49,9 +49,19 @@ pub fn exists(edit tx: Tx, code: Code) -> Bool {
   tx.one<Text>("select code from {access.regions()} where code = {code}") is not none
 }
 
+// Requests for one border take turns, since it has two rows, and may have none yet to lock. This
+// kind of lock neither waits for a new entry in the region nor holds one up.
+fn lock_border(clerk: Clerk, edit tx: Tx, one: Code, other: Code) {
+  tx.execute("""
+    select code from {access.regions_to_edit(clerk)} where code in ({one}, {other})
+    order by code for no key update
+    """)
+}
+
 fn add_border(clerk: Clerk, edit tx: Tx, one: Code, other: Code) {
   if not (exists(edit tx, one) and exists(edit tx, other)) { fail error.not_found() }
   if one == other { fail error.bad_request("a region can't border itself") }
+  lock_border(clerk, edit tx, one, other)
   for (region, neighbor) in [(one, other), (other, one)] {
     tx.execute("""
       insert into {access.borders_to_edit(clerk)} (region, neighbor) values ({region}, {neighbor})
@@ -61,6 +71,7 @@ fn add_border(clerk: Clerk, edit tx: Tx, one: Code, other: Code) {
 }
 
 fn remove_border(clerk: Clerk, edit tx: Tx, one: Code, other: Code) {
+  lock_border(clerk, edit tx, one, other)
   tx.must_change("""
     delete from {access.borders_to_edit(clerk)}
     where (region, neighbor) in (({one}, {other}), ({other}, {one}))
