@@ -1,6 +1,6 @@
 import keys { KeyChecks }
 import tasks
-import server/scenarios { Reply, kill, start }
+import server/scenarios { Reply, TestClient, kill, start, wait }
 import server/test_db
 import ./database
 import ./main
@@ -557,5 +557,35 @@ test "a quarter that was closed before there were amendments can be amended" {
     expect send(`"rates":{"TX":0.25}`).json_at("returns.0.changes") == `{"TX":-5.00}`
     expect send(`"void":[1]`).json_at("returns.0.changes") == `{"TX":25.00}`
     expect clerk().get("/quarters/2026-Q2").json_at("refundable") == "20.00"
+  })
+}
+
+fn setting_rate(sender: TestClient, key: Str, rate: Str) -> Reply {
+  body = with_reason("\"rates\":\{{rate}}")
+  sender.with_header("idempotency-key", key).post("/quarters/2026-Q2/amendments", body)
+}
+
+test "a retry after a day files nothing, and doesn't undo a later amendment" {
+  scenes.with_may_trip(() => {
+    expect close("2026-Q2").status() == 200
+    first = setting_rate(clerk(), "a", `"TX":0.25`)
+    expect first.json_at("returns.0.due") == "-2.50"
+    expect setting_rate(clerk(), "b", `"TX":0.20`).json_at("returns.0.due") == "2.50"
+
+    wait(23h)
+    expect setting_rate(clerk(), "a", `"TX":0.25`).body == first.body
+    wait(2h)
+    kill()
+    start([])
+    for rate in [`"TX":0.25`, `"OK":0.21`] {
+      late = setting_rate(clerk(), "a", rate)
+      expect late.status() == 409 and late.text_at("code") == "key_reused"
+    }
+
+    expect listed("2026-Q2") == 2
+    expect clerk().get("/quarters/2026-Q2/rates").json_at("TX") == "0.2000"
+
+    other = setting_rate(scenes.add_user("cy", "clerk"), "a", `"OK":0.21`)
+    expect other.int_at("returns.0.number") == 3 and other.json_at("returns.0.due") == "-1.00"
   })
 }
