@@ -589,3 +589,76 @@ test "a retry after a day files nothing, and doesn't undo a later amendment" {
     expect other.int_at("returns.0.number") == 3 and other.json_at("returns.0.due") == "-1.00"
   })
 }
+
+// A second void would be a 404, if its key didn't stop it.
+table Sent | query: Str      | fields: Str           | status: Int {
+  rate     | ""              | `"rates":{"OK":0.29}` | 201
+  void     | ""              | `"void":[1]`          | 201
+  preview  | "?preview=true" | `"rates":{"OK":0.29}` | 200
+  refused  | ""              | `"rates":{"ZZ":0.29}` | 404
+}
+
+type Sender = Int where 0 <= it < 2
+type KeyStep = send(Sender, is_long: Bool, Sent) | pass_a_day | replace_token
+type KeySteps = List<KeyStep> where it.size <= 12
+
+// The long key is more than an index's row can hold.
+fn key_text(is_long: Bool) -> Text {
+  if is_long { List.filled_by(1000, i => "{i * i}").join("") } else { "k" }
+}
+
+fn files_once_for_each_key(steps: [KeyStep]) {
+  with_closed_log(() => {
+    var senders = [clerk(), scenes.add_user("cy", "clerk")], is_voided = false
+
+    // For each key that has filed: what it sent, and its reply until that's a day old.
+    var used = Map<(Int, Bool), (Sent, Text?)>()
+    for step in steps {
+      match step {
+        :pass_a_day => {
+          wait(25h)
+          for _, edit first in used { first.1 = none }
+        }
+        :replace_token => senders[1] = scenes.with_new_token("cy", 2)
+        :send(who, is_long, sent) => {
+          reply = senders[who].with_header("idempotency-key", key_text(is_long))
+            .post("/quarters/2026-Q2/amendments{sent.query}", with_reason(sent.fields))
+          match used.get((who, is_long)) {
+            some((first, some(body))) if first == sent => expect reply.body == body
+            some(_) => expect reply.status() == 409 and reply.text_at("code") == "key_reused"
+            none => {
+              expect reply.status() == if sent is :void and is_voided { 404 } else { sent.status }
+              if reply.status() == 201 { used[(who, is_long)] = (sent, reply.body) }
+              if sent is :void { is_voided = true }
+            }
+          }
+        }
+      }
+    }
+
+    expect listed("2026-Q2") == used.size
+  })
+}
+
+test "a clerk's key files one amendment, whatever is sent with it and whenever" (steps: KeySteps) {
+  set_time_limit(5m)
+  files_once_for_each_key(steps)
+}
+
+test "a day after any request, its key is free just if it filed nothing" {
+  (first, is_long) = (each(Sent.all), each(false, true))
+  later = Sent.all.map(sent => KeyStep.send(1, is_long, sent))
+  files_once_for_each_key([KeyStep.send(1, is_long, first), :pass_a_day, :replace_token] + later)
+}
+
+test "two late retries at once file nothing" {
+  with_closed_log(() => {
+    expect setting_rate(clerk(), "a", `"TX":0.25`).status() == 201
+    wait(25h)
+    statuses = simulate(
+      only: [],
+      () => tasks.map_index(2, _ => setting_rate(clerk(), "a", `"TX":0.25`).status()),
+    )
+    expect statuses == [409, 409] and listed("2026-Q2") == 1
+  })
+}

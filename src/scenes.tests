@@ -29,7 +29,10 @@ pub fn add_driver(name: Str) -> TestClient { add_user(name, "driver") }
 
 pub fn add_user(name: Str, role: Str) -> TestClient {
   body = json.object().put("name", name).put("role", role).finish()
-  id = clerk().post("/accounts", body).int_at("id")
+  with_new_token(name, clerk().post("/accounts", body).int_at("id"))
+}
+
+pub fn with_new_token(name: Str, id: Int) -> TestClient {
   with_token(name, clerk().post("/accounts/{id}/token", "").text_at("token"))
 }
 
