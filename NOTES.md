@@ -39,6 +39,7 @@ Each has the answer that the program gives today.
     quarter, even if it arrives during the close.
 22. A write with a query name that it doesn't take saves nothing.
 23. A border is always there both ways or neither, whichever requests race.
+24. One clerk's key files at most one amendment, ever.
 
 ## Other rules
 The log
@@ -123,7 +124,7 @@ Amending
   has since been removed stops an amendment, and a quarter that was closed under older rules can get
   an amended return that the corrections didn't cause.
 - An empty quarter that a later close froze has to be closed itself before it can be amended.
-- A retry with the same `idempotency-key` files nothing more. It gets the first reply, or a 409 if that
-  was over 1 MiB. A preview doesn't use up its key.
+- A key that has filed an amendment is refused for a preview too, and stays used when its clerk gets a
+  new token. Keys are compared exactly.
 - The ids of a preview's added entries are never used again, so filing gives them others.
 - Drivers' writes wait while an amendment or a preview is worked out, as they do for a close.

@@ -127,7 +127,13 @@ has moved since the quarter's previous return. `due` is their sum, and below zer
 Each return is refused as a close would be, and the message names its quarter. Miles are accepted
 afresh each time, as in `"accept_unexplained_miles":{"2026-Q4":900.0}`. After a refusal nothing is
 saved. A preview isn't stopped by jumps, missing rates or missing legs, so use it to find them. While
-a return lacks a rate, its `changes` and `due` are null. To retry safely, send an `idempotency-key`.
+a return lacks a rate, its `changes` and `due` are null.
+
+To retry safely, send an `idempotency-key`. Once a clerk's key has filed an amendment, it never files
+another for that clerk. For 24 hours a retry gets the first reply, or a 409 if that was over 1 MiB.
+After that, or with another body, it gets a 409 with `key_reused`. A preview or a refusal doesn't use
+up a key. On other routes a key lasts only 24 hours, and then its request is carried out again. So
+does a key whose amendment was filed by a build from before this rule.
 
 An amendment takes about as long as closing its quarter and every later one, and may use 2 GiB for
 all of its returns together. One with 900,000 missing legs is filed in about seven seconds.
@@ -196,6 +202,7 @@ The database refuses these, whichever route or program sends them:
 - Editing, deleting or restoring an entry, or changing or deleting a return, original or amended.
 - A reading that would make an odometer run backward.
 - A second copy of a receipt, as any kind of fill.
+- A second amendment by one clerk with the same key.
 - A border in only one direction. An upgrade removes any that an older build left, and changes no
   filed return.
 

@@ -85,6 +85,7 @@ fn amend(
   quarter: Quarter,
   mode: Mode,
   new: NewAmendment,
+  request: http.Request,
 ) -> http.Response {
   // It takes the lock on writes, then corrects the log, and only then works out any return.
   claim before books.closed_from(_, _) { books.lock_for_closing returned _ }
@@ -122,7 +123,7 @@ fn amend(
     fail error.conflict("the quarter isn't closed", code: "quarter_not_closed")
   }
 
-  id = begin(clerk, edit tx, quarter)
+  id = begin(clerk, edit tx, quarter, request.header("idempotency-key"))
   made = corrections.apply(clerk, edit tx, books.period(edit tx, quarter), new.corrections.value)
   amendment = Amendment { id, filed_at: Clock.now(), corrections: made }
 
@@ -217,11 +218,21 @@ fn rework(
 
 // Returns the amendment's id. Its row has the database take corrections to the quarter, from this
 // transaction alone, until a return is filed.
-fn begin(clerk: Clerk, edit tx: Tx, quarter: Quarter) -> Int {
-  row.required(tx.execute_one<Int>("""
-    insert into {access.amendments_to_edit(clerk)} (quarter, filed_by)
-    values ({quarter}, {clerk.account_id()}) returning id
-    """))
+//
+// The library forgets a key after a day, so the row keeps it for good. It's hashed because it may
+// be too long for an index.
+fn begin(clerk: Clerk, edit tx: Tx, quarter: Quarter, key: Str?) -> Int {
+  id = tx.execute_one<Int>("""
+    insert into {access.amendments_to_edit(clerk)} (quarter, filed_by, key_hash)
+    values ({quarter}, {clerk.account_id()}, sha256(convert_to({key}, 'UTF8')))
+    on conflict (filed_by, key_hash) do nothing returning id
+    """)
+  id else fail error.new_with_cause(
+    409,
+    "this key has already filed an amendment",
+    :key_conflict,
+    code: "key_reused",
+  )
 }
 
 fn encode(heading: Heading, take report: Report) -> RawJson {

@@ -339,5 +339,14 @@ pub Migrations is db.Schema {
           foreign key (neighbor, region) references border deferrable initially deferred
         """,
     ),
+
+    // It's null if no idempotency-key was sent, or an older build filed the amendment.
+    db.step(
+      "keep_amendment_key",
+      """
+        alter table amendment add column key_hash bytea,
+          add constraint amendment_key_is_used_once unique (filed_by, key_hash)
+        """,
+    ),
   ]
 }
