@@ -373,10 +373,13 @@ test "a border is only added, changed or removed in both directions together" {
 }
 
 test "no clerk has two amendments with one key" {
-  keyed: Statement = "insert into amendment (quarter, filed_by, key_hash) values ('2026-Q3', 1, 'k')"
+  keyed: Statement =
+    "insert into amendment (quarter, filed_by, key_hash) values ('2026-Q3', 1, 'k')"
   with_closed_quarter(() => {
     expect are_saved([keyed, amended_return("2026-Q3")])
     expect not are_saved([keyed, amended_return("2026-Q3")])
-    for _ in 0..2 { expect are_saved([amendment("2026-Q3"), amended_return("2026-Q3")]) }
+    for _ in 0..2 {
+      expect are_saved([amendment("2026-Q3"), amended_return("2026-Q3")])
+    }
   })
 }

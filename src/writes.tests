@@ -1,5 +1,7 @@
 import keys { KeyChecks }
-import server/scenarios { Reply, anonymous }
+import sql { Statement }
+import tasks
+import server/scenarios { Reply, TestClient, anonymous }
 import server/test_db
 import ./scenes { Write, add_driver, clerk, with_may_trip, with_server }
 
@@ -143,4 +145,45 @@ test "a close takes no body but an empty one, even once the quarter is closed" {
       for body in ["", `{}`, "\{ }\n"] { expect clerk().post(close, body).status() == 200 }
     }
   )
+}
+
+// Returns the logs of this many more trucks.
+fn add_trucks(count: Int) -> List<Text> { List.filled_by(count, i => scenes.add_truck("U{i}")) }
+
+fn july_checkpoint(odometer: Int = 100) -> Text {
+  scenes.reading("checkpoint", "2026-07-02T08:00:00Z", "{odometer}", "TX")
+}
+
+fn reads_at_once(reader: TestClient, path: Str) -> Bool {
+  reader.with_timeout(2s).get(path).end is :status(200)
+}
+
+// Every report reads the rates, so this holds up a close, an amendment or a preview.
+fn stall() -> Statement { "lock table rate" }
+
+test "drivers wait for a long amendment, and reads go on meanwhile" {
+  with_may_trip(() => {
+    expect clerk().post(close, "").status() == 200
+    (ann, logs) = (add_driver("ann"), add_trucks(40))
+    (filed, (statuses, _)) = scenes.while_locked(
+      stall(),
+      45s,
+      () => tasks.all(
+        () => clerk().post(amendments, new_rate),
+        () => {
+          _ = tasks.sleep(500ms)
+          tasks.all(
+            () => tasks.map(logs, log => ann.post(log, july_checkpoint()).status()),
+            () => for _ in 0..2 {
+              _ = tasks.sleep(15s)
+              expect reads_at_once(ann, "/time_zone") and reads_at_once(ann, "/trucks")
+            },
+          )
+        },
+      ),
+    )
+
+    expect filed.status() == 201 and statuses == List.filled(40, 201)
+    for log in logs { expect ann.get(log).int_at("items.size") == 1 }
+  })
 }
