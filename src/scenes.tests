@@ -142,10 +142,15 @@ pub fn overlapping(
   first: concurrent fn() -> Reply,
   second: concurrent fn() -> Reply,
 ) -> (Reply, Reply) {
-  while_locked(statement, 1s, () => tasks.all(first, () => {
+  while_locked(statement, 1s, () => staggered(first, second))
+}
+
+// Runs both at once, with a head start for the first.
+pub fn staggered<A: Owned, B: Owned>(first: concurrent fn() -> A, second: concurrent fn() -> B) -> (A, B) {
+  tasks.all(first, () => {
     _ = tasks.sleep(300ms)
     second()
-  }))
+  })
 }
 
 // These make an entry's body.
