@@ -40,6 +40,8 @@ Each has the answer that the program gives today.
 22. A write with a query name that it doesn't take saves nothing.
 23. A border is always there both ways or neither, whichever requests race.
 24. One clerk's key files at most one amendment, ever.
+25. A driver's write isn't turned away for how long a close, an amendment or a preview takes, and
+    those who wait hold up no read, up to the limit in README.md.
 
 ## Other rules
 The log
@@ -127,4 +129,12 @@ Amending
 - A key that has filed an amendment is refused for a preview too, and stays used when its clerk gets a
   new token. Keys are compared exactly.
 - The ids of a preview's added entries are never used again, so filing gives them others.
-- Drivers' writes wait while an amendment or a preview is worked out, as they do for a close.
+
+Waiting
+- A write that waits is checked when its turn comes, so its refusal waits too, and so does a retry's
+  first reply. Only an unknown query name is refused at once.
+- A write that waits is still saved if its sender hangs up, but not if their token has been replaced.
+- Each copy's line goes in order of arrival. But a close or an amendment that's waiting on another copy
+  can go between any two of its writes.
+- Any other write can wait for a truck that an amendment corrects, or for its clerk's token. A copy of
+  the server runs four such writes at once, and each gets a 503 after 30 seconds.

@@ -138,6 +138,15 @@ does a key whose amendment was filed by a build from before this rule.
 An amendment takes about as long as closing its quarter and every later one, and may use 2 GiB for
 all of its returns together. One with 900,000 missing legs is filed in about seven seconds.
 
+## Writes that wait
+While a close, an amendment or a preview is worked out, writes to entries, rates and the time zone
+wait for it, and then get their usual answers. Reads go on meanwhile. A close, an amendment or a
+preview may take five minutes, counting its own wait, so give a driver's request at least that long.
+
+Each copy of the server has a line of 500 places, for those writes and for closes, amendments and
+previews, including the one that's under way. Past that, a write gets a 503 with `busy`, and saves
+nothing. Allow the server 256 MiB and 4,096 open files, or it may turn requests away sooner.
+
 ## What's proved
 The proofs cover working out a report and deciding whether to file it. They take the logs, borders,
 rates, zone and earlier returns as given. Loading the right ones, and saving or sending the result,
@@ -227,6 +236,7 @@ loaded, and the report fails if one runs backward.
   compared with the plain list too.
 - That the database's checks above work, and that the locks hold while drivers, closes, amendments
   and changes of zone race each other.
+- That writes wait their turn without holding up reads, and that the line has 500 places.
 - That every route that writes refuses a query name that it doesn't take, and that a close refuses
   a body.
 - That no write is saved with a token that has been replaced. A read that had begun can still finish.

@@ -6,6 +6,7 @@
 // a row.
 import error
 import server/db { Tx }
+import server/row
 import ./access
 import ./calendar { Period }
 import ./quarter { Quarter }
@@ -33,6 +34,16 @@ fn frozen() -> error.Error {
 
 pub fn lock_for_writing(edit tx: Tx) {
   tx.execute("select pg_advisory_xact_lock_shared({lock_key})")
+}
+
+// These two take that lock by a read, as a caller's `admit` has to.
+pub fn wait_to_write(edit tx: Tx) {
+  _ = tx.one<Int>("select 1 from pg_advisory_xact_lock_shared({lock_key})")
+}
+
+// Returns false, without waiting, if a close or an amendment has the lock or has asked for it.
+pub fn can_write_now(edit tx: Tx) -> Bool {
+  row.required(tx.one<Bool>("select pg_try_advisory_xact_lock_shared({lock_key})"))
 }
 
 pub fn lock_for_closing(edit tx: Tx) { tx.execute("select pg_advisory_xact_lock({lock_key})") }

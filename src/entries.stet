@@ -19,8 +19,8 @@ import ./writes
 
 pub fn add_routes(edit router: http.Router<Login>) {
   router.query("GET /trucks/:truck_id/entries", list_entries)
-  writes.add(edit router, "POST /trucks/:truck_id/entries", add_entry)
-  writes.add(edit router, "DELETE /entries/:id", void_entry)
+  writes.add(edit router, "POST /trucks/:truck_id/entries", add_entry, :for_writing)
+  writes.add(edit router, "DELETE /entries/:id", void_entry, :for_writing)
 }
 
 // How far ahead of the server's a driver's clock may be.

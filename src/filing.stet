@@ -25,6 +25,7 @@ pub fn add_routes(edit router: http.Router<Login>) {
       edit group,
       "POST /quarters/:quarter/close",
       close,
+      :for_closing,
       query: ["accept_unexplained_miles"],
       key: :ignored,
     )

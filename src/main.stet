@@ -3,6 +3,7 @@
 
 import cores
 import keys
+import semaphore { Semaphore }
 import settings
 import system
 import server/config
@@ -19,6 +20,7 @@ import ./rates
 import ./regions
 import ./time_zone
 import ./trucks
+import ./turns
 
 // Only a close files an original, so none is filed without its lock and its checks.
 claim never uses filing.file except [filing.close]
@@ -69,16 +71,20 @@ fn main() {
   // Up to four cores serve requests. They share what's created above, and the database's
   // connections. Each has its own copy of anything that's created inside this call
   // (`stet doc SERVICE.cores`).
-  cores.each(config.core_count(port), _ => {
-    with Db = opened {
-      http.serve(
-        host,
-        port,
-        http_config,
-        request => access.sign_in(request, admin_token),
-        http.json_errors,
-        add_routes,
-      )
-    }
-  })
+  with turns.PlacesInLine = Semaphore.new(turns.max_in_line),
+      turns.HeadOfLine = Semaphore.new(1),
+      turns.Others = Semaphore.new(turns.max_others) {
+    cores.each(config.core_count(port), _ => {
+      with Db = opened {
+        http.serve(
+          host,
+          port,
+          http_config,
+          request => access.sign_in(request, admin_token),
+          http.json_errors,
+          add_routes,
+        )
+      }
+    })
+  }
 }

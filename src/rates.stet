@@ -14,7 +14,7 @@ import ./writes
 
 pub fn add_routes(edit router: http.Router<Login>) {
   router.query("GET /quarters/:quarter/rates", list_rates)
-  writes.add(edit router, "PUT /quarters/:quarter/rates/:region", put_rate)
+  writes.add(edit router, "PUT /quarters/:quarter/rates/:region", put_rate, :for_writing)
 }
 
 data NewRate is Json { per_gallon: TaxRate }

@@ -146,7 +146,10 @@ pub fn overlapping(
 }
 
 // Runs both at once, with a head start for the first.
-pub fn staggered<A: Owned, B: Owned>(first: concurrent fn() -> A, second: concurrent fn() -> B) -> (A, B) {
+pub fn staggered<A: Owned, B: Owned>(
+  first: concurrent fn() -> A,
+  second: concurrent fn() -> B,
+) -> (A, B) {
   tasks.all(first, () => {
     _ = tasks.sleep(300ms)
     second()

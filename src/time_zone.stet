@@ -13,7 +13,7 @@ import ./writes
 
 pub fn add_routes(edit router: http.Router<Login>) {
   router.query("GET /time_zone", show_zone)
-  writes.add(edit router, "PUT /time_zone", put_zone)
+  writes.add(edit router, "PUT /time_zone", put_zone, :for_writing)
 }
 
 data Setting is Json { name: Text }

@@ -9,19 +9,28 @@ import server/repeats
 import server/row_ids { Searchable }
 import server/verbs { Caller, Outcome }
 import ./access { Login }
+import ./books
+import ./turns
 
-// This is `router.change`, except that it refuses any query name that isn't in `query`.
+// How a route's handler takes the lock in books.stet. One that takes it for writing has no time
+// limit, since any number of closes may be ahead of it.
+pub type Lock = not_needed | for_writing | for_closing
+
+// This is `router.change`, except that it refuses any query name that isn't in `query`, and waits
+// for its turn with no connection to the database.
 pub inline fn add<W: Caller<Login>, A: record of Input, O: Searchable + Outcome of Recorded>(
   edit router: http.Router<Login>,
   route: Route<W, A>,
   handler: pure fn(W, edit Tx, ..A) -> O fails error.Error allowing marks.InTx,
+  lock: Lock = :not_needed,
   take query: List<Text> = [],
   key: repeats.Use = :optional,
 ) {
   from handler
 
   use = router.use_of_keys<O>(key)
-  router.writes(route.planned, call => {
+  options = http.Options { time_limit: if lock is :for_writing { forever } else { none } }
+  router.with(options, group => group.writes(route.planned, call => {
     W.enter(call.by, call.request)
     if unknown_name(call.request.target(), query) is some(name) {
       // A 401 for a token that has just been replaced comes first.
@@ -29,13 +38,61 @@ pub inline fn add<W: Caller<Login>, A: record of Input, O: Searchable + Outcome 
       fail error.with_field(error.bad_request("this route doesn't take that query name"), name)
     }
 
-    verbs.change_once<http.Router<Login>, W, A, O>(
-      call,
-      repeats.key_sent(call, use),
-      use,
-      (caller, tx) => handler(caller, edit tx, ..call.inputs<A>()),
-    )
-  })
+    sent = repeats.key_sent(call, use)
+    match lock {
+      :not_needed => turns.among_others(() => save<W, A, O>(call, sent, use, handler))
+      :for_closing => turns.in_line(() => save<W, A, O>(call, sent, use, handler))
+      :for_writing => turns.at_once_or_in_line(
+        () => save<AtOnce<W>, A, O>(
+          call,
+          sent,
+          use,
+          (held, tx, ..inputs) => handler(held.caller, edit tx, ..inputs),
+        ),
+        () => save<InTurn<W>, A, O>(
+          call,
+          sent,
+          use,
+          (held, tx, ..inputs) => handler(held.caller, edit tx, ..inputs),
+        ),
+      )
+    }
+  }))
+}
+
+inline fn save<W: Caller<Login>, A: record of Input, O: Searchable + Outcome of Recorded>(
+  call: http.Call<W.By>,
+  key: repeats.Key?,
+  use: repeats.Use,
+  handler: pure fn(W, edit Tx, ..A) -> O fails error.Error allowing marks.InTx,
+) -> http.Response {
+  verbs.change_once<http.Router<Login>, W, A, O>(
+    call,
+    key,
+    use,
+    (caller, tx) => handler(caller, edit tx, ..call.inputs<A>()),
+  )
+}
+
+// These callers have the lock on writes before they hold a token or a key. So one who waits keeps
+// neither a new token nor their own retry waiting too.
+check AtOnce<W> { caller: W }
+check InTurn<W> { caller: W }
+
+AtOnce<W: Caller<Login>> is Caller<Login> {
+  checks = W.checks
+  fn admit(take by: W.By, given: W.Given, edit tx: Tx) -> AtOnce<W> {
+    if not books.can_write_now(edit tx) { fail turns.busy() }
+    AtOnce { caller: W.Tx.within(edit tx, same => W.admit(by, given, edit same)) }
+  }
+}
+
+InTurn<W: Caller<Login>> is Caller<Login> {
+  checks = W.checks
+  fn admit(take by: W.By, given: W.Given, edit tx: Tx) -> InTurn<W> {
+    books.wait_to_write(edit tx)
+    InTurn { caller: W.Tx.within(edit tx, same => W.admit(by, given, edit same)) }
+  }
 }
 
 fn unknown_name(target: Str, known: [Text]) -> Text? {

@@ -1,6 +1,7 @@
 #!/usr/bin/env python3
 # Reports on a large fleet's quarter, and closes it on one copy of the server while drivers write
 # to another. Then sets a time zone, closes a quarter in which every leg is missing, and amends both.
+# Last, it fills the line of writes that wait.
 import json, os, subprocess, sys, threading, time, urllib.error, urllib.request
 
 TOKEN = "a token for the large fleet"
@@ -118,6 +119,45 @@ def amend_both():
     assert len(expect(200, "GET", "/quarters/2025-Q2/amendments")["items"]) == 1
 
 
+# A preview is held up, and has one of the line's 500 places. The cores have to share the rest.
+def fill_the_line():
+    stall = subprocess.Popen(
+        ["psql", "-qAt", os.environ["DATABASE_URL"]], stdin=subprocess.PIPE, stdout=subprocess.PIPE, text=True)
+
+    def ask(query):
+        print(f"{query};", file=stall.stdin, flush=True)
+        return stall.stdout.readline().strip()
+
+    def wait_until(is_so):
+        deadline = time.time() + 60
+        while not is_so():
+            assert time.time() < deadline, statuses
+            time.sleep(0.05)
+
+    def send(path, body):
+        thread = threading.Thread(target=lambda: statuses.append(call("POST", path, body)[0]))
+        thread.start()
+        return thread
+
+    statuses = []
+    ask("begin; lock table rate; select 1")
+    senders = [send("/quarters/2025-Q2/amendments?preview=true", {"reason": "a look", "rates": {"OK": 1}})]
+    wait_until(lambda: ask("select count(*) from pg_locks where relation = 'rate'::regclass and not granted") == "1")
+    for n in range(520):
+        senders.append(send(f"/trucks/{n % TRUCKS + 1}/entries", {
+            "kind": "checkpoint", "at": "2025-08-01T00:00:00Z", "odometer": 9_000_000 + n, "region": "TX"}))
+    wait_until(lambda: len(statuses) >= 21)
+    expect(200, "GET", "/time_zone")
+    assert statuses == [503] * 21, statuses
+
+    ask("rollback; select 1")
+    for sender in senders:
+        sender.join()
+    assert sorted(statuses) == [200] + [201] * 499 + [503] * 21, statuses
+    assert ask("select count(*) from entry where at = '2025-08-01Z'") == "499"
+    stall.communicate()
+
+
 def main():
     for region, rate in [("TX", 0.2), ("OK", 0.19)]:
         expect(204, "PUT", f"/regions/{region}", {"name": region})
@@ -159,6 +199,7 @@ try:
     move_to_chicago()
     close_with_missing_legs()
     amend_both()
+    fill_the_line()
 finally:
     for server in servers:
         server.terminate()
