@@ -368,3 +368,36 @@ test "the trip that a handover starts goes on past a full tank and a quarter's e
     }
   })
 }
+
+// Truck 2 has a checkpoint at each time, and the first is entry 4.
+fn add_checkpoints(readings: [(Str, Str)]) {
+  submit(
+    add_truck("T2"),
+    readings.map(((at, odometer)) => reading("checkpoint", at, odometer, "TX")),
+  )
+}
+
+fn in_the_way(quarter: Str) -> Text {
+  refused = close_quarter(quarter)
+  expect refused.status() == 409 and refused.text_at("code") == "earlier_quarter_open"
+  refused.text_at("error")
+}
+
+test "a close that an earlier entry stops says where that is" {
+  scenes.with_may_trip(() => {
+    add_checkpoints([("2026-02-10T12:00:00Z", "500"), ("2016-05-01T12:00:00Z", "100")])
+    expect in_the_way("2026-Q2") == "2016-Q2 isn't closed, and has entry 5 of truck 2"
+    expect clerk().delete("/entries/5").status() == 204
+    expect in_the_way("2026-Q2") == "2026-Q1 isn't closed, and has entry 4 of truck 2"
+    expect close_quarter("2026-Q1").status() == 200 and close_quarter("2026-Q2").status() == 200
+  })
+}
+
+test "the quarter that's named is the one that counts the entry, and not the zone's" {
+  scenes.with_may_trip(() => {
+    expect close_quarter("2026-Q1").status() == 200
+    scenes.set_zone("America/Chicago")
+    add_checkpoints([("2026-04-01T02:00:00Z", "100")])
+    expect in_the_way("2026-Q3") == "2026-Q2 isn't closed, and has entry 4 of truck 2"
+  })
+}
