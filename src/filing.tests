@@ -401,3 +401,27 @@ test "the quarter that's named is the one that counts the entry, and not the zon
     expect in_the_way("2026-Q3") == "2026-Q2 isn't closed, and has entry 4 of truck 2"
   })
 }
+
+test "of entries that are tied in time, the lowest id is named, whatever its truck or odometer" {
+  scenes.with_may_trip(() => {
+    at = "2026-02-10T12:00:00Z"
+    add_checkpoints([(at, "500"), (at, "400")])
+    submit("/trucks/1/entries", [reading("checkpoint", at, "0", "TX")])
+    expect in_the_way("2026-Q2") == "2026-Q1 isn't closed, and has entry 4 of truck 2"
+  })
+}
+
+test "an entry at a year's edge is named with the quarter whose report has it" {
+  (zone, at, quarter) = each(
+    ("America/Chicago", "1970-01-01T00:00:00Z", "1970-Q1"),
+    ("America/Chicago", "2026-01-01T05:59:59.999999Z", "2025-Q4"),
+    ("America/Chicago", "2026-01-01T06:00:00Z", "2026-Q1"),
+    ("Europe/Berlin", "2025-12-31T23:00:00Z", "2026-Q1"),
+  )
+  scenes.with_may_trip(() => {
+    scenes.set_zone(zone)
+    add_checkpoints([(at, "100")])
+    expect in_the_way("2026-Q2") == "{quarter} isn't closed, and has entry 4 of truck 2"
+    expect clerk().get("/quarters/{quarter}").json_at("trucks.1.end_odometer") == "100.0"
+  })
+}

@@ -206,8 +206,14 @@ fn Model.set_rates(edit self, number: Int, rate: TaxRate) {
 fn Model.close(edit self, number: Int) {
   reply = clerk().post("/quarters/2026-Q{number}/close", "")
   draft = @report(number)
-  if @log.any(entry => entry.at < @start(number) and not @is_frozen(entry.at)) {
+  in_the_way = @log.filter(entry => entry.at < @start(number) and not @is_frozen(entry.at))
+
+  // The sort is stable, and ids rise in order of arrival.
+  if in_the_way.sorted_by(entry => entry.at).first() is some(first) {
+    [open] = [2, 3, 4].filter(each => @is_in(each, first.at)) else panic("it's in one quarter")
     expect reply.text_at("code") == "earlier_quarter_open"
+    expect reply.text_at("error")
+      == "2026-Q{open} isn't closed, and has entry {first.id} of truck 1"
   } else if not draft.jumps.is_empty() {
     expect reply.text_at("code") == "region_jump"
   } else if draft.owed is none {
@@ -548,4 +554,28 @@ test "quarters that close in different zones agree with a plain list of entries"
 
   new_rate = Amendment { number: 2, voids: [], adds: [], rate: (:texas, 1) }
   agrees_with_a_list(actions + [Action.move(homes[3]), :amend(new_rate)])
+}
+
+type Stops = List<(When, Further)> where it.size <= 6
+
+test "a close names the entry that a plain list has in its way" (
+  stops: Stops,
+  homes: [Home; 3],
+  pick: Pick,
+) {
+  set_time_limit(5m)
+  var actions = [Action.move(homes[0])].list()
+  actions += stops.map(((when, further)) => sent(:checkpoint, when, further, :texas))
+  agrees_with_a_list(
+    actions + [
+      Action.close(4),
+      :void(pick),
+      :close(4),
+      :move(homes[1]),
+      :close(3),
+      :close(2),
+      :move(homes[2]),
+      :close(4),
+    ]
+  )
 }
