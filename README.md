@@ -82,6 +82,10 @@ unexplained. That catches a large odometer typo, and smaller ones pass. Void a t
 accept its miles, since once it's filed, the truck's true readings are refused until an amendment
 voids it.
 
+`earlier_quarter_open` names the earliest unvoided entry that's in the way, its truck, and the quarter
+whose report counts it, as in `2016-Q2 isn't closed, and has entry 4 of truck 2`. A tie in time goes to
+the lowest id.
+
 While the report lists a missing leg, a close is refused with `missing_legs`, and the message gives
 the unexplained miles. If the readings can't be recovered, add `?accept_unexplained_miles=900.0` to
 the close. The figure has to equal the report's `unexplained_miles` as it would be filed, even if
@@ -228,7 +232,7 @@ loaded, and the report fails if one runs backward.
 - When midnight is in each zone, and that the zone and a closed quarter's start and end are saved and
   read back. The plain list changes its zone too.
 - That quarters close in order and only once they're over, and that a good one does close, as does
-  one whose unexplained miles are accepted.
+  one whose unexplained miles are accepted. So is which entry and quarter a refusal names.
 - `unmeasured_miles`, `mpg`, what each listed jump says, and the report's JSON. Most figures are
   also compared with a slow model on generated logs.
 - That an amendment makes and refuses the right corrections, finds the later closed quarters, reads

@@ -64,6 +64,12 @@ pub fn closed_from(edit tx: Tx, first: Quarter) -> List<Quarter> {
 pub fn period(edit tx: Tx, quarter: Quarter) -> Period {
   claim if succeeds { result.quarter == quarter }
 
-  closed = tx.all<Period>("select * from {access.closings()}")
-  calendar.period(quarter, time_zone.current(edit tx), closed)
+  calendar.period(quarter, time_zone.current(edit tx), closed_periods(edit tx))
 }
+
+// The same goes for this.
+pub fn quarter_at(edit tx: Tx, moment: Moment) -> Quarter {
+  calendar.quarter_at(moment, time_zone.current(edit tx), closed_periods(edit tx))
+}
+
+fn closed_periods(edit tx: Tx) -> List<Period> { tx.all<Period>("select * from {access.closings()}") }

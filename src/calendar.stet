@@ -40,6 +40,20 @@ pub fn period(quarter: Quarter, home: Zone, closed: [Period]) -> Period {
   Period { quarter, start: start_of(quarter, home, closed), end: end_of(quarter, home, closed) }
 }
 
+// Returns the quarter whose report counts a moment. Near a quarter's edge, its date doesn't say.
+pub fn quarter_at(moment: Moment, home: Zone, closed: [Period]) -> Quarter {
+  claim period(result, home, closed).has(moment)
+
+  for year in 1970..=9998 {
+    for number in 1..=4 {
+      quarter = Quarter { year, number }
+      if period(quarter, home, closed).has(moment) { return quarter }
+    }
+  }
+
+  panic("every entry is in a quarter")
+}
+
 fn start_of(quarter: Quarter, home: Zone, closed: [Period]) -> Moment {
   index = quarter.index()
   find(closed, index)?.start else find(closed, index - 1)?.end else quarter.start(home)

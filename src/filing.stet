@@ -2,6 +2,7 @@
 import error { Sentence }
 import format
 import json { Json }
+import sql { Row }
 import server/db { Tx }
 import server/http { Staff }
 import server/verbs { Verbs }
@@ -118,9 +119,10 @@ fn close(
   }
 
   if filed(clerk.staff, edit tx, quarter) is some(text) { return http.json(200, text) }
-  if has_open_entries_before(clerk.staff, edit tx, period) {
+  if first_open_entry_before(clerk.staff, edit tx, period) is some(entry) {
+    open = books.quarter_at(edit tx, entry.at)
     fail error.conflict(
-      "an earlier quarter has entries and isn't closed",
+      "{open.year}-Q{open.number} isn't closed, and has entry {entry.id} of truck {entry.truck_id}",
       code: "earlier_quarter_open",
     )
   }
@@ -155,12 +157,14 @@ pub fn filed(clerk: Staff<Login>, edit tx: Tx, quarter: Quarter) -> Text? {
   tx.one<Text>("select report from {access.closed_quarters(clerk)} where quarter = {quarter}")
 }
 
-fn has_open_entries_before(clerk: Staff<Login>, edit tx: Tx, period: Period) -> Bool {
+data OpenEntry is Row { id: Int, truck_id: Int, at: Moment }
+
+fn first_open_entry_before(clerk: Staff<Login>, edit tx: Tx, period: Period) -> OpenEntry? {
   since = books.open_since(edit tx)
-  found = tx.one<Int>("""
-    select id from {access.fleet_log(clerk)} where at >= {since} and at < {period.start} limit 1
+  tx.one<OpenEntry>("""
+    select id, truck_id, at from {access.fleet_log(clerk)} where at >= {since} and at < {period.start}
+    order by at, id limit 1
     """)
-  found is not none
 }
 
 // Only one truck's log is in memory at a time.
