@@ -507,6 +507,21 @@ test "of an amendment and a driver's entry that contradict each other, only one 
   })
 }
 
+test "of an amendment and an entry that contradict each other, the one just ahead is kept" {
+  is_entry_first = each(true, false)
+  with_closed_log(() => {
+    ann = add_driver("ann")
+    (entered, amended) = scenes.race_with_filing(
+      is_entry_first,
+      () => ann.post(log, reading("checkpoint", "2026-07-02T08:00:00Z", "2200", "OK")),
+      () => send(adding([reading("checkpoint", "2026-06-30T08:00:00Z", "2300", "OK")])),
+    )
+
+    (winner, loser) = if is_entry_first { (entered, amended) } else { (amended, entered) }
+    expect winner.status() == 201 and loser.text_at("code") == "odometer_backward"
+  })
+}
+
 test "a driver can't write to a closed quarter while it's being amended" {
   with_closed_log(() => {
     (ann, may) = (add_driver("ann"), reading("checkpoint", "2026-05-06T08:00:00Z", "2000", "OK"))

@@ -72,4 +72,6 @@ pub fn quarter_at(edit tx: Tx, moment: Moment) -> Quarter {
   calendar.quarter_at(moment, time_zone.current(edit tx), closed_periods(edit tx))
 }
 
-fn closed_periods(edit tx: Tx) -> List<Period> { tx.all<Period>("select * from {access.closings()}") }
+fn closed_periods(edit tx: Tx) -> List<Period> {
+  tx.all<Period>("select * from {access.closings()}")
+}

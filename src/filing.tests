@@ -312,6 +312,33 @@ test "a missing leg that races the close isn't filed on the figure from before i
   })
 }
 
+// The simulations above choose their own orders, and may never put the entry first.
+test "a missing leg or a jump stops a close that it's just ahead of, and is refused just behind one" {
+  is_entry_first = each(true, false)
+  (late, code, miles) = each(
+    (reading("checkpoint", "2026-07-04T08:00:00Z", "2000", "KS"), "missing_legs", "1000.0"),
+    (crossing("2026-07-04T08:00:00Z", "1900", "OK", "ME"), "region_jump", "900.0"),
+  )
+  with_server(() => {
+    (log, ann) = (summer_log(two_fills("OK")), add_driver("ann"))
+    expect clerk().put("/regions/ME", `{"name":"Maine"}`).status() == 204
+    (entered, closed) = scenes.race_with_filing(
+      is_entry_first,
+      () => ann.post(log, late),
+      () => close_accepting("2026-Q3", "900.0"),
+    )
+
+    found = clerk().get("/quarters/2026-Q3")
+    if is_entry_first {
+      expect entered.status() == 201 and closed.text_at("code") == code
+      expect found.text_at("status") == "open" and found.json_at("unexplained_miles") == miles
+    } else {
+      expect closed.status() == 200 and entered.text_at("code") == "quarter_closed"
+      expect found.body == closed.body and found.json_at("unexplained_miles") == "900.0"
+    }
+  })
+}
+
 test "an odometer typo is a missing leg, and stops the close until it's voided" {
   with_server(() => {
     log = summer_log([

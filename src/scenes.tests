@@ -145,6 +145,22 @@ pub fn overlapping(
   while_locked(statement, 1s, () => staggered(first, second))
 }
 
+// Races a driver's entry with a close or an amendment, and returns their replies in that order.
+// Whichever is first is held up just before it saves, until the other has arrived.
+pub fn race_with_filing(
+  is_entry_first: Bool,
+  entry: concurrent fn() -> Reply,
+  filing: concurrent fn() -> Reply,
+) -> (Reply, Reply) {
+  if is_entry_first {
+    return overlapping("lock table entry in share mode", entry, filing)
+  }
+
+  (filed, entered) =
+    overlapping("lock table closed_quarter, amended_return in share mode", filing, entry)
+  (entered, filed)
+}
+
 // Runs both at once, with a head start for the first.
 pub fn staggered<A: Owned, B: Owned>(
   first: concurrent fn() -> A,
