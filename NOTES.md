@@ -1,13 +1,7 @@
 # Notes
 
 ## Open questions
-Each has the answer that the program gives today.
-
-- **If the zone changes after a close, where do the hours between the two midnights count?** Where the
-  close put them. A closed quarter keeps its start and end, for amendments too, and an open one beside
-  it meets it there, and not at the new zone's midnight. Otherwise those hours would be in two returns
-  or in none, against rules 1, 2 and 16. So if Q2 was closed in UTC, a receipt from 9 in the evening
-  on June 30 in Chicago stays in Q3, and only Q3's end moves.
+None.
 
 ## Rules that must always hold
 1. No mile is lost or invented: regional miles plus unexplained miles equal the odometer difference
@@ -98,7 +92,8 @@ The time zone
   back as it was sent.
 - If the clocks show midnight twice, a quarter begins at the first.
 - 1970-Q1 begins at midnight UTC in every zone, since the earliest entries have no other quarter.
-- Setting the zone waits for a close or an amendment that's under way.
+- If the zone changes after a close, the hours between the two midnights count where the close put
+  them. So if Q2 was closed in UTC, a receipt from 9 in the evening on June 30 in Chicago stays in Q3.
 
 Closing
 - Each region's amount is rounded once for the whole fleet, with half a cent going away from zero.
@@ -110,8 +105,12 @@ Closing
   an empty figure each get a 400, even where a good one would be ignored. That goes for the numbers
   in an amendment's body too.
 - An open quarter's report uses the rules, borders and tank sizes as they are now.
+- A change to a border doesn't wait for a close or an amendment. A return that's being worked out may
+  be filed with the borders as they were before it.
 
 Amending
+- An amendment corrects one quarter. So a mistake that spans two takes several, and the returns in
+  between may need miles accepted.
 - Voids apply first, then additions in order, then rates. A refusal's message starts with the
   correction that failed, counting from 0, as in `void[0]`, `add[1]` or `rates.OK`.
 - As in an open quarter, an unknown entry, truck or rate's region is a 404. So is an entry that's
@@ -131,8 +130,8 @@ Amending
 - The ids of a preview's added entries are never used again, so filing gives them others.
 
 Waiting
-- A write that waits is checked when its turn comes, so its refusal waits too, and so does a retry's
-  first reply. Only an unknown query name is refused at once.
+- A write that waits is checked when its turn comes, so a bad body's refusal waits too, and so does a
+  retry's first reply. An unknown query name is refused at once.
 - A write that waits is still saved if its sender hangs up, but not if their token has been replaced.
 - Each copy's line goes in order of arrival. But a close or an amendment that's waiting on another copy
   can go between any two of its writes.

@@ -239,7 +239,7 @@ loaded, and the report fails if one runs backward.
   back the latest return's figures, and saves nothing if it's refused or a preview. Amendments are
   compared with the plain list too.
 - That the database's checks above work, and that the locks hold while drivers, closes, amendments
-  and changes of zone race each other.
+  and changes of zone race each other, or clerks race on a border.
 - That writes wait their turn without holding up reads, and that the line has 500 places.
 - That every route that writes refuses a query name that it doesn't take, and that a close refuses
   a body.
