@@ -149,7 +149,7 @@ preview may take five minutes, counting its own wait, so give a driver's request
 
 Each copy of the server has a line of 500 places, for those writes and for closes, amendments and
 previews, including the one that's under way. Past that, a write gets a 503 with `busy`, and saves
-nothing. Allow the server 256 MiB and 4,096 open files, or it may turn requests away sooner.
+nothing. A server that's short of memory or open files may do that sooner. 4,096 files are enough.
 
 ## What's proved
 The proofs cover working out a report and deciding whether to file it. They take the logs, borders,
