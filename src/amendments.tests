@@ -1,6 +1,6 @@
 import keys { KeyChecks }
 import tasks
-import server/scenarios { Reply, TestClient, kill, start, wait }
+import server/scenarios { Reply, TestClient, kill, move_clock, start, wait }
 import server/test_db
 import ./database
 import ./main
@@ -631,7 +631,7 @@ fn files_once_for_each_key(steps: [KeyStep]) {
     for step in steps {
       match step {
         :pass_a_day => {
-          wait(25h)
+          move_clock(25h)
           for _, edit first in used { first.1 = none }
         }
         :replace_token => senders[1] = scenes.with_new_token("cy", 2)
@@ -669,7 +669,7 @@ test "a day after any request, its key is free just if it filed nothing" {
 test "two late retries at once file nothing" {
   with_closed_log(() => {
     expect setting_rate(clerk(), "a", `"TX":0.25`).status() == 201
-    wait(25h)
+    move_clock(25h)
     statuses = simulate(
       only: [],
       () => tasks.map_index(2, _ => setting_rate(clerk(), "a", `"TX":0.25`).status()),
