@@ -136,8 +136,8 @@ a return lacks a rate, its `changes` and `due` are null.
 To retry safely, send an `idempotency-key`. Once a clerk's key has filed an amendment, it never files
 another for that clerk. For 24 hours a retry gets the first reply, or a 409 if that was over 1 MiB.
 After that, or with another body, it gets a 409 with `key_reused`. A preview or a refusal doesn't use
-up a key. On other routes a key lasts only 24 hours, and then its request is carried out again. So
-does a key whose amendment was filed by a build from before this rule.
+up a key. A key lasts only 24 hours on other routes, or if its amendment was filed by a build from
+before this rule. A retry after that is carried out again.
 
 An amendment takes about as long as closing its quarter and every later one, and may use 2 GiB for
 all of its returns together. One with 900,000 missing legs is filed in about seven seconds.
@@ -232,7 +232,8 @@ loaded, and the report fails if one runs backward.
 - When midnight is in each zone, and that the zone and a closed quarter's start and end are saved and
   read back. The plain list changes its zone too.
 - That quarters close in order and only once they're over, and that a good one does close, as does
-  one whose unexplained miles are accepted. So is which entry and quarter a refusal names.
+  one whose unexplained miles are accepted.
+- Which entry and quarter `earlier_quarter_open` names.
 - `unmeasured_miles`, `mpg`, what each listed jump says, and the report's JSON. Most figures are
   also compared with a slow model on generated logs.
 - That an amendment makes and refuses the right corrections, finds the later closed quarters, reads

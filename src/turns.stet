@@ -6,7 +6,7 @@ import semaphore { Semaphore }
 import tasks
 import server/http
 
-// README.md gives these limits.
+// README.md gives the first of these limits, and NOTES.md the second.
 pub const max_in_line = 500
 pub const max_others = 4
 
