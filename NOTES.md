@@ -1,40 +1,32 @@
 # Notes
 
-## Open questions
-None.
-
 ## Rules that must always hold
-1. No mile is lost or invented: regional miles plus unexplained miles equal the odometer difference
-   exactly.
-2. No fuel is lost or invented: the fuel that's assigned equals the fuel that was consumed.
+1. No mile is lost or invented. Regional miles plus unexplained miles equal the odometer difference
+   exactly, and missing legs account for all of the unexplained ones. A leg that's too long for its
+   time never counts toward a region.
+2. No fuel is lost or invented. The fuel that's assigned equals the fuel that was consumed, and only
+   missing legs burn unexplained fuel. Refrigeration fuel never counts as the truck's.
 3. A partial fill is never treated as a full tank.
-4. Refrigeration fuel never counts as the truck's fuel.
-5. No return, original or amended, is filed while a trip jumps between regions that share no border.
-6. A purchase that couldn't fit the tank is flagged, even if the tractor's is split into small ones.
-7. A filed return, original or amended, never changes.
-8. A truck's odometer never runs backward.
-9. Missing legs account for all of the unexplained miles, and only they burn unexplained fuel.
-10. A report keeps every truck's miles and gallons, and its amounts are the tax on them.
-11. Once a token is replaced, nothing more is saved with it, even by a request that had begun.
-12. No return is filed with a missing leg unless the clerk accepted exactly the unexplained miles
-    that are filed, even if a driver's entry arrives during the close or the amendment.
-13. A leg that's too long for its time never counts toward a region.
-14. A new entry never makes one receipt count twice, even if both copies arrive at once.
-15. For each region, the original amount plus all of its changes equals the latest return's amount, to
+4. A purchase that couldn't fit the tank is flagged, even if the tractor's is split into small ones.
+5. A truck's odometer never runs backward.
+6. A new entry never makes one receipt count twice, even if both copies arrive at once.
+7. Every entry is in exactly one quarter, whichever offset its time was written with. No change of zone
+   moves one into or out of a closed quarter, even if it arrives during the close.
+8. A report keeps every truck's miles and gallons, and its amounts are the tax on them.
+9. No return is filed while a trip jumps between regions that share no border. None is filed with a
+   missing leg unless the clerk accepted exactly the unexplained miles that are filed, even if a
+   driver's entry arrives during the close or the amendment.
+10. A filed return, original or amended, never changes. A closed quarter's entries and rates are frozen,
+    in the database too. They change only together with the amended returns that show it, in every
+    closed quarter that it reaches, even if another amendment, a close or a driver's entry arrives at
+    once. Those returns keep every rule that an original does.
+11. For each region, the original amount plus all of its changes equals the latest return's amount, to
     the cent.
-16. A closed quarter's entries and rates change only together with the amended returns that show it,
-    in every closed quarter that it reaches, even if another amendment, a close or a driver's entry
-    arrives at once. Outside an amendment they're frozen, in the database too.
-17. Every rule that an original report keeps holds for an amended one.
-18. A preview or a refused amendment saves nothing.
-19. The same moment counts in the same quarter, whichever offset it was written with.
-20. A carrier that never sets a zone gets every answer that it got before there were zones.
-21. Every entry is in exactly one quarter, and no change of zone moves one into or out of a closed
-    quarter, even if it arrives during the close.
-22. A write with a query name that it doesn't take saves nothing.
-23. A border is always there both ways or neither, whichever requests race.
-24. One clerk's key files at most one amendment, ever.
-25. A driver's write isn't turned away for how long a close, an amendment or a preview takes, and
+12. One clerk's key files at most one amendment, ever.
+13. Nothing is saved by a preview, a refused amendment, or a write with a query name that it doesn't take.
+14. Once a token is replaced, nothing more is saved with it, even by a request that had begun.
+15. A border is always there both ways or neither, whichever requests race.
+16. A driver's write isn't turned away for how long a close, an amendment or a preview takes, and
     those who wait hold up no read, up to the limit in README.md.
 
 ## Other rules
@@ -46,7 +38,7 @@ The log
   of entries keeps ties in order of arrival.
 - An entry is refused if it makes the odometer run backward, repeats another or its receipt, or is
   dated before 1970 or over ten minutes ahead. A truck whose odometer is replaced is registered anew.
-- A database from before rule 14 may hold one receipt as two kinds of fill. Both count until one is
+- A database from before rule 6 may hold one receipt as two kinds of fill. Both count until one is
   voided.
 - An entry is corrected by voiding it and sending another. A voided one stays listed, and can't be
   restored.
