@@ -4,16 +4,13 @@ import server/scenarios { Reply, TestClient, kill, move_clock, start, wait }
 import server/test_db
 import ./database
 import ./main
-import ./scenes { add_driver, add_map, add_truck, clerk, crossing, fill, reading, with_server }
+import ./scenes {
+  add_driver, add_map, add_truck, adding, amend_quarter, clerk, close_quarter, crossing, fill, log,
+  new_rate, reading, set_rate, submit, with_reason, with_server,
+}
 
 with scenarios
 with Keys, KeyChecks = scenes.fake_keys()
-
-const log: Str = "/trucks/1/entries"
-
-fn set_rate(quarter: Str, region: Str, rate: Str) -> Reply {
-  clerk().put("/quarters/{quarter}/rates/{region}", "\{\"per_gallon\":{rate}}")
-}
 
 // The ticket's log, with 2026-Q2 still open. Its entries are 1 to 3, and 2 is the crossing.
 fn with_open_log(scene: fn()) {
@@ -27,31 +24,19 @@ fn with_open_log(scene: fn()) {
     }
 
     expect set_rate("2026-Q2", "KS", "0.26").status() == 204
-    submit(fill("full_fill", "2026-05-04T08:00:00Z", "1000", "TX", "100"))
-    submit(crossing("2026-05-04T14:00:00Z", "1300", "TX", "OK"))
-    submit(fill("full_fill", "2026-05-05T12:00:00Z", "1900", "OK", "150"))
+    submit([fill("full_fill", "2026-05-04T08:00:00Z", "1000", "TX", "100")])
+    submit([crossing("2026-05-04T14:00:00Z", "1300", "TX", "OK")])
+    submit([fill("full_fill", "2026-05-05T12:00:00Z", "1900", "OK", "150")])
     scene()
   })
 }
 
 fn with_closed_log(scene: fn()) {
   with_open_log(() => {
-    expect close("2026-Q2").json_at("refundable") == "19.50"
+    expect close_quarter("2026-Q2").json_at("refundable") == "19.50"
     scene()
   })
 }
-
-fn submit(entry: Str) { expect clerk().post(log, entry).status() == 201 }
-
-fn close(quarter: Str) -> Reply { clerk().post("/quarters/{quarter}/close", "") }
-
-fn with_reason(fields: Str) -> Text { "\{\"reason\":\"found later\",{fields}}" }
-
-fn send(fields: Str, quarter: Str = "2026-Q2") -> Reply {
-  clerk().post("/quarters/{quarter}/amendments", with_reason(fields))
-}
-
-const new_rate: Str = `"rates":{"OK":0.29}`
 
 fn saved_rows() -> List<List<Text?>> {
   test_db.rows("""
@@ -64,7 +49,7 @@ fn saved_rows() -> List<List<Text?>> {
 test "a rate is corrected, and each return's changes are from the one before it" {
   with_closed_log(() => {
     original = clerk().get("/quarters/2026-Q2").body
-    first = send(new_rate)
+    first = amend_quarter("2026-Q2", new_rate)
     expect first.status() == 201 and first.int_at("returns.size") == 1
     expect first.text_at("returns.0.quarter") == "2026-Q2" and first.int_at("returns.0.number") == 1
     expect first.text_at("returns.0.reason") == "found later"
@@ -81,13 +66,14 @@ test "a rate is corrected, and each return's changes are from the one before it"
     expect second.json_at("returns.0.due") == "12.00"
 
     expect clerk().get("/quarters/2026-Q2/rates").body == `{"KS":0.2600,"OK":0.2500,"TX":0.0000}`
-    expect clerk().get("/quarters/2026-Q2").body == original and close("2026-Q2").body == original
+    expect clerk().get("/quarters/2026-Q2").body == original
+      and close_quarter("2026-Q2").body == original
   })
 }
 
 test "the quarter gets a return even if no figure changes" {
   with_closed_log(() => {
-    filed = send(`"rates":{"KS":0.3}`)
+    filed = amend_quarter("2026-Q2", `"rates":{"KS":0.3}`)
     expect filed.json_at("returns.0.changes") == `{}` and filed.json_at("returns.0.due") == "0.00"
   })
 }
@@ -99,7 +85,7 @@ test "only a clerk amends, only a closed quarter, and only with a reason and a c
 
     // The first is frozen by the later close, but has no return.
     for quarter in ["2026-Q1", "2026-Q3", "2030-Q1"] {
-      refused = send(new_rate, quarter)
+      refused = amend_quarter(quarter, new_rate)
       expect refused.status() == 409 and refused.text_at("code") == "quarter_not_closed"
     }
 
@@ -110,10 +96,10 @@ test "only a clerk amends, only a closed quarter, and only with a reason and a c
     expect clerk().post(path, "\{{new_rate}}").status() == 400
     expect clerk().post(path, `{"reason":"none"}`).status() == 400
     for fields in [`"rates":{}`, `"rates":{"OK":-1}`, `"rates":{"OK":0.29},"rate":{}`] {
-      expect send(fields).status() == 400
+      expect amend_quarter("2026-Q2", fields).status() == 400
     }
 
-    unknown = send(`"rates":{"OK":0.29,"ZZ":0.1}`)
+    unknown = amend_quarter("2026-Q2", `"rates":{"OK":0.29,"ZZ":0.1}`)
     expect unknown.status() == 404 and unknown.text_at("error").starts_with("rates.ZZ: ")
     expect saved_rows() == before
     expect clerk().post(path, "\{\"reason\":\"{"é".repeat(500)}\",{new_rate}}").status() == 201
@@ -123,11 +109,18 @@ test "only a clerk amends, only a closed quarter, and only with a reason and a c
 test "accepted miles are written as they are for a close, even where they'd be ignored" {
   with_closed_log(() => {
     for miles in ["-900", "900.05", "900.00", "9e2", `"900"`, "null"] {
-      expect send("{new_rate},\"accept_unexplained_miles\":\{\"2026-Q2\":{miles}}").status() == 400
+      expect amend_quarter(
+        "2026-Q2",
+        "{new_rate},\"accept_unexplained_miles\":\{\"2026-Q2\":{miles}}",
+      ).status() == 400
     }
 
-    expect send(new_rate + `,"accept_unexplained_miles":{"2026-Q5":900}`).status() == 400
-    expect send(new_rate + `,"accept_unexplained_miles":{ "2026-Q2": 900 }`).status() == 201
+    expect amend_quarter("2026-Q2", new_rate + `,"accept_unexplained_miles":{"2026-Q5":900}`)
+        .status()
+      == 400
+    expect amend_quarter("2026-Q2", new_rate + `,"accept_unexplained_miles":{ "2026-Q2": 900 }`)
+        .status()
+      == 201
   })
 }
 
@@ -137,7 +130,7 @@ test "a retry doesn't file a return twice, even if a reply is lost" {
     _ = simulate(only: [:lost_reply], () => sender.post(path, with_reason(new_rate)))
     again = sender.post(path, with_reason(new_rate))
     expect again.status() == 201 and again.int_at("returns.0.number") == 1
-    expect send(new_rate).int_at("returns.0.number") == 2
+    expect amend_quarter("2026-Q2", new_rate).int_at("returns.0.number") == 2
   })
 }
 
@@ -149,7 +142,7 @@ test "amended returns are listed oldest first, in pages and without their report
   with_closed_log(() => {
     path = "/quarters/2026-Q2/amendments"
     expect listed("2026-Q2") == 0
-    for _ in 0..11 { expect send(new_rate).status() == 201 }
+    for _ in 0..11 { expect amend_quarter("2026-Q2", new_rate).status() == 201 }
 
     first = clerk().get("{path}?limit=9")
     expect first.int_at("items.size") == 9 and not first.contains("\"report\"")
@@ -163,8 +156,8 @@ test "amended returns are listed oldest first, in pages and without their report
 test "an amended return reads as it was filed, whatever changes later" {
   with_closed_log(() => {
     path = "/quarters/2026-Q2/amendments"
-    filed = send(new_rate).json_at("returns.0")
-    expect send(`"rates":{"OK":0.5}`).status() == 201
+    filed = amend_quarter("2026-Q2", new_rate).json_at("returns.0")
+    expect amend_quarter("2026-Q2", `"rates":{"OK":0.5}`).status() == 201
     expect clerk().delete("/borders/TX/OK").status() == 204
     expect clerk().patch("/trucks/1", `{"tank_gallons":10}`).status() == 200
     kill()
@@ -175,10 +168,6 @@ test "an amended return reads as it was filed, whatever changes later" {
       expect clerk().get(other).status() == 404
     }
   })
-}
-
-fn adding(bodies: [Text], truck_id: Int = 1) -> Text {
-  "\"add\":[{bodies.map(body => scenes.for_truck(truck_id, body)).join(",")}]"
 }
 
 fn late_receipt() -> Text {
@@ -194,7 +183,7 @@ test "a late receipt is added once, and a later amendment can void it" {
     expect filed.json_at("returns.0.due") == "-0.20"
     expect filed.json_at("returns.0.report.refundable") == "19.70"
     expect clerk().get("/quarters/2026-Q2").body == original
-    expect send(adding([late_receipt()])).text_at("code") == "duplicate"
+    expect amend_quarter("2026-Q2", adding([late_receipt()])).text_at("code") == "duplicate"
 
     id = filed.int_at("returns.0.corrections.add.0.id")
     expect clerk().get(log).int_at("items.1.id") == id
@@ -206,7 +195,7 @@ test "a late receipt is added once, and a later amendment can void it" {
     expect clerk().delete("/entries/{id}").text_at("code") == "quarter_closed"
     expect set_rate("2026-Q2", "OK", "0.29").text_at("code") == "quarter_closed"
 
-    undone = send("\"void\":[{id}]")
+    undone = amend_quarter("2026-Q2", "\"void\":[{id}]")
     expect undone.json_at("returns.0.changes") == `{"OK":-3.80,"TX":4.00}`
     expect undone.json_at("returns.0.report.refundable") == "19.50"
     expect clerk().get(log).int_at("items.1.voided_by") == 1
@@ -215,8 +204,8 @@ test "a late receipt is added once, and a later amendment can void it" {
 
 test "a rate that's corrected after a late receipt applies to the corrected log" {
   with_closed_log(() => {
-    first = send(adding([late_receipt()])).json_at("returns.0")
-    second = send(new_rate)
+    first = amend_quarter("2026-Q2", adding([late_receipt()])).json_at("returns.0")
+    second = amend_quarter("2026-Q2", new_rate)
     expect second.int_at("returns.0.number") == 2
     expect second.json_at("returns.0.changes") == `{"OK":-3.00}`
     expect clerk().get("/quarters/2026-Q2/amendments/1").body == first
@@ -236,10 +225,10 @@ fn kansas_trip() -> Text {
 
 test "a later quarter is amended too, but only if its figures change" {
   with_closed_log(() => {
-    submit(july_fill())
+    submit([july_fill()])
     expect set_rate("2026-Q3", "KS", "0.26").status() == 204
-    expect close("2026-Q3").json_at("refundable") == "0.00"
-    both = send(kansas_trip())
+    expect close_quarter("2026-Q3").json_at("refundable") == "0.00"
+    both = amend_quarter("2026-Q2", kansas_trip())
     expect both.int_at("returns.size") == 2
     expect both.text_at("returns.0.report.regions.0.region") == "KS"
     expect both.json_at("returns.0.report.regions.0.miles") == "300.0"
@@ -249,7 +238,7 @@ test "a later quarter is amended too, but only if its figures change" {
     expect both.json_at("returns.1.changes") == `{"KS":13.00,"OK":-9.50}`
     expect both.json_at("returns.1.due") == "3.50"
 
-    one = send(adding([late_receipt()]))
+    one = amend_quarter("2026-Q2", adding([late_receipt()]))
     expect one.int_at("returns.size") == 1 and one.int_at("returns.0.number") == 2
     expect listed("2026-Q2") == 2 and listed("2026-Q3") == 1
   })
@@ -257,16 +246,16 @@ test "a later quarter is amended too, but only if its figures change" {
 
 test "a later quarter's missing rate stops an amendment, until that quarter has one" {
   with_closed_log(() => {
-    submit(july_fill())
-    expect close("2026-Q3").status() == 200
+    submit([july_fill()])
+    expect close_quarter("2026-Q3").status() == 200
     before = saved_rows()
-    refused = send(kansas_trip())
+    refused = amend_quarter("2026-Q2", kansas_trip())
     expect refused.text_at("code") == "missing_rate"
       and refused.text_at("error").contains("2026-Q3")
     expect saved_rows() == before
 
-    expect send(`"rates":{"KS":0.26}`, "2026-Q3").status() == 201
-    both = send(kansas_trip())
+    expect amend_quarter("2026-Q3", `"rates":{"KS":0.26}`).status() == 201
+    both = amend_quarter("2026-Q2", kansas_trip())
     expect both.int_at("returns.1.number") == 2 and both.json_at("returns.1.due") == "3.50"
   })
 }
@@ -278,28 +267,29 @@ fn accepting(quarter: Str, miles: Str) -> Text {
 test "each amendment has to accept the missing legs' miles afresh" {
   with_closed_log(() => {
     for accepted in ["", accepting("2026-Q2", "899.9"), accepting("2026-Q3", "900.0")] {
-      refused = send(`"void":[2]` + accepted)
+      refused = amend_quarter("2026-Q2", `"void":[2]` + accepted)
       expect refused.text_at("code") == "missing_legs"
       expect refused.text_at("error") == "2026-Q2: missing legs leave 900.0 miles unexplained"
     }
 
-    filed = send(`"void":[2]` + accepting("2026-Q2", "900.0"))
+    filed = amend_quarter("2026-Q2", `"void":[2]` + accepting("2026-Q2", "900.0"))
     expect filed.json_at("returns.0.changes") == `{"OK":-19.00,"TX":-10.00}`
-    expect send(new_rate).text_at("code") == "missing_legs"
-    expect send(new_rate + accepting("2026-Q2", "900.0")).status() == 201
+    expect amend_quarter("2026-Q2", new_rate).text_at("code") == "missing_legs"
+    expect amend_quarter("2026-Q2", new_rate + accepting("2026-Q2", "900.0")).status() == 201
   })
 }
 
 test "a filed odometer typo is replaced, and no longer blocks the truck's true readings" {
   with_open_log(() => {
-    submit(reading("checkpoint", "2026-05-05T13:00:00Z", "1001900", "OK"))
-    expect clerk().post("/quarters/2026-Q2/close?accept_unexplained_miles=1000000.0", "").status()
-      == 200
+    submit([reading("checkpoint", "2026-05-05T13:00:00Z", "1001900", "OK")])
+    expect close_quarter("2026-Q2", accepting: "1000000.0").status() == 200
     (ann, next) = (add_driver("ann"), reading("checkpoint", "2026-07-02T08:00:00Z", "2500", "OK"))
     expect ann.post(log, next).text_at("code") == "odometer_backward"
 
-    filed =
-      send(`"void":[4],` + adding([reading("checkpoint", "2026-05-05T13:00:00Z", "1950", "OK")]))
+    filed = amend_quarter(
+      "2026-Q2",
+      `"void":[4],` + adding([reading("checkpoint", "2026-05-05T13:00:00Z", "1950", "OK")]),
+    )
     expect filed.json_at("returns.0.report.regions.0.miles") == "650.0"
     expect filed.json_at("returns.0.report.unexplained_miles") == "0.0"
     expect filed.json_at("returns.0.due") == "0.00"
@@ -309,7 +299,7 @@ test "a filed odometer typo is replaced, and no longer blocks the truck's true r
 
 fn expect_refused(fields: Str, status: Int, starts: Str, code: Str? = none) {
   before = saved_rows()
-  refused = send(fields)
+  refused = amend_quarter("2026-Q2", fields)
   expect refused.status() == status and refused.text_at("error").starts_with(starts)
   if code is some(expected) { expect refused.text_at("code") == expected }
   expect saved_rows() == before
@@ -346,20 +336,20 @@ test "an addition is refused as in an open quarter, by its place, and undoes tho
       reading("checkpoint", "2026-04-01T00:00:00Z", "900", "TX"),
       reading("checkpoint", "2026-06-30T23:59:59.999999Z", "2000", "OK"),
     ])
-    expect send(edges).status() == 201
+    expect amend_quarter("2026-Q2", edges).status() == 201
   })
 }
 
 test "only a live entry of the quarter is voided" {
   with_closed_log(() => {
-    submit(july_fill())
+    submit([july_fill()])
     expect_refused(`"void":[3,4]`, 400, "void[1]: ")
     expect_refused(`"void":[3,99]`, 404, "void[1]: ")
     expect_refused(`"void":[3,3],` + adding([late_receipt()]), 404, "void[1]: ")
 
-    expect close("2026-Q3").status() == 200
+    expect close_quarter("2026-Q3").status() == 200
     expect_refused(`"void":[4]`, 400, "void[0]: ")
-    expect send(`"void":[3]`, "2026-Q3").status() == 400
+    expect amend_quarter("2026-Q3", `"void":[3]`).status() == 400
   })
 }
 
@@ -370,14 +360,15 @@ test "an amendment has at most 200 corrections, of all kinds together" {
     fields = `"void":[1],` + adding(readings)
     expect_refused(fields + `,"rates":{"OK":0.29,"TX":0.3}`, 400, "an amendment needs 1 to 200")
     expect_refused(`"void":[],"add":[],"rates":{}`, 400, "an amendment needs 1 to 200")
-    expect send("{fields},{new_rate}").int_at("returns.0.corrections.add.size") == 198
+    expect amend_quarter("2026-Q2", "{fields},{new_rate}").int_at("returns.0.corrections.add.size")
+      == 198
   })
 }
 
 test "the earliest quarter's refusal comes first, and each quarter's miles are accepted apart" {
   with_closed_log(() => {
-    submit(july_fill())
-    expect close("2026-Q3").status() == 200
+    submit([july_fill()])
+    expect close_quarter("2026-Q3").status() == 200
 
     // Q2 loses a crossing. Q3 then burns fuel in Kansas, and comes back with no reading.
     fields = `"void":[2],` + adding([
@@ -386,22 +377,23 @@ test "the earliest quarter's refusal comes first, and each quarter's miles are a
     ])
     expect_refused(fields, 409, "2026-Q2: ", "missing_legs")
     expect_refused(fields + accepting("2026-Q2", "900"), 409, "2026-Q3: ", "missing_rate")
-    expect send(`"rates":{"KS":0.26}`, "2026-Q3").status() == 201
+    expect amend_quarter("2026-Q3", `"rates":{"KS":0.26}`).status() == 201
     expect_refused(fields + accepting("2026-Q2", "900"), 409, "2026-Q3: ", "missing_legs")
-    both = send(fields + `,"accept_unexplained_miles":{"2026-Q2":900,"2026-Q3":200}`)
+    both =
+      amend_quarter("2026-Q2", fields + `,"accept_unexplained_miles":{"2026-Q2":900,"2026-Q3":200}`)
     expect both.json_at("returns.1.report.unexplained_miles") == "200.0"
   })
 }
 
 test "a correction reaches past an unchanged quarter and an open one" {
   with_closed_log(() => {
-    submit(fill("full_fill", "2026-10-02T08:00:00Z", "2500", "OK", "100"))
+    submit([fill("full_fill", "2026-10-02T08:00:00Z", "2500", "OK", "100")])
     expect set_rate("2026-Q4", "KS", "0.26").status() == 204
     expect set_rate("2026-Q4", "OK", "0.19").status() == 204
-    expect close("2026-Q4").status() == 200
-    if each(false, true) { expect close("2026-Q3").status() == 200 }
+    expect close_quarter("2026-Q4").status() == 200
+    if each(false, true) { expect close_quarter("2026-Q3").status() == 200 }
 
-    both = send(kansas_trip())
+    both = amend_quarter("2026-Q2", kansas_trip())
     expect both.int_at("returns.size") == 2 and both.text_at("returns.1.quarter") == "2026-Q4"
     expect both.json_at("returns.1.due") == "3.50" and listed("2026-Q3") == 0
   })
@@ -422,7 +414,7 @@ test "a preview shows what would be filed, and saves nothing" {
     expect shown.json_at("returns.0.due") == "-0.20"
     expect clerk().get(log).int_at("items.size") == 3 and listed("2026-Q2") == 0
 
-    filed = send(adding([late_receipt()]))
+    filed = amend_quarter("2026-Q2", adding([late_receipt()]))
     for field in ["number", "changes", "due", "report"] {
       expect filed.json_at("returns.0.{field}") == shown.json_at("returns.0.{field}")
     }
@@ -434,8 +426,8 @@ test "a preview shows what would be filed, and saves nothing" {
 
 test "a preview shows the jumps, missing legs and missing rates that would stop an amendment" {
   with_closed_log(() => {
-    submit(july_fill())
-    expect close("2026-Q3").status() == 200
+    submit([july_fill()])
+    expect close_quarter("2026-Q3").status() == 200
     unpriced = preview(kansas_trip())
     expect unpriced.int_at("returns.size") == 2 and unpriced.json_at("returns.0.due") == "0.00"
     expect unpriced.json_at("returns.1.report.missing_rates") == `["KS"]`
@@ -468,7 +460,7 @@ test "a preview that's misspelled or has a key files nothing, and leaves the key
 test "two amendments at once are numbered in turn, and the second builds on the first" {
   with_closed_log(() => {
     both = [adding([late_receipt()]), Text(new_rate)]
-    replies = simulate(only: [], () => tasks.map_index(2, i => send(both[i])))
+    replies = simulate(only: [], () => tasks.map_index(2, i => amend_quarter("2026-Q2", both[i])))
     expect replies.map(reply => reply.int_at("returns.0.number")).sorted() == [1, 2]
     expect replies.sum(reply => Usd.read(reply.json_at("returns.0.due")) else panic("it's priced"))
       == -3.2
@@ -478,10 +470,14 @@ test "two amendments at once are numbered in turn, and the second builds on the 
 
 test "a close that races an amendment either has its corrections or is amended" {
   with_closed_log(() => {
-    submit(july_fill())
+    submit([july_fill()])
     expect set_rate("2026-Q3", "KS", "0.26").status() == 204
     replies = simulate(only: [], () => {
-      tasks.map_index(2, i => if i == 0 { send(kansas_trip()) } else { close("2026-Q3") })
+      tasks.map_index(2, i => if i == 0 {
+        amend_quarter("2026-Q2", kansas_trip())
+      } else {
+        close_quarter("2026-Q3")
+      })
     })
 
     if replies[0].int_at("returns.size") == 1 {
@@ -498,7 +494,11 @@ test "of an amendment and a driver's entry that contradict each other, only one 
     late = adding([reading("checkpoint", "2026-06-30T08:00:00Z", "2300", "OK")])
     next = reading("checkpoint", "2026-07-02T08:00:00Z", "2200", "OK")
     replies = simulate(only: [], () => {
-      tasks.map_index(2, i => if i == 0 { send(late) } else { ann.post(log, next) })
+      tasks.map_index(2, i => if i == 0 {
+        amend_quarter("2026-Q2", late)
+      } else {
+        ann.post(log, next)
+      })
     })
 
     loser = if listed("2026-Q2") == 1 { 1 } else { 0 }
@@ -514,7 +514,9 @@ test "of an amendment and an entry that contradict each other, the one just ahea
     (entered, amended) = scenes.race_with_filing(
       is_entry_first,
       () => ann.post(log, reading("checkpoint", "2026-07-02T08:00:00Z", "2200", "OK")),
-      () => send(adding([reading("checkpoint", "2026-06-30T08:00:00Z", "2300", "OK")])),
+      () => amend_quarter("2026-Q2", adding([
+        reading("checkpoint", "2026-06-30T08:00:00Z", "2300", "OK"),
+      ])),
     )
 
     (winner, loser) = if is_entry_first { (entered, amended) } else { (amended, entered) }
@@ -527,7 +529,7 @@ test "a driver can't write to a closed quarter while it's being amended" {
     (ann, may) = (add_driver("ann"), reading("checkpoint", "2026-05-06T08:00:00Z", "2000", "OK"))
     statuses = simulate(only: [], () => {
       tasks.map_index(2, i => if i == 0 {
-        send(new_rate).status()
+        amend_quarter("2026-Q2", new_rate).status()
       } else {
         ann.post(log, may).status()
       })
@@ -539,10 +541,10 @@ test "a driver can't write to a closed quarter while it's being amended" {
 
 test "whatever fails, the corrections and both quarters' returns are saved together or not at all" {
   with_closed_log(() => {
-    submit(july_fill())
+    submit([july_fill()])
     expect set_rate("2026-Q3", "KS", "0.26").status() == 204
-    expect close("2026-Q3").status() == 200
-    _ = simulate(() => send(kansas_trip()))
+    expect close_quarter("2026-Q3").status() == 200
+    _ = simulate(() => amend_quarter("2026-Q2", kansas_trip()))
     counts =
       test_db.rows("select count(*) from entry union all select count(*) from amended_return")
     expect counts.map(row => row[0] else "").join(" ") is "4 0" | "6 2"
@@ -569,8 +571,9 @@ test "a quarter that was closed before there were amendments can be amended" {
       '"reefer_gallons":\{}}]}')
     """
   test_db.run(main.main, database.Migrations.steps[..18], inserts: [old_rows], () => {
-    expect send(`"rates":{"TX":0.25}`).json_at("returns.0.changes") == `{"TX":-5.00}`
-    expect send(`"void":[1]`).json_at("returns.0.changes") == `{"TX":25.00}`
+    expect amend_quarter("2026-Q2", `"rates":{"TX":0.25}`).json_at("returns.0.changes")
+      == `{"TX":-5.00}`
+    expect amend_quarter("2026-Q2", `"void":[1]`).json_at("returns.0.changes") == `{"TX":25.00}`
     expect clerk().get("/quarters/2026-Q2").json_at("refundable") == "20.00"
   })
 }
@@ -582,7 +585,7 @@ fn setting_rate(sender: TestClient, key: Str, rate: Str) -> Reply {
 
 test "a retry after a day files nothing, and doesn't undo a later amendment" {
   scenes.with_may_trip(() => {
-    expect close("2026-Q2").status() == 200
+    expect close_quarter("2026-Q2").status() == 200
     first = setting_rate(clerk(), "a", `"TX":0.25`)
     expect first.json_at("returns.0.due") == "-2.50"
     expect setting_rate(clerk(), "b", `"TX":0.20`).json_at("returns.0.due") == "2.50"

@@ -7,7 +7,7 @@ import server/scenarios
 import server/test_db
 import ./logbook { Kind }
 import ./main
-import ./scenes { add_map, add_truck, clerk, fill, with_server }
+import ./scenes { add_map, add_truck, clerk, close_quarter, fill, set_rate, with_server }
 
 with scenarios
 with Keys, KeyChecks = scenes.fake_keys()
@@ -40,10 +40,10 @@ fn with_closed_quarter(scene: fn()) {
     log = add_truck("T1")
     for (quarter, at) in [("Q3", "2026-09-30T23:59:59.999999Z"), ("Q4", "2026-10-01T00:00:00Z")] {
       expect clerk().post(log, fill("full_fill", at, "100", "TX", "5")).status() == 201
-      expect clerk().put("/quarters/2026-{quarter}/rates/TX", `{"per_gallon":0.2}`).status() == 204
+      expect set_rate("2026-{quarter}", "TX", "0.2").status() == 204
     }
 
-    expect clerk().post("/quarters/2026-Q3/close", "").status() == 200
+    expect close_quarter("2026-Q3").status() == 200
     scene()
   })
 }
@@ -143,9 +143,7 @@ fn while_saving<T: Owned>(
 
 test "a close waits for a write that took no lock of its own" {
   with_closed_quarter(() => {
-    closed = while_saving(reading("2026-11-01T00:00:00Z", 250), () => {
-      clerk().post("/quarters/2026-Q4/close", "")
-    })
+    closed = while_saving(reading("2026-11-01T00:00:00Z", 250), () => { close_quarter("2026-Q4") })
 
     expect closed.json_at("regions.0.miles") == "150.0"
   })
@@ -271,7 +269,7 @@ test "an amendment opens no other closed quarter, and needs its own quarter's re
     for quarter in ["2026-Q2", "2026-Q4"] {
       (begin, finish) = (amendment(quarter), amended_return(quarter))
       expect not are_saved([begin, finish])
-      expect clerk().post("/quarters/{quarter}/close", "").status() == 200
+      expect close_quarter("{quarter}").status() == 200
       for correction in corrections() { expect not are_saved([begin, correction, finish]) }
       expect not are_saved([begin, amended_return("2026-Q3")])
       expect are_saved([begin, finish])
@@ -321,9 +319,7 @@ test "the database goes by the period that a quarter was closed with, whatever t
     add_map()
     _ = add_truck("T1")
     scenes.set_zone("America/Chicago")
-    for number in 2..=4 {
-      expect clerk().post("/quarters/2026-Q{number}/close", "").status() == 200
-    }
+    for number in 2..=4 { expect close_quarter("2026-Q{number}").status() == 200 }
 
     scenes.set_zone("Europe/Berlin")
     expect not is_saved(reading("2027-01-01T05:59:59.999999Z", 100))

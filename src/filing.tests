@@ -2,18 +2,13 @@ import keys { KeyChecks }
 import tasks
 import server/scenarios { Reply, kill, start }
 import server/test_db
-import ./scenes { add_driver, add_map, add_truck, clerk, crossing, fill, reading, with_server }
+import ./scenes {
+  add_driver, add_map, add_truck, clerk, close_quarter, crossing, fill, reading, set_rate, submit,
+  with_server,
+}
 
 with scenarios
 with Keys, KeyChecks = scenes.fake_keys()
-
-fn submit(log: Str, bodies: [Text]) {
-  for body in bodies { expect clerk().post(log, body).status() == 201 }
-}
-
-fn set_rate(quarter: Str, region: Str, rate: Str) -> Int {
-  clerk().put("/quarters/{quarter}/rates/{region}", "\{\"per_gallon\":{rate}}").status()
-}
 
 // 600 miles on 100 gallons, all bought in Texas, and 360 of those miles in Oklahoma.
 fn round_trip() -> List<Text> {
@@ -31,12 +26,12 @@ fn round_trip() -> List<Text> {
 test "fuel bought here and burned there is refunded here and owed there" {
   with_server(() => {
     add_map()
-    for unit in ["T1", "T2"] { submit(add_truck(unit), round_trip().reversed()) }
-    expect set_rate("2026-Q4", "TX", "0.20") == 204
+    for unit in ["T1", "T2"] { submit(round_trip().reversed(), to: add_truck(unit)) }
+    expect set_rate("2026-Q4", "TX", "0.20").status() == 204
     unpriced = clerk().get("/quarters/2026-Q4")
     expect unpriced.json_at("missing_rates") == `["OK"]` and unpriced.json_at("owed") == "null"
 
-    expect set_rate("2026-Q4", "OK", "0.19") == 204
+    expect set_rate("2026-Q4", "OK", "0.19").status() == 204
     priced = clerk().get("/quarters/2026-Q4")
     expect priced.json_at("regions.0")
       == `{"region":"OK","miles":720.0,"burned_gallons":120.000,"bought_gallons":0.000,`
@@ -51,7 +46,7 @@ test "a report lists what to investigate, until it's voided" {
   with_server(() => {
     add_map()
     log = add_truck("T1")
-    submit(log, round_trip())
+    submit(round_trip(), to: log)
     bad = clerk().post(log, fill("partial_fill", "2026-10-05T09:00:00Z", "1060", "KS", "180"))
     found = clerk().get("/quarters/2026-Q4")
     expect found.int_at("implausible_purchases.0.purchase.id") == bad.int_at("id")
@@ -68,30 +63,31 @@ test "a report lists what to investigate, until it's voided" {
 test "a trip that nobody reported is missing, even if the truck filled up before and after it" {
   with_server(() => {
     add_map()
-    submit(add_truck("T1"), [
-      reading("trip_end", "2026-09-30T18:00:00Z", "1000", "TX"),
-      fill("full_fill", "2026-09-30T19:00:00Z", "1000", "TX", "100"),
-      fill("full_fill", "2026-10-05T07:00:00Z", "1900", "TX", "150"),
-      reading("trip_start", "2026-10-05T08:00:00Z", "1900", "TX"),
-    ])
+    submit(
+      [
+        reading("trip_end", "2026-09-30T18:00:00Z", "1000", "TX"),
+        fill("full_fill", "2026-09-30T19:00:00Z", "1000", "TX", "100"),
+        fill("full_fill", "2026-10-05T07:00:00Z", "1900", "TX", "150"),
+        reading("trip_start", "2026-10-05T08:00:00Z", "1900", "TX"),
+      ],
+      to: add_truck("T1"),
+    )
     found = clerk().get("/quarters/2026-Q4")
     expect found.json_at("unexplained_miles") == "900.0"
     expect found.int_at("missing_legs.size") == 1
 
-    submit("/trucks/1/entries", [reading("trip_start", "2026-10-01T08:00:00Z", "1000", "TX")])
+    submit([reading("trip_start", "2026-10-01T08:00:00Z", "1000", "TX")])
     expect clerk().get("/quarters/2026-Q4").json_at("regions.0.miles") == "900.0"
   })
 }
-
-fn close_quarter(quarter: Str) -> Reply { clerk().post("/quarters/{quarter}/close", "") }
 
 // Returns the truck's log, with 2026-Q4 ready to close.
 fn ready_to_close() -> Text {
   add_map()
   log = add_truck("T1")
-  submit(log, round_trip())
+  submit(round_trip(), to: log)
   for quarter in ["2026-Q3", "2026-Q4"] {
-    for region in ["TX", "OK", "KS"] { expect set_rate(quarter, region, "0.20") == 204 }
+    for region in ["TX", "OK", "KS"] { expect set_rate(quarter, region, "0.20").status() == 204 }
   }
 
   expect close_quarter("2026-Q3").status() == 200
@@ -101,11 +97,11 @@ fn ready_to_close() -> Text {
 test "quarters close in order, once they're over and have their rates" {
   with_server(() => {
     add_map()
-    submit(add_truck("T1"), round_trip())
+    submit(round_trip(), to: add_truck("T1"))
     expect close_quarter("2027-Q1").text_at("code") == "quarter_not_over"
     expect close_quarter("2026-Q4").text_at("code") == "earlier_quarter_open"
     expect close_quarter("2026-Q3").text_at("code") == "missing_rate"
-    expect set_rate("2026-Q3", "TX", "0.20") == 204
+    expect set_rate("2026-Q3", "TX", "0.20").status() == 204
     expect add_driver("ann").post("/quarters/2026-Q3/close", "").status() == 403
     expect clerk().get("/quarters/2026-Q3").text_at("status") == "open"
     expect close_quarter("2026-Q3").text_at("status") == "closed"
@@ -116,16 +112,22 @@ test "a jump stops the close until the missing crossings are entered, even over 
   arrival = each("2026-12-31T20:00:00Z", "2027-01-02T00:00:00Z")
   with_server(() => {
     log = ready_to_close()
-    submit(log, [
-      reading("trip_start", "2026-12-31T08:00:00Z", "1600", "TX"),
-      reading("trip_end", arrival, "2000", "KS"),
-    ])
+    submit(
+      [
+        reading("trip_start", "2026-12-31T08:00:00Z", "1600", "TX"),
+        reading("trip_end", arrival, "2000", "KS"),
+      ],
+      to: log,
+    )
     expect close_quarter("2026-Q4").text_at("code") == "region_jump"
 
-    submit(log, [
-      crossing("2026-12-31T10:00:00Z", "1700", "TX", "OK"),
-      crossing("2026-12-31T15:00:00Z", "1950", "OK", "KS"),
-    ])
+    submit(
+      [
+        crossing("2026-12-31T10:00:00Z", "1700", "TX", "OK"),
+        crossing("2026-12-31T15:00:00Z", "1950", "OK", "KS"),
+      ],
+      to: log,
+    )
     expect close_quarter("2026-Q4").json_at("unexplained_miles") == "0.0"
   })
 }
@@ -137,9 +139,9 @@ test "a closed quarter never changes" {
     late = fill("full_fill", "2026-12-31T23:59:59.999999Z", "1600", "TX", "5")
     expect clerk().post(log, late).text_at("code") == "quarter_closed"
     expect clerk().delete("/entries/2").text_at("code") == "quarter_closed"
-    expect set_rate("2026-Q4", "TX", "0.50") == 409
+    expect set_rate("2026-Q4", "TX", "0.50").status() == 409
 
-    submit(log, [fill("full_fill", "2027-01-01T00:00:00Z", "2000", "KS", "5")])
+    submit([fill("full_fill", "2027-01-01T00:00:00Z", "2000", "KS", "5")], to: log)
     expect clerk().delete("/borders/TX/OK").status() == 204
     expect clerk().patch("/trucks/1", `{"tank_gallons":10}`).status() == 200
     kill()
@@ -164,16 +166,19 @@ test "a jump that races the close either stops it or is refused" {
 test "a tank that's burned across the quarter's end is taxed once, where it was burned" {
   with_server(() => {
     log = ready_to_close()
-    submit(log, [
-      reading("trip_start", "2026-12-30T08:00:00Z", "1600", "TX"),
-      crossing("2026-12-30T10:00:00Z", "1700", "TX", "OK"),
-      fill("partial_fill", "2026-12-31T10:00:00Z", "1900", "OK", "20"),
-    ])
+    submit(
+      [
+        reading("trip_start", "2026-12-30T08:00:00Z", "1600", "TX"),
+        crossing("2026-12-30T10:00:00Z", "1700", "TX", "OK"),
+        fill("partial_fill", "2026-12-31T10:00:00Z", "1900", "OK", "20"),
+      ],
+      to: log,
+    )
     closed = close_quarter("2026-Q4")
     expect closed.json_at("unmeasured_miles") == "300.0"
     expect closed.json_at("trucks.0.consumed_gallons") == "100.000"
 
-    submit(log, [fill("full_fill", "2027-01-01T10:00:00Z", "2000", "OK", "60")])
+    submit([fill("full_fill", "2027-01-01T10:00:00Z", "2000", "OK", "60")], to: log)
     next = clerk().get("/quarters/2027-Q1")
     expect next.json_at("trucks.0.burned_gallons.regions") == `{"TX":20.000,"OK":60.000}`
     expect next.json_at("trucks.0.miles.regions") == `{"OK":100.0}`
@@ -196,11 +201,11 @@ test "the database itself refuses to change a closed report" {
 fn summer_log(bodies: [Text]) -> Text {
   add_map()
   for (region, rate) in [("TX", "0.20"), ("OK", "0.19"), ("KS", "0.26")] {
-    expect set_rate("2026-Q3", region, rate) == 204
+    expect set_rate("2026-Q3", region, rate).status() == 204
   }
 
   log = add_truck("T1")
-  submit(log, bodies)
+  submit(bodies, to: log)
   log
 }
 
@@ -219,7 +224,7 @@ test "a quarter with no border readings doesn't close" {
     expect refused.status() == 409 and refused.text_at("code") == "missing_legs"
     expect refused.text_at("error").contains("900.0")
 
-    submit(log, [crossing("2026-07-02T14:00:00Z", "1300", "TX", "OK")])
+    submit([crossing("2026-07-02T14:00:00Z", "1300", "TX", "OK")], to: log)
     closed = close_quarter("2026-Q3")
     expect closed.text_at("status") == "closed"
     expect closed.json_at("regions.0.refundable") == "9.50"
@@ -227,25 +232,21 @@ test "a quarter with no border readings doesn't close" {
   })
 }
 
-fn close_accepting(quarter: Str, miles: Str) -> Reply {
-  clerk().post("/quarters/{quarter}/close?accept_unexplained_miles={miles}", "")
-}
-
 test "a clerk accepts missing legs by giving exactly their miles, which changes no figure" {
   with_server(() => {
     _ = summer_log(two_fills("OK"))
     for miles in ["899.9", "900.1", "0", "99999999999999999999"] {
-      refused = close_accepting("2026-Q3", miles)
+      refused = close_quarter("2026-Q3", accepting: miles)
       expect refused.status() == 409 and refused.body == close_quarter("2026-Q3").body
     }
 
     open = clerk().get("/quarters/2026-Q3")
-    closed = close_accepting("2026-Q3", "900")
+    closed = close_quarter("2026-Q3", accepting: "900")
     expect closed.text_at("status") == "closed" and closed.json_at("unexplained_miles") == "900.0"
     expect closed.json_at("owed") == "0.00" and closed.json_at("refundable") == "48.50"
     expect closed.body.cut_text("\"quarter\":").1 == open.body.cut_text("\"quarter\":").1
     expect close_quarter("2026-Q3").body == closed.body
-    expect close_accepting("2026-Q3", "1").body == closed.body
+    expect close_quarter("2026-Q3", accepting: "1").body == closed.body
   })
 }
 
@@ -257,11 +258,11 @@ test "a figure that isn't miles is always a bad request" {
     // One is closed, one has no missing leg, one has one, and one isn't over.
     for quarter in ["2026-Q1", "2026-Q2", "2026-Q3", "2027-Q1"] {
       for miles in ["abc", "-900", "-0.1", "900.05", "900.00", "9e2", "9.0.0", ".", ""] {
-        expect close_accepting(quarter, miles).status() == 400
+        expect close_quarter(quarter, accepting: miles).status() == 400
       }
     }
 
-    expect close_accepting("2026-Q2", "12.5").json_at("unexplained_miles") == "0.0"
+    expect close_quarter("2026-Q2", accepting: "12.5").json_at("unexplained_miles") == "0.0"
   })
 }
 
@@ -269,17 +270,20 @@ test "the other refusals come before missing legs, and accepting overrides none 
   query = each("", "?accept_unexplained_miles=900")
   with_server(() => {
     log = summer_log(two_fills("KS"))
-    submit(log, [
-      fill("full_fill", "2026-10-02T08:00:00Z", "2800", "OK", "150"),
-      reading("checkpoint", "2027-01-02T08:00:00Z", "3700", "TX"),
-    ])
+    submit(
+      [
+        fill("full_fill", "2026-10-02T08:00:00Z", "2800", "OK", "150"),
+        reading("checkpoint", "2027-01-02T08:00:00Z", "3700", "TX"),
+      ],
+      to: log,
+    )
     expect clerk().post("/quarters/2027-Q1/close{query}", "").text_at("code") == "quarter_not_over"
     expect clerk().post("/quarters/2026-Q4/close{query}", "").text_at("code")
       == "earlier_quarter_open"
     expect clerk().post("/quarters/2026-Q3/close{query}", "").text_at("code") == "region_jump"
 
     expect clerk().put("/borders/TX/KS", "").status() == 204
-    expect close_accepting("2026-Q3", "900").status() == 200
+    expect close_quarter("2026-Q3", accepting: "900").status() == 200
     expect clerk().post("/quarters/2026-Q4/close{query}", "").text_at("code") == "missing_rate"
   })
 }
@@ -291,7 +295,7 @@ test "a missing leg with no miles has to be accepted too" {
       reading("checkpoint", "2026-07-02T09:00:00Z", "1000", "OK"),
     ])
     expect close_quarter("2026-Q3").text_at("code") == "missing_legs"
-    expect close_accepting("2026-Q3", "0").text_at("status") == "closed"
+    expect close_quarter("2026-Q3", accepting: "0").text_at("status") == "closed"
   })
 }
 
@@ -300,7 +304,7 @@ test "a missing leg that races the close isn't filed on the figure from before i
     (log, ann) = (summer_log(two_fills("OK")), add_driver("ann"))
     late = reading("checkpoint", "2026-07-04T08:00:00Z", "2000", "KS")
     replies = simulate(only: [], () => tasks.map_index(2, i => {
-      if i == 0 { close_accepting("2026-Q3", "900.0") } else { ann.post(log, late) }
+      if i == 0 { close_quarter("2026-Q3", accepting: "900.0") } else { ann.post(log, late) }
     }))
 
     miles = clerk().get("/quarters/2026-Q3").json_at("unexplained_miles")
@@ -325,7 +329,7 @@ test "a missing leg or a jump stops a close that it's just ahead of, and is refu
     (entered, closed) = scenes.race_with_filing(
       is_entry_first,
       () => ann.post(log, late),
-      () => close_accepting("2026-Q3", "900.0"),
+      () => close_quarter("2026-Q3", accepting: "900.0"),
     )
 
     found = clerk().get("/quarters/2026-Q3")
@@ -377,7 +381,7 @@ fn handover(day: Str) -> List<Text> {
 test "a handover leaves no missing leg when the next trip's start arrives first" {
   with_server(() => {
     log = summer_log(handover("2026-07-02"))
-    submit(log, [reading("checkpoint", "2026-07-02T16:00:00Z", "1400", "TX")])
+    submit([reading("checkpoint", "2026-07-02T16:00:00Z", "1400", "TX")], to: log)
     found = clerk().get("/quarters/2026-Q3")
     expect found.json_at("regions.0.miles") == "400.0" and found.json_at("missing_legs") == "[]"
   })
@@ -385,10 +389,13 @@ test "a handover leaves no missing leg when the next trip's start arrives first"
 
 test "the trip that a handover starts goes on past a full tank and a quarter's end" {
   with_server(() => {
-    submit(summer_log(handover("2026-06-29")), [
-      fill("full_fill", "2026-06-30T08:00:00Z", "1300", "TX", "50"),
-      reading("checkpoint", "2026-07-01T08:00:00Z", "1400", "TX"),
-    ])
+    submit(
+      [
+        fill("full_fill", "2026-06-30T08:00:00Z", "1300", "TX", "50"),
+        reading("checkpoint", "2026-07-01T08:00:00Z", "1400", "TX"),
+      ],
+      to: summer_log(handover("2026-06-29")),
+    )
     for (quarter, miles) in [("2026-Q2", "300.0"), ("2026-Q3", "100.0")] {
       found = clerk().get("/quarters/{quarter}")
       expect found.json_at("regions.0.miles") == miles and found.json_at("missing_legs") == "[]"
@@ -399,8 +406,8 @@ test "the trip that a handover starts goes on past a full tank and a quarter's e
 // Truck 2 has a checkpoint at each time, and the first is entry 4.
 fn add_checkpoints(readings: [(Str, Str)]) {
   submit(
-    add_truck("T2"),
     readings.map(((at, odometer)) => reading("checkpoint", at, odometer, "TX")),
+    to: add_truck("T2"),
   )
 }
 
@@ -433,7 +440,7 @@ test "of entries that are tied in time, the lowest id is named, whatever its tru
   scenes.with_may_trip(() => {
     at = "2026-02-10T12:00:00Z"
     add_checkpoints([(at, "500"), (at, "400")])
-    submit("/trucks/1/entries", [reading("checkpoint", at, "0", "TX")])
+    submit([reading("checkpoint", at, "0", "TX")])
     expect in_the_way("2026-Q2") == "2026-Q1 isn't closed, and has entry 4 of truck 2"
   })
 }

@@ -1,6 +1,9 @@
 import server/access_test { Customer }
 import server/scenarios { anonymous }
-import ./scenes { add_driver, add_map, add_truck, clerk, crossing, fill, reading, with_server }
+import ./scenes {
+  add_driver, add_map, add_truck, clerk, close_quarter, crossing, fill, reading, set_rate,
+  with_server,
+}
 
 with scenarios
 with Keys, KeyChecks = scenes.fake_keys()
@@ -36,7 +39,7 @@ fn entries_at(at: Str) -> List<Text> {
 
 // Sends each kind of correction, since the test can't find a working amendment by itself.
 fn amend(name: Str, minute: Int) {
-  expect clerk().post("/quarters/2026-Q4/close", "").status() == 200
+  expect close_quarter("2026-Q4").status() == 200
   at = "2026-12-01T08:{minute.zero_pad(2)}:00Z"
   bodies = entries_at(at) + ["checkpoint", "trip_end"].map(kind => reading(kind, at, "100", "OK"))
   late = bodies.map(body => scenes.for_truck(1, body))
@@ -53,7 +56,7 @@ fn set_up_driver(name: Str) -> Customer {
   at = "2027-01-05T08:{minute.zero_pad(2)}:00Z"
   for body in entries_at(at) { expect driver.post(log, body).status() == 201 }
 
-  expect clerk().put("/quarters/2027-Q1/rates/TX", `{"per_gallon":0.2}`).status() == 204
+  expect set_rate("2027-Q1", "TX", "0.2").status() == 204
   scenes.set_zone("America/Chicago")
   amend(name, minute)
   _ = driver.get("{log}?after={driver.get("{log}?limit=1").text_at("next")}")

@@ -4,7 +4,7 @@ import server/scenarios
 import server/test_db
 import ./database
 import ./main
-import ./scenes { add_driver, add_map, clerk, with_may_trip, with_server }
+import ./scenes { add_driver, add_map, clerk, close_quarter, with_may_trip, with_server }
 
 with scenarios
 with Keys, KeyChecks = scenes.fake_keys()
@@ -117,9 +117,9 @@ test "a border that an older build left one way is removed, and filed returns st
     expect neighbors() == neither_way
     expect clerk().get("/regions").json_at("items.1.neighbors") == `["TX"]`
     expect clerk().get("/quarters/2026-Q1").body == `{"as":"filed"}`
-    expect clerk().post("/quarters/2026-Q2/close", "").text_at("code") == "region_jump"
+    expect close_quarter("2026-Q2").text_at("code") == "region_jump"
 
     expect clerk().put("/borders/TX/ME", "").status() == 204
-    expect clerk().post("/quarters/2026-Q2/close", "").json_at("refundable") == "47.83"
+    expect close_quarter("2026-Q2").json_at("refundable") == "47.83"
   })
 }

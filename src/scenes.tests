@@ -56,6 +56,28 @@ pub fn add_truck(unit: Str) -> Text {
   "/trucks/{clerk().post("/trucks", body.finish()).int_at("id")}/entries"
 }
 
+// The first truck's.
+pub const log: Str = "/trucks/1/entries"
+
+pub fn submit(bodies: [Text], to: Str = log) {
+  for body in bodies { expect clerk().post(to, body).status() == 201 }
+}
+
+// These return the reply, which may be a refusal.
+
+pub fn set_rate(quarter: Str, region: Str, rate: Str) -> Reply {
+  clerk().put("/quarters/{quarter}/rates/{region}", "\{\"per_gallon\":{rate}}")
+}
+
+pub fn close_quarter(quarter: Str, accepting: Str? = none) -> Reply {
+  query = if accepting is some(miles) { "?accept_unexplained_miles={miles}" } else { "" }
+  clerk().post("/quarters/{quarter}/close{query}", "")
+}
+
+pub fn amend_quarter(quarter: Str, fields: Str) -> Reply {
+  clerk().post("/quarters/{quarter}/amendments", with_reason(fields))
+}
+
 // Truck 1 has entries 1 to 3, on May 1, so 2026-Q2 is ready to close with 19.50 refundable. Maine
 // has no border.
 pub fn with_may_trip(scene: fn()) {
@@ -69,7 +91,7 @@ pub fn with_may_trip(scene: fn()) {
     }
 
     expect clerk().put("/borders/TX/OK", "").status() == 204
-    log = add_truck("T1")
+    expect add_truck("T1") == log
     for body in [
       fill("full_fill", "2026-05-01T08:00:00Z", "1000", "TX", "100"),
       crossing("2026-05-01T13:00:00Z", "1300", "TX", "OK"),
@@ -188,3 +210,13 @@ pub fn fill(kind: Str, at: Str, odometer: Str, region: Str, gallons: Str) -> Tex
 
 // An amendment's entry also names its truck.
 pub fn for_truck(id: Int, body: Str) -> Text { "\{\"truck_id\":{id},{body[1..]}" }
+
+// These make an amendment's body, and its fields.
+
+pub fn with_reason(fields: Str) -> Text { "\{\"reason\":\"found later\",{fields}}" }
+
+pub fn adding(bodies: [Text], truck_id: Int = 1) -> Text {
+  "\"add\":[{bodies.map(body => for_truck(truck_id, body)).join(",")}]"
+}
+
+pub const new_rate: Str = `"rates":{"OK":0.29}`

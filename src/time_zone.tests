@@ -3,13 +3,12 @@ import tasks
 import time
 import server/scenarios { Reply, anonymous, kill, move_clock, start }
 import ./scenes {
-  add_driver, add_map, add_truck, clerk, crossing, fill, reading, set_zone, with_server,
+  add_driver, add_map, add_truck, adding, amend_quarter, clerk, close_quarter, crossing, fill, log,
+  reading, set_rate, set_zone, submit, with_server,
 }
 
 with scenarios
 with Keys, KeyChecks = scenes.fake_keys()
-
-const log: Str = "/trucks/1/entries"
 
 // The ticket's log. Entry 3 is from 9 in the evening on June 30 in Chicago.
 fn with_log(scene: fn()) {
@@ -21,28 +20,14 @@ fn with_log(scene: fn()) {
       expect set_rate("2026-Q{number}", "OK", "0.19").status() == 204
     }
 
-    submit(fill("full_fill", "2026-06-30T12:00:00Z", "1000", "TX", "100"))
-    submit(crossing("2026-06-30T17:00:00Z", "1300", "TX", "OK"))
-    submit(fill("full_fill", "2026-07-01T02:00:00Z", "1600", "OK", "100"))
+    submit([fill("full_fill", "2026-06-30T12:00:00Z", "1000", "TX", "100")])
+    submit([crossing("2026-06-30T17:00:00Z", "1300", "TX", "OK")])
+    submit([fill("full_fill", "2026-07-01T02:00:00Z", "1600", "OK", "100")])
     scene()
   })
 }
 
-fn set_rate(quarter: Str, region: Str, rate: Str) -> Reply {
-  clerk().put("/quarters/{quarter}/rates/{region}", "\{\"per_gallon\":{rate}}")
-}
-
-fn submit(entry: Str, to: Str = log) { expect clerk().post(to, entry).status() == 201 }
-
 fn shown(quarter: Str) -> Reply { clerk().get("/quarters/{quarter}") }
-
-fn close(quarter: Str) -> Reply { clerk().post("/quarters/{quarter}/close", "") }
-
-fn amend(quarter: Str, fields: Str) -> Reply {
-  clerk().post("/quarters/{quarter}/amendments", "\{\"reason\":\"found later\",{fields}}")
-}
-
-fn adding(entry: Str) -> Text { "\"add\":[{scenes.for_truck(1, entry)}]" }
 
 // Returns one field of each of a quarter's lines, as in "OK 300.0, TX 300.0".
 fn by_region(quarter: Str, field: Str) -> Text {
@@ -84,8 +69,8 @@ test "open quarters follow the zone at once, and it outlasts a restart" {
 test "an entry's quarter goes by its moment, and not by the offset that it was written with" {
   with_log(() => {
     set_zone("America/Chicago")
-    submit(reading("checkpoint", "2026-06-30T23:59:59-05:00", "1650", "OK"))
-    submit(reading("checkpoint", "2026-06-30T22:00:00-07:00", "1651", "OK"))
+    submit([reading("checkpoint", "2026-06-30T23:59:59-05:00", "1650", "OK")])
+    submit([reading("checkpoint", "2026-06-30T22:00:00-07:00", "1651", "OK")])
     expect by_region("2026-Q2", "miles") == "OK 350.0, TX 300.0"
     expect by_region("2026-Q3", "miles") == "OK 1.0"
     expect clerk().get(log).text_at("items.4.at") == "2026-07-01T05:00:00.000Z"
@@ -95,9 +80,9 @@ test "an entry's quarter goes by its moment, and not by the offset that it was w
 test "a year ends at the zone's midnight in winter" {
   with_log(() => {
     other = add_truck("T2")
-    submit(reading("checkpoint", "2026-12-31T12:00:00Z", "100", "TX"), other)
-    submit(reading("checkpoint", "2027-01-01T05:59:59Z", "500", "TX"), other)
-    submit(reading("checkpoint", "2027-01-01T06:00:00Z", "501", "TX"), other)
+    submit([reading("checkpoint", "2026-12-31T12:00:00Z", "100", "TX")], to: other)
+    submit([reading("checkpoint", "2027-01-01T05:59:59Z", "500", "TX")], to: other)
+    submit([reading("checkpoint", "2027-01-01T06:00:00Z", "501", "TX")], to: other)
     set_zone("America/Chicago")
     expect by_region("2026-Q4", "miles") == "TX 400.0" and by_region("2027-Q1", "miles") == "TX 1.0"
     set_zone("America/Phoenix")
@@ -107,7 +92,7 @@ test "a year ends at the zone's midnight in winter" {
 
 test "east of UTC, a quarter ends earlier" {
   with_log(() => {
-    submit(reading("checkpoint", "2026-06-30T22:00:00Z", "1400", "OK"))
+    submit([reading("checkpoint", "2026-06-30T22:00:00Z", "1400", "OK")])
     expect by_region("2026-Q2", "miles") == "OK 100.0, TX 300.0"
     expect by_region("2026-Q3", "miles") == "OK 200.0, TX 0.0"
     set_zone("Europe/Berlin")
@@ -128,29 +113,29 @@ test "the zone decides when a quarter is over, what its close freezes and what m
   with_log(() => {
     set_zone("America/Chicago")
     set_clock("2026-07-01T04:59:00Z")
-    expect close("2026-Q2").text_at("code") == "quarter_not_over"
+    expect close_quarter("2026-Q2").text_at("code") == "quarter_not_over"
     set_clock("2026-07-01T05:01:00Z")
-    expect close("2026-Q2").json_at("refundable") == "19.50"
+    expect close_quarter("2026-Q2").json_at("refundable") == "19.50"
     expect clerk().post(log, evening_receipt()).text_at("code") == "quarter_closed"
-    submit(reading("checkpoint", "2026-07-01T05:00:00Z", "1700", "OK"))
+    submit([reading("checkpoint", "2026-07-01T05:00:00Z", "1700", "OK")])
     expect set_rate("2026-Q3", "OK", "0.29").status() == 204
     expect set_rate("2026-Q2", "OK", "0.29").text_at("code") == "quarter_closed"
 
-    filed = amend("2026-Q2", adding(evening_receipt()))
+    filed = amend_quarter("2026-Q2", adding([evening_receipt()]))
     expect filed.json_at("returns.0.changes") == `{"OK":-2.85,"TX":3.00}`
     expect filed.json_at("returns.0.due") == "0.15"
-    expect amend("2026-Q2", `"void":[4]`).status() == 400
+    expect amend_quarter("2026-Q2", `"void":[4]`).status() == 400
   })
 }
 
 test "a carrier that has already closed a quarter can set its zone" {
   with_log(() => {
     other = add_truck("T2")
-    submit(reading("checkpoint", "2026-02-10T08:00:00Z", "100", "TX"), other)
-    submit(reading("checkpoint", "2026-02-10T12:00:00Z", "300", "TX"), other)
-    expect close("2026-Q1").status() == 200
+    submit([reading("checkpoint", "2026-02-10T08:00:00Z", "100", "TX")], to: other)
+    submit([reading("checkpoint", "2026-02-10T12:00:00Z", "300", "TX")], to: other)
+    expect close_quarter("2026-Q1").status() == 200
     set_zone("America/Chicago")
-    expect close("2026-Q2").json_at("refundable") == "19.50"
+    expect close_quarter("2026-Q2").json_at("refundable") == "19.50"
   })
 }
 
@@ -183,28 +168,28 @@ test "the earliest entry that's accepted has a quarter, in any zone" {
   name = each("America/Chicago", "Europe/Berlin")
   with_log(() => {
     set_zone(name)
-    submit(fill("full_fill", "1970-01-01T00:00:00Z", "0", "TX", "10"))
+    submit([fill("full_fill", "1970-01-01T00:00:00Z", "0", "TX", "10")])
     expect set_rate("1970-Q1", "TX", "0.20").status() == 204
-    expect close("1970-Q1").json_at("refundable") == "2.00"
+    expect close_quarter("1970-Q1").json_at("refundable") == "2.00"
     expect shown("9998-Q4").status() == 200
   })
 }
 
 test "after a move west, the hours since a closed quarter's end stay in the next one" {
   with_log(() => {
-    original = close("2026-Q2").body
+    original = close_quarter("2026-Q2").body
     set_zone("America/Chicago")
     set_clock("2026-07-01T03:00:00Z")
-    expect close("2026-Q2").body == original
+    expect close_quarter("2026-Q2").body == original
     expect by_region("2026-Q3", "refundable") == "OK 9.50, TX 0.00"
-    expect amend("2026-Q2", `"rates":{"OK":0.19}`).json_at("returns.0.changes") == `{}`
-    expect amend("2026-Q2", `"void":[3]`).status() == 400
-    submit(evening_receipt())
+    expect amend_quarter("2026-Q2", `"rates":{"OK":0.19}`).json_at("returns.0.changes") == `{}`
+    expect amend_quarter("2026-Q2", `"void":[3]`).status() == 400
+    submit([evening_receipt()])
 
     set_clock("2027-02-01T00:00:00Z")
-    expect close("2026-Q4").text_at("code") == "earlier_quarter_open"
-    expect close("2026-Q3").json_at("regions.0.bought_gallons") == "130.000"
-    expect amend("2026-Q3", `"void":[4]`).json_at("returns.0.due") == "-0.15"
+    expect close_quarter("2026-Q4").text_at("code") == "earlier_quarter_open"
+    expect close_quarter("2026-Q3").json_at("regions.0.bought_gallons") == "130.000"
+    expect amend_quarter("2026-Q3", `"void":[4]`).json_at("returns.0.due") == "-0.15"
   })
 }
 
@@ -212,15 +197,15 @@ test "after a move east, a closed quarter's last hours aren't counted again" {
   name = each("UTC", "Europe/Berlin")
   with_log(() => {
     set_zone("America/Chicago")
-    expect close("2026-Q2").json_at("refundable") == "19.50"
+    expect close_quarter("2026-Q2").json_at("refundable") == "19.50"
     set_zone(name)
     expect clerk().post(log, evening_receipt()).text_at("code") == "quarter_closed"
     expect set_rate("2026-Q3", "OK", "0.29").status() == 204
-    expect close("2026-Q3").json_at("regions") == "[]"
+    expect close_quarter("2026-Q3").json_at("regions") == "[]"
 
-    expect amend("2026-Q3", adding(evening_receipt())).status() == 400
-    expect amend("2026-Q3", `"rates":{"OK":0.19}`).status() == 201
-    filed = amend("2026-Q2", adding(evening_receipt()))
+    expect amend_quarter("2026-Q3", adding([evening_receipt()])).status() == 400
+    expect amend_quarter("2026-Q3", `"rates":{"OK":0.19}`).status() == 201
+    filed = amend_quarter("2026-Q2", adding([evening_receipt()]))
     expect filed.int_at("returns.size") == 1 and filed.json_at("returns.0.due") == "0.15"
   })
 }
@@ -228,9 +213,9 @@ test "after a move east, a closed quarter's last hours aren't counted again" {
 test "an empty quarter that was left open takes no entry from the closed one after it" {
   with_log(() => {
     set_zone("Pacific/Auckland")
-    expect close("2026-Q3").json_at("refundable") == "19.50"
+    expect close_quarter("2026-Q3").json_at("refundable") == "19.50"
     set_zone("America/Chicago")
-    expect close("2026-Q2").json_at("regions") == "[]"
+    expect close_quarter("2026-Q2").json_at("regions") == "[]"
   })
 }
 
@@ -238,13 +223,13 @@ test "a receipt is filed once, even if it races a close and a change of zone" {
   with_log(() => {
     ann = add_driver("ann")
     replies = simulate(only: [], () => tasks.map_index(3, i => match i {
-      0 => close("2026-Q2")
+      0 => close_quarter("2026-Q2")
       1 => clerk().put("/time_zone", `{"name":"America/Chicago"}`)
       else => ann.post(log, evening_receipt())
     }))
 
     expect replies[0].status() == 200 and replies[1].status() == 204
-    expect close("2026-Q3").status() == 200
+    expect close_quarter("2026-Q3").status() == 200
     bought = ["2026-Q2", "2026-Q3"].map(quarter => by_region(quarter, "bought_gallons")).join("; ")
     if replies[2].status() == 201 {
       expect bought is "OK 130.000, TX 100.000; " | "TX 100.000; OK 130.000, TX 0.000"
@@ -253,6 +238,6 @@ test "a receipt is filed once, even if it races a close and a change of zone" {
     }
 
     // The period that the close kept is the one that it reported on.
-    expect amend("2026-Q2", `"rates":{"OK":0.19}`).json_at("returns.0.changes") == `{}`
+    expect amend_quarter("2026-Q2", `"rates":{"OK":0.19}`).json_at("returns.0.changes") == `{}`
   })
 }

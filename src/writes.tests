@@ -3,14 +3,16 @@ import sql { Statement }
 import tasks
 import server/scenarios { Reply, TestClient, anonymous }
 import server/test_db
-import ./scenes { Write, add_driver, clerk, with_may_trip, with_server }
+import ./scenes {
+  Write, add_driver, amend_quarter, clerk, close_quarter, log, new_rate, with_may_trip, with_reason,
+  with_server,
+}
 
 with scenarios
 with Keys, KeyChecks = scenes.fake_keys()
 
 const close: Str = "/quarters/2026-Q2/close"
 const amendments: Str = "/quarters/2026-Q2/amendments"
-const new_rate: Str = `{"reason":"a typo","rates":{"TX":0.25}}`
 
 fn refuses(reply: Reply, name: Str) -> Bool {
   reply.status() == 400 and reply.text_at("error").starts_with("{name}: ")
@@ -30,20 +32,21 @@ test "a clerk who only meant to look closes and voids nothing" {
 }
 
 test "a clerk who only meant to look files no amendment" {
+  body = with_reason(`"rates":{"TX":0.25}`)
   with_may_trip(() => {
-    expect clerk().post(close, "").status() == 200
+    expect close_quarter("2026-Q2").status() == 200
     for (query, name) in [
       ("preveiw=true", "preveiw"),
       ("Preview=true", "Preview"),
       ("preview=true&dry_run=true", "dry_run"),
     ] {
-      expect refuses(clerk().post("{amendments}?{query}", new_rate), name)
+      expect refuses(clerk().post("{amendments}?{query}", body), name)
     }
 
-    expect clerk().post("{amendments}?preview=true", new_rate).status() == 200
+    expect clerk().post("{amendments}?preview=true", body).status() == 200
     expect clerk().get(amendments).int_at("items.size") == 0
 
-    filed = clerk().post("{amendments}?preview=false", new_rate)
+    filed = clerk().post("{amendments}?preview=false", body)
     expect filed.status() == 201 and filed.int_at("returns.0.number") == 1
     expect filed.json_at("returns.0.due") == "-2.50"
   })
@@ -156,16 +159,16 @@ fn stall() -> Statement { "lock table rate" }
 
 test "drivers wait for a long amendment, and reads go on meanwhile" {
   with_may_trip(() => {
-    expect clerk().post(close, "").status() == 200
+    expect close_quarter("2026-Q2").status() == 200
     (ann, logs) = (add_driver("ann"), List.filled_by(40, i => scenes.add_truck("U{i}")))
     july = scenes.reading("checkpoint", "2026-07-02T08:00:00Z", "100", "TX")
     (filed, (statuses, _)) = scenes.while_locked(
       stall(),
       45s,
       () => scenes.staggered(
-        () => clerk().post(amendments, new_rate),
+        () => amend_quarter("2026-Q2", new_rate),
         () => tasks.all(
-          () => tasks.map(logs, log => ann.post(log, july).status()),
+          () => tasks.map(logs, path => ann.post(path, july).status()),
           () => for _ in 0..2 {
             _ = tasks.sleep(15s)
             expect reads_at_once(ann, "/time_zone") and reads_at_once(ann, "/trucks")
@@ -175,17 +178,17 @@ test "drivers wait for a long amendment, and reads go on meanwhile" {
     )
 
     expect filed.status() == 201 and statuses == List.filled(40, 201)
-    for log in logs { expect ann.get(log).int_at("items.size") == 1 }
+    for path in logs { expect ann.get(path).int_at("items.size") == 1 }
   })
 }
 
 // What holds the lock on writes. The last is another copy of the server, which may have had
 // several closes in a row.
-table Holder | path: Str                 | body: Str                  | status: Int | time: Duration {
-  closing    | "/quarters/2026-Q3/close" | ""                         | 200         | 4m
-  amending   | amendments                | new_rate                   | 201         | 4m
-  previewing | "/quarters/2026-Q2/amendments?preview=true" | new_rate | 200         | 4m
-  elsewhere  | ""                        | ""                         | 0           | 20m
+table Holder | path: Str                 | body: Str                               | status: Int | time: Duration {
+  closing    | "/quarters/2026-Q3/close" | ""                                      | 200         | 4m
+  amending   | amendments                | with_reason(new_rate)                   | 201         | 4m
+  previewing | "/quarters/2026-Q2/amendments?preview=true" | with_reason(new_rate) | 200         | 4m
+  elsewhere  | ""                        | ""                                      | 0           | 20m
 }
 
 // Runs `scene` while the lock on writes is held.
@@ -219,8 +222,8 @@ test "a hundred writes get their usual answers, whatever they wait for and howev
   set_time_limit(5m)
   holder = each(Holder.all)
   with_may_trip(() => {
-    expect clerk().post(close, "").status() == 200
-    (ann, log) = (patient(add_driver("ann")), "/trucks/1/entries")
+    expect close_quarter("2026-Q2").status() == 200
+    ann = patient(add_driver("ann"))
     expect ann.post(log, october_checkpoint(1600)).int_at("id") == 4
     (replies, _) = holder.during(
       () => tasks.all(
@@ -269,8 +272,8 @@ test "no kind of write holds up reads while it waits" {
 test "a driver is shut out at once while their writes wait, and none of those is saved" {
   holder = each(Holder.amending, Holder.elsewhere)
   with_may_trip(() => {
-    expect clerk().post(close, "").status() == 200
-    (ann, log) = (patient(add_driver("ann")), "/trucks/1/entries")
+    expect close_quarter("2026-Q2").status() == 200
+    ann = patient(add_driver("ann"))
     (statuses, replaced) = holder.during(
       () => scenes.staggered(
         () => tasks.map_index(3, i => ann.post(log, october_checkpoint(1600 + i)).status()),
@@ -286,8 +289,8 @@ test "a driver is shut out at once while their writes wait, and none of those is
 test "a retry that waits gets the first reply, whether that came earlier or is waiting too" {
   holder = each(Holder.amending, Holder.elsewhere)
   with_may_trip(() => {
-    expect clerk().post(close, "").status() == 200
-    (ann, log) = (patient(add_driver("ann")), "/trucks/1/entries")
+    expect close_quarter("2026-Q2").status() == 200
+    ann = patient(add_driver("ann"))
     senders = ["a", "b"].map(key => ann.with_header("idempotency-key", key))
     earlier = senders[0].post(log, october_checkpoint(1600))
     replies = holder.during(() => {
