@@ -8,35 +8,10 @@ import ./scenes {
   add_driver, add_map, add_truck, adding, amend_quarter, clerk, close_quarter, crossing, fill, log,
   new_rate, reading, set_rate, submit, with_reason, with_server,
 }
+import ./trips { long_may_trip, may_trip, with_closed_log, with_log }
 
 with scenarios
 with Keys, KeyChecks = scenes.fake_keys()
-
-// The ticket's log, with 2026-Q2 still open. Its entries are 1 to 3, and 2 is the crossing.
-fn with_open_log(scene: fn()) {
-  with_server(() => {
-    add_map()
-    expect add_truck("T1") == log
-    for quarter in ["2026-Q2", "2026-Q3"] {
-      for (region, rate) in [("TX", "0.20"), ("OK", "0.19")] {
-        expect set_rate(quarter, region, rate).status() == 204
-      }
-    }
-
-    expect set_rate("2026-Q2", "KS", "0.26").status() == 204
-    submit([fill("full_fill", "2026-05-04T08:00:00Z", "1000", "TX", "100")])
-    submit([crossing("2026-05-04T14:00:00Z", "1300", "TX", "OK")])
-    submit([fill("full_fill", "2026-05-05T12:00:00Z", "1900", "OK", "150")])
-    scene()
-  })
-}
-
-fn with_closed_log(scene: fn()) {
-  with_open_log(() => {
-    expect close_quarter("2026-Q2").json_at("refundable") == "19.50"
-    scene()
-  })
-}
 
 fn saved_rows() -> List<List<Text?>> {
   test_db.rows("""
@@ -280,7 +255,7 @@ test "each amendment has to accept the missing legs' miles afresh" {
 }
 
 test "a filed odometer typo is replaced, and no longer blocks the truck's true readings" {
-  with_open_log(() => {
+  with_log(long_may_trip(), () => {
     submit([reading("checkpoint", "2026-05-05T13:00:00Z", "1001900", "OK")])
     expect close_quarter("2026-Q2", accepting: "1000000.0").status() == 200
     (ann, next) = (add_driver("ann"), reading("checkpoint", "2026-07-02T08:00:00Z", "2500", "OK"))
@@ -584,7 +559,7 @@ fn setting_rate(sender: TestClient, key: Str, rate: Str) -> Reply {
 }
 
 test "a retry after a day files nothing, and doesn't undo a later amendment" {
-  scenes.with_may_trip(() => {
+  with_log(may_trip(), () => {
     expect close_quarter("2026-Q2").status() == 200
     first = setting_rate(clerk(), "a", `"TX":0.25`)
     expect first.json_at("returns.0.due") == "-2.50"

@@ -3,9 +3,10 @@ import tasks
 import server/scenarios { Reply, kill, start }
 import server/test_db
 import ./scenes {
-  add_driver, add_map, add_truck, clerk, close_quarter, crossing, fill, reading, set_rate, submit,
-  with_server,
+  add_driver, add_map, add_truck, clerk, close_quarter, crossing, fill, log, reading, set_rate,
+  submit, with_server,
 }
+import ./trips { may_trip, with_log }
 
 with scenarios
 with Keys, KeyChecks = scenes.fake_keys()
@@ -43,10 +44,7 @@ test "fuel bought here and burned there is refunded here and owed there" {
 }
 
 test "a report lists what to investigate, until it's voided" {
-  with_server(() => {
-    add_map()
-    log = add_truck("T1")
-    submit(round_trip(), to: log)
+  with_log(round_trip(), priced: [], () => {
     bad = clerk().post(log, fill("partial_fill", "2026-10-05T09:00:00Z", "1060", "KS", "180"))
     found = clerk().get("/quarters/2026-Q4")
     expect found.int_at("implausible_purchases.0.purchase.id") == bad.int_at("id")
@@ -61,17 +59,13 @@ test "a report lists what to investigate, until it's voided" {
 }
 
 test "a trip that nobody reported is missing, even if the truck filled up before and after it" {
-  with_server(() => {
-    add_map()
-    submit(
-      [
-        reading("trip_end", "2026-09-30T18:00:00Z", "1000", "TX"),
-        fill("full_fill", "2026-09-30T19:00:00Z", "1000", "TX", "100"),
-        fill("full_fill", "2026-10-05T07:00:00Z", "1900", "TX", "150"),
-        reading("trip_start", "2026-10-05T08:00:00Z", "1900", "TX"),
-      ],
-      to: add_truck("T1"),
-    )
+  bodies = [
+    reading("trip_end", "2026-09-30T18:00:00Z", "1000", "TX"),
+    fill("full_fill", "2026-09-30T19:00:00Z", "1000", "TX", "100"),
+    fill("full_fill", "2026-10-05T07:00:00Z", "1900", "TX", "150"),
+    reading("trip_start", "2026-10-05T08:00:00Z", "1900", "TX"),
+  ]
+  with_log(bodies, priced: [], () => {
     found = clerk().get("/quarters/2026-Q4")
     expect found.json_at("unexplained_miles") == "900.0"
     expect found.int_at("missing_legs.size") == 1
@@ -81,23 +75,17 @@ test "a trip that nobody reported is missing, even if the truck filled up before
   })
 }
 
-// Returns the truck's log, with 2026-Q4 ready to close.
-fn ready_to_close() -> Text {
-  add_map()
-  log = add_truck("T1")
-  submit(round_trip(), to: log)
-  for quarter in ["2026-Q3", "2026-Q4"] {
-    for region in ["TX", "OK", "KS"] { expect set_rate(quarter, region, "0.20").status() == 204 }
-  }
-
-  expect close_quarter("2026-Q3").status() == 200
-  log
+// The round trip, with 2026-Q3 closed and 2026-Q4 ready to close.
+fn with_round_trip(scene: fn()) {
+  with_log(round_trip(), () => {
+    expect set_rate("2026-Q4", "KS", "0.20").status() == 204
+    expect close_quarter("2026-Q3").status() == 200
+    scene()
+  })
 }
 
 test "quarters close in order, once they're over and have their rates" {
-  with_server(() => {
-    add_map()
-    submit(round_trip(), to: add_truck("T1"))
+  with_log(round_trip(), priced: [], () => {
     expect close_quarter("2027-Q1").text_at("code") == "quarter_not_over"
     expect close_quarter("2026-Q4").text_at("code") == "earlier_quarter_open"
     expect close_quarter("2026-Q3").text_at("code") == "missing_rate"
@@ -110,38 +98,30 @@ test "quarters close in order, once they're over and have their rates" {
 
 test "a jump stops the close until the missing crossings are entered, even over the quarter's end" {
   arrival = each("2026-12-31T20:00:00Z", "2027-01-02T00:00:00Z")
-  with_server(() => {
-    log = ready_to_close()
-    submit(
-      [
-        reading("trip_start", "2026-12-31T08:00:00Z", "1600", "TX"),
-        reading("trip_end", arrival, "2000", "KS"),
-      ],
-      to: log,
-    )
+  with_round_trip(() => {
+    submit([
+      reading("trip_start", "2026-12-31T08:00:00Z", "1600", "TX"),
+      reading("trip_end", arrival, "2000", "KS"),
+    ])
     expect close_quarter("2026-Q4").text_at("code") == "region_jump"
 
-    submit(
-      [
-        crossing("2026-12-31T10:00:00Z", "1700", "TX", "OK"),
-        crossing("2026-12-31T15:00:00Z", "1950", "OK", "KS"),
-      ],
-      to: log,
-    )
+    submit([
+      crossing("2026-12-31T10:00:00Z", "1700", "TX", "OK"),
+      crossing("2026-12-31T15:00:00Z", "1950", "OK", "KS"),
+    ])
     expect close_quarter("2026-Q4").json_at("unexplained_miles") == "0.0"
   })
 }
 
 test "a closed quarter never changes" {
-  with_server(() => {
-    log = ready_to_close()
+  with_round_trip(() => {
     closed = close_quarter("2026-Q4").body
     late = fill("full_fill", "2026-12-31T23:59:59.999999Z", "1600", "TX", "5")
     expect clerk().post(log, late).text_at("code") == "quarter_closed"
     expect clerk().delete("/entries/2").text_at("code") == "quarter_closed"
     expect set_rate("2026-Q4", "TX", "0.50").status() == 409
 
-    submit([fill("full_fill", "2027-01-01T00:00:00Z", "2000", "KS", "5")], to: log)
+    submit([fill("full_fill", "2027-01-01T00:00:00Z", "2000", "KS", "5")])
     expect clerk().delete("/borders/TX/OK").status() == 204
     expect clerk().patch("/trucks/1", `{"tank_gallons":10}`).status() == 200
     kill()
@@ -152,8 +132,8 @@ test "a closed quarter never changes" {
 }
 
 test "a jump that races the close either stops it or is refused" {
-  with_server(() => {
-    (log, ann) = (ready_to_close(), add_driver("ann"))
+  with_round_trip(() => {
+    ann = add_driver("ann")
     jump = crossing("2026-12-01T00:00:00Z", "1600", "TX", "KS")
     statuses = simulate(only: [], () => tasks.map_index(2, i => {
       if i == 0 { close_quarter("2026-Q4").status() } else { ann.post(log, jump).status() }
@@ -164,21 +144,17 @@ test "a jump that races the close either stops it or is refused" {
 }
 
 test "a tank that's burned across the quarter's end is taxed once, where it was burned" {
-  with_server(() => {
-    log = ready_to_close()
-    submit(
-      [
-        reading("trip_start", "2026-12-30T08:00:00Z", "1600", "TX"),
-        crossing("2026-12-30T10:00:00Z", "1700", "TX", "OK"),
-        fill("partial_fill", "2026-12-31T10:00:00Z", "1900", "OK", "20"),
-      ],
-      to: log,
-    )
+  with_round_trip(() => {
+    submit([
+      reading("trip_start", "2026-12-30T08:00:00Z", "1600", "TX"),
+      crossing("2026-12-30T10:00:00Z", "1700", "TX", "OK"),
+      fill("partial_fill", "2026-12-31T10:00:00Z", "1900", "OK", "20"),
+    ])
     closed = close_quarter("2026-Q4")
     expect closed.json_at("unmeasured_miles") == "300.0"
     expect closed.json_at("trucks.0.consumed_gallons") == "100.000"
 
-    submit([fill("full_fill", "2027-01-01T10:00:00Z", "2000", "OK", "60")], to: log)
+    submit([fill("full_fill", "2027-01-01T10:00:00Z", "2000", "OK", "60")])
     next = clerk().get("/quarters/2027-Q1")
     expect next.json_at("trucks.0.burned_gallons.regions") == `{"TX":20.000,"OK":60.000}`
     expect next.json_at("trucks.0.miles.regions") == `{"OK":100.0}`
@@ -186,8 +162,7 @@ test "a tank that's burned across the quarter's end is taxed once, where it was 
 }
 
 test "the database itself refuses to change a closed report" {
-  with_server(() => {
-    _ = ready_to_close()
+  with_round_trip(() => {
     with db.Pool = db.new_pool(), db.Db = test_db.of_scene() {
       expect db.execute("update closed_quarter set report = ''") fails error.Error { .. }
       expect db.execute("delete from closed_quarter") fails error.Error { .. }
@@ -195,18 +170,6 @@ test "the database itself refuses to change a closed report" {
 
     expect clerk().get("/quarters/2026-Q3").text_at("status") == "closed"
   })
-}
-
-// Returns the log of a new truck that has these entries, with the rates set for 2026-Q3.
-fn summer_log(bodies: [Text]) -> Text {
-  add_map()
-  for (region, rate) in [("TX", "0.20"), ("OK", "0.19"), ("KS", "0.26")] {
-    expect set_rate("2026-Q3", region, rate).status() == 204
-  }
-
-  log = add_truck("T1")
-  submit(bodies, to: log)
-  log
 }
 
 // 900 miles from Texas, with no reading at any border.
@@ -218,13 +181,12 @@ fn two_fills(second_in: Str) -> List<Text> {
 }
 
 test "a quarter with no border readings doesn't close" {
-  with_server(() => {
-    log = summer_log(two_fills("OK"))
+  with_log(two_fills("OK"), () => {
     refused = close_quarter("2026-Q3")
     expect refused.status() == 409 and refused.text_at("code") == "missing_legs"
     expect refused.text_at("error").contains("900.0")
 
-    submit([crossing("2026-07-02T14:00:00Z", "1300", "TX", "OK")], to: log)
+    submit([crossing("2026-07-02T14:00:00Z", "1300", "TX", "OK")])
     closed = close_quarter("2026-Q3")
     expect closed.text_at("status") == "closed"
     expect closed.json_at("regions.0.refundable") == "9.50"
@@ -233,8 +195,7 @@ test "a quarter with no border readings doesn't close" {
 }
 
 test "a clerk accepts missing legs by giving exactly their miles, which changes no figure" {
-  with_server(() => {
-    _ = summer_log(two_fills("OK"))
+  with_log(two_fills("OK"), () => {
     for miles in ["899.9", "900.1", "0", "99999999999999999999"] {
       refused = close_quarter("2026-Q3", accepting: miles)
       expect refused.status() == 409 and refused.body == close_quarter("2026-Q3").body
@@ -251,8 +212,7 @@ test "a clerk accepts missing legs by giving exactly their miles, which changes 
 }
 
 test "a figure that isn't miles is always a bad request" {
-  with_server(() => {
-    _ = summer_log(two_fills("OK"))
+  with_log(two_fills("OK"), () => {
     expect close_quarter("2026-Q1").status() == 200
 
     // One is closed, one has no missing leg, one has one, and one isn't over.
@@ -268,15 +228,12 @@ test "a figure that isn't miles is always a bad request" {
 
 test "the other refusals come before missing legs, and accepting overrides none of them" {
   query = each("", "?accept_unexplained_miles=900")
-  with_server(() => {
-    log = summer_log(two_fills("KS"))
-    submit(
-      [
-        fill("full_fill", "2026-10-02T08:00:00Z", "2800", "OK", "150"),
-        reading("checkpoint", "2027-01-02T08:00:00Z", "3700", "TX"),
-      ],
-      to: log,
-    )
+  with_log(two_fills("KS"), priced: ["2026-Q3"], () => {
+    expect set_rate("2026-Q3", "KS", "0.26").status() == 204
+    submit([
+      fill("full_fill", "2026-10-02T08:00:00Z", "2800", "OK", "150"),
+      reading("checkpoint", "2027-01-02T08:00:00Z", "3700", "TX"),
+    ])
     expect clerk().post("/quarters/2027-Q1/close{query}", "").text_at("code") == "quarter_not_over"
     expect clerk().post("/quarters/2026-Q4/close{query}", "").text_at("code")
       == "earlier_quarter_open"
@@ -289,19 +246,19 @@ test "the other refusals come before missing legs, and accepting overrides none 
 }
 
 test "a missing leg with no miles has to be accepted too" {
-  with_server(() => {
-    _ = summer_log([
-      reading("checkpoint", "2026-07-02T08:00:00Z", "1000", "TX"),
-      reading("checkpoint", "2026-07-02T09:00:00Z", "1000", "OK"),
-    ])
+  readings = [
+    reading("checkpoint", "2026-07-02T08:00:00Z", "1000", "TX"),
+    reading("checkpoint", "2026-07-02T09:00:00Z", "1000", "OK"),
+  ]
+  with_log(readings, () => {
     expect close_quarter("2026-Q3").text_at("code") == "missing_legs"
     expect close_quarter("2026-Q3", accepting: "0").text_at("status") == "closed"
   })
 }
 
 test "a missing leg that races the close isn't filed on the figure from before it" {
-  with_server(() => {
-    (log, ann) = (summer_log(two_fills("OK")), add_driver("ann"))
+  with_log(two_fills("OK"), () => {
+    ann = add_driver("ann")
     late = reading("checkpoint", "2026-07-04T08:00:00Z", "2000", "KS")
     replies = simulate(only: [], () => tasks.map_index(2, i => {
       if i == 0 { close_quarter("2026-Q3", accepting: "900.0") } else { ann.post(log, late) }
@@ -323,9 +280,9 @@ test "a missing leg or a jump stops a close that it's just ahead of, and is refu
     (reading("checkpoint", "2026-07-04T08:00:00Z", "2000", "KS"), "missing_legs", "1000.0"),
     (crossing("2026-07-04T08:00:00Z", "1900", "OK", "ME"), "region_jump", "900.0"),
   )
-  with_server(() => {
-    (log, ann) = (summer_log(two_fills("OK")), add_driver("ann"))
-    expect clerk().put("/regions/ME", `{"name":"Maine"}`).status() == 204
+  with_log(two_fills("OK"), () => {
+    ann = add_driver("ann")
+    scenes.add_region("ME")
     (entered, closed) = scenes.race_with_filing(
       is_entry_first,
       () => ann.post(log, late),
@@ -344,11 +301,11 @@ test "a missing leg or a jump stops a close that it's just ahead of, and is refu
 }
 
 test "an odometer typo is a missing leg, and stops the close until it's voided" {
-  with_server(() => {
-    log = summer_log([
-      reading("checkpoint", "2026-07-02T08:00:00Z", "100000", "TX"),
-      reading("checkpoint", "2026-07-02T08:30:00Z", "101550.0", "TX"),
-    ])
+  readings = [
+    reading("checkpoint", "2026-07-02T08:00:00Z", "100000", "TX"),
+    reading("checkpoint", "2026-07-02T08:30:00Z", "101550.0", "TX"),
+  ]
+  with_log(readings, () => {
     longest = clerk().get("/quarters/2026-Q3")
     expect longest.json_at("regions.0.miles") == "1550.0"
       and longest.json_at("missing_legs") == "[]"
@@ -379,23 +336,19 @@ fn handover(day: Str) -> List<Text> {
 }
 
 test "a handover leaves no missing leg when the next trip's start arrives first" {
-  with_server(() => {
-    log = summer_log(handover("2026-07-02"))
-    submit([reading("checkpoint", "2026-07-02T16:00:00Z", "1400", "TX")], to: log)
+  with_log(handover("2026-07-02"), () => {
+    submit([reading("checkpoint", "2026-07-02T16:00:00Z", "1400", "TX")])
     found = clerk().get("/quarters/2026-Q3")
     expect found.json_at("regions.0.miles") == "400.0" and found.json_at("missing_legs") == "[]"
   })
 }
 
 test "the trip that a handover starts goes on past a full tank and a quarter's end" {
-  with_server(() => {
-    submit(
-      [
-        fill("full_fill", "2026-06-30T08:00:00Z", "1300", "TX", "50"),
-        reading("checkpoint", "2026-07-01T08:00:00Z", "1400", "TX"),
-      ],
-      to: summer_log(handover("2026-06-29")),
-    )
+  with_log(handover("2026-06-29"), () => {
+    submit([
+      fill("full_fill", "2026-06-30T08:00:00Z", "1300", "TX", "50"),
+      reading("checkpoint", "2026-07-01T08:00:00Z", "1400", "TX"),
+    ])
     for (quarter, miles) in [("2026-Q2", "300.0"), ("2026-Q3", "100.0")] {
       found = clerk().get("/quarters/{quarter}")
       expect found.json_at("regions.0.miles") == miles and found.json_at("missing_legs") == "[]"
@@ -418,7 +371,7 @@ fn in_the_way(quarter: Str) -> Text {
 }
 
 test "a close that an earlier entry stops says where that is" {
-  scenes.with_may_trip(() => {
+  with_log(may_trip(), () => {
     add_checkpoints([("2026-02-10T12:00:00Z", "500"), ("2016-05-01T12:00:00Z", "100")])
     expect in_the_way("2026-Q2") == "2016-Q2 isn't closed, and has entry 5 of truck 2"
     expect clerk().delete("/entries/5").status() == 204
@@ -428,7 +381,7 @@ test "a close that an earlier entry stops says where that is" {
 }
 
 test "the quarter that's named is the one that counts the entry, and not the zone's" {
-  scenes.with_may_trip(() => {
+  with_log(may_trip(), () => {
     expect close_quarter("2026-Q1").status() == 200
     scenes.set_zone("America/Chicago")
     add_checkpoints([("2026-04-01T02:00:00Z", "100")])
@@ -437,7 +390,7 @@ test "the quarter that's named is the one that counts the entry, and not the zon
 }
 
 test "of entries that are tied in time, the lowest id is named, whatever its truck or odometer" {
-  scenes.with_may_trip(() => {
+  with_log(may_trip(), () => {
     at = "2026-02-10T12:00:00Z"
     add_checkpoints([(at, "500"), (at, "400")])
     submit([reading("checkpoint", at, "0", "TX")])
@@ -452,7 +405,7 @@ test "an entry at a year's edge is named with the quarter whose report has it" {
     ("America/Chicago", "2026-01-01T06:00:00Z", "2026-Q1"),
     ("Europe/Berlin", "2025-12-31T23:00:00Z", "2026-Q1"),
   )
-  scenes.with_may_trip(() => {
+  with_log(may_trip(), () => {
     scenes.set_zone(zone)
     add_checkpoints([(at, "100")])
     expect in_the_way("2026-Q2") == "{quarter} isn't closed, and has entry 4 of truck 2"

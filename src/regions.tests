@@ -4,7 +4,7 @@ import server/scenarios
 import server/test_db
 import ./database
 import ./main
-import ./scenes { add_driver, add_map, clerk, close_quarter, with_may_trip, with_server }
+import ./scenes { add_driver, add_map, clerk, close_quarter, with_server }
 
 with scenarios
 with Keys, KeyChecks = scenes.fake_keys()
@@ -34,6 +34,15 @@ test "a border runs both ways, between two known regions" {
   })
 }
 
+// Texas borders Oklahoma, and Maine has no border.
+fn with_maine(scene: fn()) {
+  with_server(() => {
+    for code in ["TX", "OK", "ME"] { scenes.add_region(code) }
+    expect clerk().put("/borders/TX/OK", "").status() == 204
+    scene()
+  })
+}
+
 // Maine's neighbors, and then Texas's.
 fn neighbors() -> Text {
   listed = clerk().get("/regions")
@@ -45,7 +54,7 @@ const neither_way: Str = `[] ["OK"]`
 
 test "a border that's put again while it's being removed isn't left one way" {
   (held, put) = (each("TX", "ME"), each("TX/ME", "ME/TX"))
-  with_may_trip(() => {
+  with_maine(() => {
     expect clerk().put("/borders/TX/ME", "").status() == 204
     (removed, added) = scenes.overlapping(
       "select 1 from border where region = {held} for update",
@@ -67,7 +76,7 @@ table Request     | method: Str | path: Str {
 
 test "any two requests for a border that overlap end as if they had come in turn" {
   (first, second, held) = (each(Request.all), each(Request.all), each("TX", "ME"))
-  with_may_trip(() => {
+  with_maine(() => {
     expect clerk().put("/borders/TX/ME", "").status() == 204
     replies = scenes.overlapping(
       "select 1 from border where region = {held} for update",
@@ -85,7 +94,7 @@ test "any two requests for a border that overlap end as if they had come in turn
 }
 
 test "a new border is there both ways or neither, in whatever order its requests race" {
-  with_may_trip(() => {
+  with_maine(() => {
     racing = [Request.put, Request.put_reversed, Request.delete]
     statuses = simulate(
       only: [],

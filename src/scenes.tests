@@ -36,12 +36,13 @@ pub fn with_new_token(name: Str, id: Int) -> TestClient {
   with_token(name, clerk().post("/accounts/{id}/token", "").text_at("token"))
 }
 
+pub fn add_region(code: Str) {
+  expect clerk().put("/regions/{code}", json.object().put("name", code).finish()).status() == 204
+}
+
 // Texas borders Oklahoma, which borders Kansas.
 pub fn add_map() {
-  for code in ["TX", "OK", "KS"] {
-    expect clerk().put("/regions/{code}", json.object().put("name", code).finish()).status() == 204
-  }
-
+  for code in ["TX", "OK", "KS"] { add_region(code) }
   expect clerk().put("/borders/TX/OK", "").status() == 204
   expect clerk().put("/borders/OK/KS", "").status() == 204
 }
@@ -76,32 +77,6 @@ pub fn close_quarter(quarter: Str, accepting: Str? = none) -> Reply {
 
 pub fn amend_quarter(quarter: Str, fields: Str) -> Reply {
   clerk().post("/quarters/{quarter}/amendments", with_reason(fields))
-}
-
-// Truck 1 has entries 1 to 3, on May 1, so 2026-Q2 is ready to close with 19.50 refundable. Maine
-// has no border.
-pub fn with_may_trip(scene: fn()) {
-  with_server(() => {
-    for (region, rate) in [("TX", "0.20"), ("OK", "0.19"), ("ME", "0.30")] {
-      expect clerk().put("/regions/{region}", "\{\"name\":\"{region}\"}").status() == 204
-      for number in 1..=4 {
-        path = "/quarters/2026-Q{number}/rates/{region}"
-        expect clerk().put(path, "\{\"per_gallon\":{rate}}").status() == 204
-      }
-    }
-
-    expect clerk().put("/borders/TX/OK", "").status() == 204
-    expect add_truck("T1") == log
-    for body in [
-      fill("full_fill", "2026-05-01T08:00:00Z", "1000", "TX", "100"),
-      crossing("2026-05-01T13:00:00Z", "1300", "TX", "OK"),
-      fill("full_fill", "2026-05-01T18:00:00Z", "1600", "OK", "100"),
-    ] {
-      expect clerk().post(log, body).status() == 201
-    }
-
-    scene()
-  })
 }
 
 // One for each route that writes. Any of them is saved after `prepare_writes`.

@@ -6,25 +6,18 @@ import ./scenes {
   add_driver, add_map, add_truck, adding, amend_quarter, clerk, close_quarter, crossing, fill, log,
   reading, set_rate, set_zone, submit, with_server,
 }
+import ./trips { with_log }
 
 with scenarios
 with Keys, KeyChecks = scenes.fake_keys()
 
-// The ticket's log. Entry 3 is from 9 in the evening on June 30 in Chicago.
-fn with_log(scene: fn()) {
-  with_server(() => {
-    add_map()
-    expect add_truck("T1") == log
-    for number in 1..=4 {
-      expect set_rate("2026-Q{number}", "TX", "0.20").status() == 204
-      expect set_rate("2026-Q{number}", "OK", "0.19").status() == 204
-    }
-
-    submit([fill("full_fill", "2026-06-30T12:00:00Z", "1000", "TX", "100")])
-    submit([crossing("2026-06-30T17:00:00Z", "1300", "TX", "OK")])
-    submit([fill("full_fill", "2026-07-01T02:00:00Z", "1600", "OK", "100")])
-    scene()
-  })
+// Entry 3 is from 9 in the evening on June 30 in Chicago.
+fn evening_trip() -> List<Text> {
+  [
+    fill("full_fill", "2026-06-30T12:00:00Z", "1000", "TX", "100"),
+    crossing("2026-06-30T17:00:00Z", "1300", "TX", "OK"),
+    fill("full_fill", "2026-07-01T02:00:00Z", "1600", "OK", "100"),
+  ]
 }
 
 fn shown(quarter: Str) -> Reply { clerk().get("/quarters/{quarter}") }
@@ -54,7 +47,7 @@ fn expect_chicago_figures() {
 }
 
 test "open quarters follow the zone at once, and it outlasts a restart" {
-  with_log(() => {
+  with_log(evening_trip(), () => {
     expect_utc_figures()
     set_zone("America/Chicago")
     expect_chicago_figures()
@@ -67,7 +60,7 @@ test "open quarters follow the zone at once, and it outlasts a restart" {
 }
 
 test "an entry's quarter goes by its moment, and not by the offset that it was written with" {
-  with_log(() => {
+  with_log(evening_trip(), () => {
     set_zone("America/Chicago")
     submit([reading("checkpoint", "2026-06-30T23:59:59-05:00", "1650", "OK")])
     submit([reading("checkpoint", "2026-06-30T22:00:00-07:00", "1651", "OK")])
@@ -78,7 +71,7 @@ test "an entry's quarter goes by its moment, and not by the offset that it was w
 }
 
 test "a year ends at the zone's midnight in winter" {
-  with_log(() => {
+  with_log(evening_trip(), () => {
     other = add_truck("T2")
     submit([reading("checkpoint", "2026-12-31T12:00:00Z", "100", "TX")], to: other)
     submit([reading("checkpoint", "2027-01-01T05:59:59Z", "500", "TX")], to: other)
@@ -91,7 +84,7 @@ test "a year ends at the zone's midnight in winter" {
 }
 
 test "east of UTC, a quarter ends earlier" {
-  with_log(() => {
+  with_log(evening_trip(), () => {
     submit([reading("checkpoint", "2026-06-30T22:00:00Z", "1400", "OK")])
     expect by_region("2026-Q2", "miles") == "OK 100.0, TX 300.0"
     expect by_region("2026-Q3", "miles") == "OK 200.0, TX 0.0"
@@ -110,7 +103,7 @@ fn evening_receipt() -> Text {
 }
 
 test "the zone decides when a quarter is over, what its close freezes and what may amend it" {
-  with_log(() => {
+  with_log(evening_trip(), () => {
     set_zone("America/Chicago")
     set_clock("2026-07-01T04:59:00Z")
     expect close_quarter("2026-Q2").text_at("code") == "quarter_not_over"
@@ -129,7 +122,7 @@ test "the zone decides when a quarter is over, what its close freezes and what m
 }
 
 test "a carrier that has already closed a quarter can set its zone" {
-  with_log(() => {
+  with_log(evening_trip(), () => {
     other = add_truck("T2")
     submit([reading("checkpoint", "2026-02-10T08:00:00Z", "100", "TX")], to: other)
     submit([reading("checkpoint", "2026-02-10T12:00:00Z", "300", "TX")], to: other)
@@ -166,7 +159,7 @@ test "only a clerk sets the zone, and only to a name from the IANA database" {
 
 test "the earliest entry that's accepted has a quarter, in any zone" {
   name = each("America/Chicago", "Europe/Berlin")
-  with_log(() => {
+  with_log(evening_trip(), () => {
     set_zone(name)
     submit([fill("full_fill", "1970-01-01T00:00:00Z", "0", "TX", "10")])
     expect set_rate("1970-Q1", "TX", "0.20").status() == 204
@@ -176,7 +169,7 @@ test "the earliest entry that's accepted has a quarter, in any zone" {
 }
 
 test "after a move west, the hours since a closed quarter's end stay in the next one" {
-  with_log(() => {
+  with_log(evening_trip(), () => {
     original = close_quarter("2026-Q2").body
     set_zone("America/Chicago")
     set_clock("2026-07-01T03:00:00Z")
@@ -195,7 +188,7 @@ test "after a move west, the hours since a closed quarter's end stay in the next
 
 test "after a move east, a closed quarter's last hours aren't counted again" {
   name = each("UTC", "Europe/Berlin")
-  with_log(() => {
+  with_log(evening_trip(), () => {
     set_zone("America/Chicago")
     expect close_quarter("2026-Q2").json_at("refundable") == "19.50"
     set_zone(name)
@@ -211,7 +204,7 @@ test "after a move east, a closed quarter's last hours aren't counted again" {
 }
 
 test "an empty quarter that was left open takes no entry from the closed one after it" {
-  with_log(() => {
+  with_log(evening_trip(), () => {
     set_zone("Pacific/Auckland")
     expect close_quarter("2026-Q3").json_at("refundable") == "19.50"
     set_zone("America/Chicago")
@@ -220,7 +213,7 @@ test "an empty quarter that was left open takes no entry from the closed one aft
 }
 
 test "a receipt is filed once, even if it races a close and a change of zone" {
-  with_log(() => {
+  with_log(evening_trip(), () => {
     ann = add_driver("ann")
     replies = simulate(only: [], () => tasks.map_index(3, i => match i {
       0 => close_quarter("2026-Q2")

@@ -4,9 +4,9 @@ import tasks
 import server/scenarios { Reply, TestClient, anonymous }
 import server/test_db
 import ./scenes {
-  Write, add_driver, amend_quarter, clerk, close_quarter, log, new_rate, with_may_trip, with_reason,
-  with_server,
+  Write, add_driver, amend_quarter, clerk, close_quarter, log, new_rate, with_reason, with_server,
 }
+import ./trips { may_trip, with_log }
 
 with scenarios
 with Keys, KeyChecks = scenes.fake_keys()
@@ -19,7 +19,7 @@ fn refuses(reply: Reply, name: Str) -> Bool {
 }
 
 test "a clerk who only meant to look closes and voids nothing" {
-  with_may_trip(() => {
+  with_log(may_trip(), () => {
     expect refuses(clerk().post("{close}?preview=true", ""), "preview")
     expect refuses(clerk().post("{close}?accept_unexplained_mile=0", ""), "accept_unexplained_mile")
     expect clerk().post(close, `{"preview":true}`).status() == 400
@@ -33,7 +33,7 @@ test "a clerk who only meant to look closes and voids nothing" {
 
 test "a clerk who only meant to look files no amendment" {
   body = with_reason(`"rates":{"TX":0.25}`)
-  with_may_trip(() => {
+  with_log(may_trip(), () => {
     expect close_quarter("2026-Q2").status() == 200
     for (query, name) in [
       ("preveiw=true", "preveiw"),
@@ -127,7 +127,8 @@ test "a 401 or a 403 comes before an unknown name, and a read ignores one" {
 }
 
 test "a close takes no body but an empty one, even once the quarter is closed" {
-  with_may_trip(
+  with_log(
+    may_trip(),
     () => for status in ["open", "closed"] {
       for body in [
         `{"accept_unexplained_miles":0}`,
@@ -146,7 +147,7 @@ test "a close takes no body but an empty one, even once the quarter is closed" {
       expect clerk().post(close, "preview=true", :form).status() == 400
       expect clerk().get("/quarters/2026-Q2").text_at("status") == status
       for body in ["", `{}`, "\{ }\n"] { expect clerk().post(close, body).status() == 200 }
-    }
+    },
   )
 }
 
@@ -158,7 +159,7 @@ fn reads_at_once(reader: TestClient, path: Str) -> Bool {
 fn stall() -> Statement { "lock table rate" }
 
 test "drivers wait for a long amendment, and reads go on meanwhile" {
-  with_may_trip(() => {
+  with_log(may_trip(), () => {
     expect close_quarter("2026-Q2").status() == 200
     (ann, logs) = (add_driver("ann"), List.filled_by(40, i => scenes.add_truck("U{i}")))
     july = scenes.reading("checkpoint", "2026-07-02T08:00:00Z", "100", "TX")
@@ -221,7 +222,7 @@ fn october_checkpoint(odometer: Int) -> Text {
 test "a hundred writes get their usual answers, whatever they wait for and however long" {
   set_time_limit(5m)
   holder = each(Holder.all)
-  with_may_trip(() => {
+  with_log(may_trip(), () => {
     expect close_quarter("2026-Q2").status() == 200
     ann = patient(add_driver("ann"))
     expect ann.post(log, october_checkpoint(1600)).int_at("id") == 4
@@ -271,7 +272,7 @@ test "no kind of write holds up reads while it waits" {
 
 test "a driver is shut out at once while their writes wait, and none of those is saved" {
   holder = each(Holder.amending, Holder.elsewhere)
-  with_may_trip(() => {
+  with_log(may_trip(), () => {
     expect close_quarter("2026-Q2").status() == 200
     ann = patient(add_driver("ann"))
     (statuses, replaced) = holder.during(
@@ -288,7 +289,7 @@ test "a driver is shut out at once while their writes wait, and none of those is
 
 test "a retry that waits gets the first reply, whether that came earlier or is waiting too" {
   holder = each(Holder.amending, Holder.elsewhere)
-  with_may_trip(() => {
+  with_log(may_trip(), () => {
     expect close_quarter("2026-Q2").status() == 200
     ann = patient(add_driver("ann"))
     senders = ["a", "b"].map(key => ann.with_header("idempotency-key", key))
