@@ -22,7 +22,7 @@ fn while_shut_out(leaver: TestClient, method: Str, path: Str, body: Str) -> Repl
 
 test "a clerk who's being shut out can't get a new token" {
   with_server(() => {
-    reply = while_shut_out(add_user("cy", "clerk"), "POST", "/accounts/2/token", "\{      }")
+    reply = while_shut_out(add_user("cy", "clerk"), "POST", "/accounts/2/token", `{}`)
     expect reply.status() == 401
   })
 }

@@ -6,20 +6,13 @@ import ./database
 import ./main
 import ./scenes {
   add_driver, add_map, add_truck, adding, amend_quarter, clerk, close_quarter, crossing, fill, log,
-  new_rate, reading, set_rate, submit, with_reason, with_server,
+  new_rate, reading, saved_rows, set_rate, submit, with_reason, with_server,
 }
+import ./stalls
 import ./trips { long_may_trip, may_trip, with_closed_log, with_log }
 
 with scenarios
 with Keys, KeyChecks = scenes.fake_keys()
-
-fn saved_rows() -> List<List<Text?>> {
-  test_db.rows("""
-    select entry::text from entry union all select rate::text from rate
-    union all select amendment::text from amendment
-    union all select amended_return::text from amended_return order by 1
-    """)
-}
 
 test "a rate is corrected, and each return's changes are from the one before it" {
   with_closed_log(() => {
@@ -55,8 +48,9 @@ test "the quarter gets a return even if no figure changes" {
 
 test "only a clerk amends, only a closed quarter, and only with a reason and a correction" {
   with_closed_log(() => {
+    ann = add_driver("ann")
     (before, path) = (saved_rows(), "/quarters/2026-Q2/amendments")
-    expect add_driver("ann").post(path, with_reason(new_rate)).status() == 403
+    expect ann.post(path, with_reason(new_rate)).status() == 403
 
     // The first is frozen by the later close, but has no return.
     for quarter in ["2026-Q1", "2026-Q3", "2030-Q1"] {
@@ -486,7 +480,7 @@ test "of an amendment and an entry that contradict each other, the one just ahea
   is_entry_first = each(true, false)
   with_closed_log(() => {
     ann = add_driver("ann")
-    (entered, amended) = scenes.race_with_filing(
+    (entered, amended) = stalls.race_with_filing(
       is_entry_first,
       () => ann.post(log, reading("checkpoint", "2026-07-02T08:00:00Z", "2200", "OK")),
       () => amend_quarter("2026-Q2", adding([

@@ -2,12 +2,14 @@
 import error
 import keys { KeyChecks }
 import sql { Statement }
-import tasks
 import server/scenarios
 import server/test_db
 import ./logbook { Kind }
 import ./main
-import ./scenes { add_map, add_truck, clerk, close_quarter, fill, set_rate, with_server }
+import ./scenes {
+  add_map, add_truck, clerk, close_quarter, fill, saved_rows, set_rate, with_server,
+}
+import ./stalls { while_locked }
 
 with scenarios
 with Keys, KeyChecks = scenes.fake_keys()
@@ -86,20 +88,11 @@ test "a closed quarter's rates never change" {
   })
 }
 
-fn closed_rows() -> List<List<Text?>> {
-  test_db.rows("""
-    select entry::text from entry where at < '2026-10-01Z'
-    union all select rate::text from rate where quarter <= '2026-Q3'
-    union all select amendment::text from amendment
-    union all select amended_return::text from amended_return
-    union all select closed_quarter::text from closed_quarter order by 1
-    """)
-}
-
 test "emptying any table leaves a closed quarter as it was" {
+  kept = ["entry", "rate", "closed_quarter", "amendment", "amended_return"]
   with_closed_quarter(() => {
     expect are_saved([amendment("2026-Q3"), amended_return("2026-Q3")])
-    before = closed_rows()
+    before = saved_rows().filter(row => kept.has(row.table))
     expect is_saved("""
       do $$ declare name text; begin
         for name in select tablename from pg_tables
@@ -111,39 +104,13 @@ test "emptying any table leaves a closed quarter as it was" {
         end loop;
       end $$
       """)
-    expect before.size == 5 and closed_rows() == before
+    expect before.size == 7 and saved_rows().filter(row => kept.has(row.table)) == before
   })
-}
-
-// Returns what `other` does, which starts after the statement is sent and before it's committed.
-// The statements in `then` are sent just before the commit.
-fn while_saving<T: Owned>(
-  statement: Statement,
-  then: [Statement] = [],
-  other: concurrent fn() -> T,
-) -> T {
-  (_, result) = tasks.all(
-    () => with db.Pool = db.new_pool(), db.Db = test_db.of_scene() {
-      db.read_committed(tx => {
-        tx.execute(statement)
-
-        // A transaction can't sleep, so these keep it open for longer than a request takes.
-        for _ in 0..200 { _ = tx.one<Int>("select 1") }
-        for last in then { tx.execute(last) }
-      })
-    },
-    () => {
-      _ = tasks.sleep(100ms)
-      other()
-    },
-  )
-
-  result
 }
 
 test "a close waits for a write that took no lock of its own" {
   with_closed_quarter(() => {
-    closed = while_saving(reading("2026-11-01T00:00:00Z", 250), () => { close_quarter("2026-Q4") })
+    closed = while_locked(reading("2026-11-01T00:00:00Z", 250), () => { close_quarter("2026-Q4") })
 
     expect closed.json_at("regions.0.miles") == "150.0"
   })
@@ -181,7 +148,7 @@ test "two readings can't contradict each other by being saved together" {
       insert into entry (truck_id, submitted_by, kind, at, odometer, region)
       values (1, 1, 'checkpoint', '2026-11-01Z', 900, 'TX'), (1, 1, 'checkpoint', '2026-11-02Z', 200, 'TX')
       """)
-    expect not while_saving(reading("2026-11-01T00:00:00Z", 900), () => {
+    expect not while_locked(reading("2026-11-01T00:00:00Z", 900), () => {
       is_saved(reading("2026-11-02T00:00:00Z", 200))
     })
   })
@@ -211,7 +178,7 @@ test "two copies of a receipt can't both count by being saved together" {
       insert into entry (truck_id, submitted_by, kind, at, odometer, region, gallons)
       select 1, 1, kind, '2026-11-01Z', 200, 'TX', 40 from unnest(array['partial_fill', 'full_fill']) kind
       """)
-    expect not while_saving(receipt(:partial_fill), () => is_saved(receipt(:full_fill)))
+    expect not while_locked(receipt(:partial_fill), () => is_saved(receipt(:full_fill)))
   })
 }
 
@@ -279,7 +246,7 @@ test "an amendment opens no other closed quarter, and needs its own quarter's re
 
 test "an amendment that's under way lets no other transaction in" {
   with_closed_quarter(() => {
-    expect not while_saving(amendment("2026-Q3"), then: [amended_return("2026-Q3")], () => {
+    expect not while_locked(amendment("2026-Q3"), then: [amended_return("2026-Q3")], () => {
       is_saved(reading("2026-08-01T00:00:00Z", 100))
     })
   })
@@ -345,7 +312,7 @@ test "a change of zone waits for a close that's under way" {
   filed: Statement =
     "insert into closed_quarter values ('2026-Q4', '2027-01-01Z', 1, '\{}', '2026-10-01Z')"
   with_closed_quarter(() => {
-    shown = while_saving("select pg_advisory_xact_lock(1)", then: [filed], () => {
+    shown = while_locked("select pg_advisory_xact_lock(1)", then: [filed], () => {
       scenes.set_zone("America/Chicago")
       clerk().get("/quarters/2026-Q4")
     })

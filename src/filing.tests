@@ -6,6 +6,7 @@ import ./scenes {
   add_driver, add_map, add_truck, clerk, close_quarter, crossing, fill, log, reading, set_rate,
   submit, with_server,
 }
+import ./stalls
 import ./trips { may_trip, with_log }
 
 with scenarios
@@ -283,7 +284,7 @@ test "a missing leg or a jump stops a close that it's just ahead of, and is refu
   with_log(two_fills("OK"), () => {
     ann = add_driver("ann")
     scenes.add_region("ME")
-    (entered, closed) = scenes.race_with_filing(
+    (entered, closed) = stalls.race_with_filing(
       is_entry_first,
       () => ann.post(log, late),
       () => close_quarter("2026-Q3", accepting: "900.0"),

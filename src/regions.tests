@@ -5,6 +5,7 @@ import server/test_db
 import ./database
 import ./main
 import ./scenes { add_driver, add_map, clerk, close_quarter, with_server }
+import ./stalls
 
 with scenarios
 with Keys, KeyChecks = scenes.fake_keys()
@@ -56,7 +57,7 @@ test "a border that's put again while it's being removed isn't left one way" {
   (held, put) = (each("TX", "ME"), each("TX/ME", "ME/TX"))
   with_maine(() => {
     expect clerk().put("/borders/TX/ME", "").status() == 204
-    (removed, added) = scenes.overlapping(
+    (removed, added) = stalls.overlapping(
       "select 1 from border where region = {held} for update",
       () => clerk().delete("/borders/TX/ME"),
       () => clerk().put("/borders/{put}", ""),
@@ -78,7 +79,7 @@ test "any two requests for a border that overlap end as if they had come in turn
   (first, second, held) = (each(Request.all), each(Request.all), each("TX", "ME"))
   with_maine(() => {
     expect clerk().put("/borders/TX/ME", "").status() == 204
-    replies = scenes.overlapping(
+    replies = stalls.overlapping(
       "select 1 from border where region = {held} for update",
       () => clerk().call(first.method, first.path, ""),
       () => clerk().call(second.method, second.path, ""),

@@ -2,10 +2,8 @@
 // clock. The clock starts on 2027-03-01.
 import json
 import keys { FakeKeys }
-import sql { Statement }
-import tasks
 import server/db { Schema }
-import server/scenarios { Reply, TestClient, as_user }
+import server/scenarios { Reply, StoredRow, TestClient, as_user }
 import server/test_db
 import ./database
 import ./main
@@ -79,20 +77,21 @@ pub fn amend_quarter(quarter: Str, fields: Str) -> Reply {
   clerk().post("/quarters/{quarter}/amendments", with_reason(fields))
 }
 
-// One for each route that writes. Any of them is saved after `prepare_writes`.
+// One for each route that writes. Any of them is saved after `prepare_writes`. Each has a body,
+// even if its route reads none, so that a test can hold it up by sending that slowly.
 pub table Write | method: Str | path: Str                      | body: Str {
   add_account   | "POST"      | "/accounts"                    | `{"name":"di","role":"clerk"}`
-  take_account  | "POST"      | "/accounts/3/token"            | `{      }`
+  take_account  | "POST"      | "/accounts/3/token"            | `{}`
   put_region    | "PUT"       | "/regions/NM"                  | `{"name":"New Mexico"}`
-  add_border    | "PUT"       | "/borders/TX/KS"               | `{      }`
-  drop_border   | "DELETE"    | "/borders/TX/OK"               | `{      }`
+  add_border    | "PUT"       | "/borders/TX/KS"               | `{}`
+  drop_border   | "DELETE"    | "/borders/TX/OK"               | `{}`
   add_truck     | "POST"      | "/trucks"                      | `{"unit":"T2","tank_gallons":9}`
   change_truck  | "PATCH"     | "/trucks/1"                    | `{"tank_gallons":9}`
   add_entry     | "POST"      | "/trucks/1/entries"            | `{"kind":"trip_end","at":"2026-10-02T00:00:00Z","odometer":9,"region":"TX"}`
-  void_entry    | "DELETE"    | "/entries/1"                   | `{      }`
+  void_entry    | "DELETE"    | "/entries/1"                   | `{}`
   put_rate      | "PUT"       | "/quarters/2026-Q4/rates/TX"   | `{"per_gallon":0}`
   put_zone      | "PUT"       | "/time_zone"                   | `{"name":"Europe/Berlin"}`
-  close         | "POST"      | "/quarters/2026-Q4/close"      | `{      }`
+  close         | "POST"      | "/quarters/2026-Q4/close"      | `{}`
   amend         | "POST"      | "/quarters/2026-Q3/amendments" | `{"reason":"a typo","rates":{"TX":0}}`
 }
 
@@ -106,68 +105,8 @@ pub fn prepare_writes() -> TestClient {
   cy
 }
 
-// Runs `scene` while another transaction holds the locks that `statement` takes. They're let go
-// after `time`.
-pub fn while_locked<T: Owned>(
-  statement: Statement,
-  time: Duration,
-  scene: concurrent fn() -> T,
-) -> T {
-  (_, result) = tasks.all(
-    () => {
-      var other = test_db.of_scene()
-      other.idle_transaction_timeout = none
-      with db.Pool = db.new_pool(), db.Db = other {
-        db.transaction_no_retry(tx => {
-          _ = tx.execute_and_count(statement)
-          _ = tasks.sleep(time)
-        })
-      }
-    },
-    () => {
-      _ = tasks.sleep(200ms)
-      scene()
-    },
-  )
-
-  result
-}
-
-// Sends two requests, of which the second arrives while the first waits for `statement`'s locks.
-pub fn overlapping(
-  statement: Statement,
-  first: concurrent fn() -> Reply,
-  second: concurrent fn() -> Reply,
-) -> (Reply, Reply) {
-  while_locked(statement, 1s, () => staggered(first, second))
-}
-
-// Races a driver's entry with a close or an amendment, and returns their replies in that order.
-// Whichever is first is held up just before it saves, until the other has arrived.
-pub fn race_with_filing(
-  is_entry_first: Bool,
-  entry: concurrent fn() -> Reply,
-  filing: concurrent fn() -> Reply,
-) -> (Reply, Reply) {
-  if is_entry_first {
-    return overlapping("lock table entry in share mode", entry, filing)
-  }
-
-  (filed, entered) =
-    overlapping("lock table closed_quarter, amended_return in share mode", filing, entry)
-  (entered, filed)
-}
-
-// Runs both at once, with a head start for the first.
-pub fn staggered<A: Owned, B: Owned>(
-  first: concurrent fn() -> A,
-  second: concurrent fn() -> B,
-) -> (A, B) {
-  tasks.all(first, () => {
-    _ = tasks.sleep(300ms)
-    second()
-  })
-}
+// Every row of the program's own tables.
+pub fn saved_rows() -> List<StoredRow> { test_db.read_rows() }
 
 // These make an entry's body.
 

@@ -2,10 +2,11 @@ import keys { KeyChecks }
 import sql { Statement }
 import tasks
 import server/scenarios { Reply, TestClient, anonymous }
-import server/test_db
 import ./scenes {
-  Write, add_driver, amend_quarter, clerk, close_quarter, log, new_rate, with_reason, with_server,
+  Write, add_driver, amend_quarter, clerk, close_quarter, log, new_rate, saved_rows, with_reason,
+  with_server,
 }
+import ./stalls
 import ./trips { may_trip, with_log }
 
 with scenarios
@@ -65,13 +66,6 @@ test "each route that writes has a row in the table of writes" {
   })
 }
 
-fn every_row() -> List<List<Text?>> {
-  test_db.rows("""
-    select query_to_xml(format('select * from %I', tablename), true, true, '')::text from pg_tables
-    where schemaname = 'public' and left(tablename, 3) <> 'st_' order by tablename
-    """)
-}
-
 // Each has the name that's refused. The last two are those that one route takes.
 const odd_queries: List<(Text, Text)> = [
   ("x=1", "x"),
@@ -94,17 +88,17 @@ table takes(write: Write) -> Str {
 test "no write with a query name that it doesn't take saves anything" {
   write = each(Write.all)
   with_server(() => {
-    (sender, before) = (scenes.prepare_writes().with_header("idempotency-key", "k"), every_row())
+    (sender, before) = (scenes.prepare_writes().with_header("idempotency-key", "k"), saved_rows())
     for (query, name) in odd_queries.filter(((_, name)) => name != takes(write)) {
       expect refuses(sender.call(write.method, "{write.path}?{query}", write.body), name)
     }
 
     expect sender.call(write.method, "{write.path}?=true", write.body).status() == 400
-    expect every_row() == before
+    expect saved_rows() == before
 
     // It would have been saved otherwise, and a used key doesn't hide the mistake.
     expect sender.call(write.method, "{write.path}?", write.body).status() is 200 | 201 | 204
-    expect every_row() != before
+    expect saved_rows() != before
     expect refuses(sender.call(write.method, "{write.path}?x=1", write.body), "x")
   })
 }
@@ -163,10 +157,10 @@ test "drivers wait for a long amendment, and reads go on meanwhile" {
     expect close_quarter("2026-Q2").status() == 200
     (ann, logs) = (add_driver("ann"), List.filled_by(40, i => scenes.add_truck("U{i}")))
     july = scenes.reading("checkpoint", "2026-07-02T08:00:00Z", "100", "TX")
-    (filed, (statuses, _)) = scenes.while_locked(
+    (filed, (statuses, _)) = stalls.while_locked(
       stall(),
       45s,
-      () => scenes.staggered(
+      () => stalls.staggered(
         () => amend_quarter("2026-Q2", new_rate),
         () => tasks.all(
           () => tasks.map(logs, path => ann.post(path, july).status()),
@@ -195,11 +189,11 @@ table Holder | path: Str                 | body: Str                            
 // Runs `scene` while the lock on writes is held.
 fn Holder.during<T: Owned>(self, scene: concurrent fn() -> T) -> T {
   if self is :elsewhere {
-    return scenes.while_locked("select pg_advisory_xact_lock(1)", @time, scene)
+    return stalls.while_locked("select pg_advisory_xact_lock(1)", @time, scene)
   }
 
-  (reply, result) = scenes.while_locked(stall(), @time, () => {
-    scenes.staggered(() => patient(clerk()).post(@path, @body), scene)
+  (reply, result) = stalls.while_locked(stall(), @time, () => {
+    stalls.staggered(() => patient(clerk()).post(@path, @body), scene)
   })
 
   expect reply.status() == @status
@@ -257,7 +251,7 @@ test "no kind of write holds up reads while it waits" {
     """
   with_server(() => {
     cy = scenes.prepare_writes()
-    (statuses, _) = scenes.while_locked(
+    (statuses, _) = stalls.while_locked(
       everything,
       20s,
       () => tasks.all(
@@ -276,7 +270,7 @@ test "a driver is shut out at once while their writes wait, and none of those is
     expect close_quarter("2026-Q2").status() == 200
     ann = patient(add_driver("ann"))
     (statuses, replaced) = holder.during(
-      () => scenes.staggered(
+      () => stalls.staggered(
         () => tasks.map_index(3, i => ann.post(log, october_checkpoint(1600 + i)).status()),
         () => clerk().with_timeout(2s).post("/accounts/2/token", ""),
       )
