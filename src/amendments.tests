@@ -1,15 +1,13 @@
 import keys { KeyChecks }
-import tasks
-import server/scenarios { Reply, TestClient, kill, move_clock, start, wait }
+import server/scenarios { Reply, kill, start }
 import server/test_db
 import ./database
 import ./main
 import ./scenes {
-  add_driver, add_map, add_truck, adding, amend_quarter, clerk, close_quarter, crossing, fill, log,
-  new_rate, reading, saved_rows, set_rate, submit, with_reason, with_server,
+  add_driver, adding, amend_quarter, clerk, close_quarter, count_returns, crossing, fill, log,
+  new_rate, reading, saved_rows, set_rate, submit, with_reason,
 }
-import ./stalls
-import ./trips { long_may_trip, may_trip, with_closed_log, with_log }
+import ./trips { july_fill, kansas_trip, late_receipt, long_may_trip, with_closed_log, with_log }
 
 with scenarios
 with Keys, KeyChecks = scenes.fake_keys()
@@ -75,42 +73,10 @@ test "only a clerk amends, only a closed quarter, and only with a reason and a c
   })
 }
 
-test "accepted miles are written as they are for a close, even where they'd be ignored" {
-  with_closed_log(() => {
-    for miles in ["-900", "900.05", "900.00", "9e2", `"900"`, "null"] {
-      expect amend_quarter(
-        "2026-Q2",
-        "{new_rate},\"accept_unexplained_miles\":\{\"2026-Q2\":{miles}}",
-      ).status() == 400
-    }
-
-    expect amend_quarter("2026-Q2", new_rate + `,"accept_unexplained_miles":{"2026-Q5":900}`)
-        .status()
-      == 400
-    expect amend_quarter("2026-Q2", new_rate + `,"accept_unexplained_miles":{ "2026-Q2": 900 }`)
-        .status()
-      == 201
-  })
-}
-
-test "a retry doesn't file a return twice, even if a reply is lost" {
-  with_closed_log(() => {
-    (sender, path) = (clerk().with_header("idempotency-key", "k"), "/quarters/2026-Q2/amendments")
-    _ = simulate(only: [:lost_reply], () => sender.post(path, with_reason(new_rate)))
-    again = sender.post(path, with_reason(new_rate))
-    expect again.status() == 201 and again.int_at("returns.0.number") == 1
-    expect amend_quarter("2026-Q2", new_rate).int_at("returns.0.number") == 2
-  })
-}
-
-fn listed(quarter: Str) -> Int {
-  clerk().get("/quarters/{quarter}/amendments").int_at("items.size")
-}
-
 test "amended returns are listed oldest first, in pages and without their reports" {
   with_closed_log(() => {
     path = "/quarters/2026-Q2/amendments"
-    expect listed("2026-Q2") == 0
+    expect count_returns("2026-Q2") == 0
     for _ in 0..11 { expect amend_quarter("2026-Q2", new_rate).status() == 201 }
 
     first = clerk().get("{path}?limit=9")
@@ -118,7 +84,7 @@ test "amended returns are listed oldest first, in pages and without their report
     expect first.int_at("items.0.number") == 1 and first.json_at("items.0.due") == "-5.00"
     rest = clerk().get("{path}?after={first.text_at("next")}")
     expect rest.int_at("items.size") == 2 and rest.int_at("items.0.number") == 10
-    expect listed("2026-Q3") == 0 and add_driver("ann").get(path).status() == 403
+    expect count_returns("2026-Q3") == 0 and add_driver("ann").get(path).status() == 403
   })
 }
 
@@ -137,10 +103,6 @@ test "an amended return reads as it was filed, whatever changes later" {
       expect clerk().get(other).status() == 404
     }
   })
-}
-
-fn late_receipt() -> Text {
-  fill("partial_fill", "2026-05-04T10:00:00Z", "1100", "TX", "30")
 }
 
 test "a late receipt is added once, and a later amendment can void it" {
@@ -181,17 +143,6 @@ test "a rate that's corrected after a late receipt applies to the corrected log"
   })
 }
 
-fn july_fill() -> Text {
-  fill("full_fill", "2026-07-02T08:00:00Z", "2500", "OK", "100")
-}
-
-fn kansas_trip() -> Text {
-  adding([
-    crossing("2026-06-29T08:00:00Z", "2000", "OK", "KS"),
-    crossing("2026-06-30T08:00:00Z", "2300", "KS", "OK"),
-  ])
-}
-
 test "a later quarter is amended too, but only if its figures change" {
   with_closed_log(() => {
     submit([july_fill()])
@@ -209,7 +160,7 @@ test "a later quarter is amended too, but only if its figures change" {
 
     one = amend_quarter("2026-Q2", adding([late_receipt()]))
     expect one.int_at("returns.size") == 1 and one.int_at("returns.0.number") == 2
-    expect listed("2026-Q2") == 2 and listed("2026-Q3") == 1
+    expect count_returns("2026-Q2") == 2 and count_returns("2026-Q3") == 1
   })
 }
 
@@ -229,8 +180,40 @@ test "a later quarter's missing rate stops an amendment, until that quarter has 
   })
 }
 
+test "a correction reaches past an unchanged quarter and an open one" {
+  with_closed_log(() => {
+    submit([fill("full_fill", "2026-10-02T08:00:00Z", "2500", "OK", "100")])
+    expect set_rate("2026-Q4", "KS", "0.26").status() == 204
+    expect set_rate("2026-Q4", "OK", "0.19").status() == 204
+    expect close_quarter("2026-Q4").status() == 200
+    if each(false, true) { expect close_quarter("2026-Q3").status() == 200 }
+
+    both = amend_quarter("2026-Q2", kansas_trip())
+    expect both.int_at("returns.size") == 2 and both.text_at("returns.1.quarter") == "2026-Q4"
+    expect both.json_at("returns.1.due") == "3.50" and count_returns("2026-Q3") == 0
+  })
+}
+
 fn accepting(quarter: Str, miles: Str) -> Text {
   ",\"accept_unexplained_miles\":\{\"{quarter}\":{miles}}"
+}
+
+test "accepted miles are written as they are for a close, even where they'd be ignored" {
+  with_closed_log(() => {
+    for miles in ["-900", "900.05", "900.00", "9e2", `"900"`, "null"] {
+      expect amend_quarter(
+        "2026-Q2",
+        "{new_rate},\"accept_unexplained_miles\":\{\"2026-Q2\":{miles}}",
+      ).status() == 400
+    }
+
+    expect amend_quarter("2026-Q2", new_rate + `,"accept_unexplained_miles":{"2026-Q5":900}`)
+        .status()
+      == 400
+    expect amend_quarter("2026-Q2", new_rate + `,"accept_unexplained_miles":{ "2026-Q2": 900 }`)
+        .status()
+      == 201
+  })
 }
 
 test "each amendment has to accept the missing legs' miles afresh" {
@@ -354,20 +337,6 @@ test "the earliest quarter's refusal comes first, and each quarter's miles are a
   })
 }
 
-test "a correction reaches past an unchanged quarter and an open one" {
-  with_closed_log(() => {
-    submit([fill("full_fill", "2026-10-02T08:00:00Z", "2500", "OK", "100")])
-    expect set_rate("2026-Q4", "KS", "0.26").status() == 204
-    expect set_rate("2026-Q4", "OK", "0.19").status() == 204
-    expect close_quarter("2026-Q4").status() == 200
-    if each(false, true) { expect close_quarter("2026-Q3").status() == 200 }
-
-    both = amend_quarter("2026-Q2", kansas_trip())
-    expect both.int_at("returns.size") == 2 and both.text_at("returns.1.quarter") == "2026-Q4"
-    expect both.json_at("returns.1.due") == "3.50" and listed("2026-Q3") == 0
-  })
-}
-
 fn preview(fields: Str) -> Reply {
   before = saved_rows()
   reply = clerk().post("/quarters/2026-Q2/amendments?preview=true", with_reason(fields))
@@ -381,7 +350,7 @@ test "a preview shows what would be filed, and saves nothing" {
     expect shown.status() == 200 and shown.int_at("returns.size") == 1
     expect shown.json_at("returns.0.changes") == `{"OK":3.80,"TX":-4.00}`
     expect shown.json_at("returns.0.due") == "-0.20"
-    expect clerk().get(log).int_at("items.size") == 3 and listed("2026-Q2") == 0
+    expect clerk().get(log).int_at("items.size") == 3 and count_returns("2026-Q2") == 0
 
     filed = amend_quarter("2026-Q2", adding([late_receipt()]))
     for field in ["number", "changes", "due", "report"] {
@@ -406,105 +375,6 @@ test "a preview shows the jumps, missing legs and missing rates that would stop 
     jump = preview(adding([reading("checkpoint", "2026-05-04T11:00:00Z", "1150", "KS")]))
     expect jump.int_at("returns.0.report.jumps.size") == 2
     expect preview(`"void":[2]`).json_at("returns.0.report.unexplained_miles") == "900.0"
-  })
-}
-
-test "a preview that's misspelled or has a key files nothing, and leaves the key free" {
-  with_closed_log(() => {
-    (sender, path) = (clerk().with_header("idempotency-key", "k"), "/quarters/2026-Q2/amendments")
-    for query in ["preview", "preview=", "preview=ture"] {
-      expect sender.post("{path}?{query}", with_reason(new_rate)).status() == 400
-    }
-
-    for _ in 0..2 {
-      expect sender.post("{path}?preview=true", with_reason(new_rate)).status() == 200
-    }
-
-    expect sender.post("{path}?preview=false", with_reason(new_rate)).int_at("returns.0.number")
-      == 1
-    expect listed("2026-Q2") == 1
-  })
-}
-
-test "two amendments at once are numbered in turn, and the second builds on the first" {
-  with_closed_log(() => {
-    both = [adding([late_receipt()]), Text(new_rate)]
-    replies = simulate(only: [], () => tasks.map_index(2, i => amend_quarter("2026-Q2", both[i])))
-    expect replies.map(reply => reply.int_at("returns.0.number")).sorted() == [1, 2]
-    expect replies.sum(reply => Usd.read(reply.json_at("returns.0.due")) else panic("it's priced"))
-      == -3.2
-    expect clerk().get("/quarters/2026-Q2/amendments/2").json_at("report.refundable") == "22.70"
-  })
-}
-
-test "a close that races an amendment either has its corrections or is amended" {
-  with_closed_log(() => {
-    submit([july_fill()])
-    expect set_rate("2026-Q3", "KS", "0.26").status() == 204
-    replies = simulate(only: [], () => {
-      tasks.map_index(2, i => if i == 0 {
-        amend_quarter("2026-Q2", kansas_trip())
-      } else {
-        close_quarter("2026-Q3")
-      })
-    })
-
-    if replies[0].int_at("returns.size") == 1 {
-      expect replies[1].json_at("owed") == "13.00"
-    } else {
-      expect replies[1].json_at("owed") == "0.00" and replies[0].json_at("returns.1.due") == "3.50"
-    }
-  })
-}
-
-test "of an amendment and a driver's entry that contradict each other, only one is kept" {
-  with_closed_log(() => {
-    ann = add_driver("ann")
-    late = adding([reading("checkpoint", "2026-06-30T08:00:00Z", "2300", "OK")])
-    next = reading("checkpoint", "2026-07-02T08:00:00Z", "2200", "OK")
-    replies = simulate(only: [], () => {
-      tasks.map_index(2, i => if i == 0 {
-        amend_quarter("2026-Q2", late)
-      } else {
-        ann.post(log, next)
-      })
-    })
-
-    loser = if listed("2026-Q2") == 1 { 1 } else { 0 }
-    expect replies[loser].text_at("code") == "odometer_backward"
-    expect replies[1 - loser].status() == 201
-  })
-}
-
-test "of an amendment and an entry that contradict each other, the one just ahead is kept" {
-  is_entry_first = each(true, false)
-  with_closed_log(() => {
-    ann = add_driver("ann")
-    (entered, amended) = stalls.race_with_filing(
-      is_entry_first,
-      () => ann.post(log, reading("checkpoint", "2026-07-02T08:00:00Z", "2200", "OK")),
-      () => amend_quarter("2026-Q2", adding([
-        reading("checkpoint", "2026-06-30T08:00:00Z", "2300", "OK"),
-      ])),
-    )
-
-    (winner, loser) = if is_entry_first { (entered, amended) } else { (amended, entered) }
-    expect winner.status() == 201 and loser.text_at("code") == "odometer_backward"
-  })
-}
-
-test "a driver can't write to a closed quarter while it's being amended" {
-  with_closed_log(() => {
-    (ann, may) = (add_driver("ann"), reading("checkpoint", "2026-05-06T08:00:00Z", "2000", "OK"))
-    statuses = simulate(only: [], () => {
-      tasks.map_index(2, i => if i == 0 {
-        amend_quarter("2026-Q2", new_rate).status()
-      } else {
-        ann.post(log, may).status()
-      })
-    })
-
-    expect statuses == [201, 409]
   })
 }
 
@@ -544,108 +414,5 @@ test "a quarter that was closed before there were amendments can be amended" {
       == `{"TX":-5.00}`
     expect amend_quarter("2026-Q2", `"void":[1]`).json_at("returns.0.changes") == `{"TX":25.00}`
     expect clerk().get("/quarters/2026-Q2").json_at("refundable") == "20.00"
-  })
-}
-
-fn setting_rate(sender: TestClient, key: Str, rate: Str) -> Reply {
-  body = with_reason("\"rates\":\{{rate}}")
-  sender.with_header("idempotency-key", key).post("/quarters/2026-Q2/amendments", body)
-}
-
-test "a retry after a day files nothing, and doesn't undo a later amendment" {
-  with_log(may_trip(), () => {
-    expect close_quarter("2026-Q2").status() == 200
-    first = setting_rate(clerk(), "a", `"TX":0.25`)
-    expect first.json_at("returns.0.due") == "-2.50"
-    expect setting_rate(clerk(), "b", `"TX":0.20`).json_at("returns.0.due") == "2.50"
-
-    wait(23h)
-    expect setting_rate(clerk(), "a", `"TX":0.25`).body == first.body
-    wait(2h)
-    kill()
-    start([])
-    for rate in [`"TX":0.25`, `"OK":0.21`] {
-      late = setting_rate(clerk(), "a", rate)
-      expect late.status() == 409 and late.text_at("code") == "key_reused"
-    }
-
-    expect listed("2026-Q2") == 2
-    expect clerk().get("/quarters/2026-Q2/rates").json_at("TX") == "0.2000"
-
-    other = setting_rate(scenes.add_user("cy", "clerk"), "a", `"OK":0.21`)
-    expect other.int_at("returns.0.number") == 3 and other.json_at("returns.0.due") == "-1.00"
-  })
-}
-
-// A second void would be a 404, if its key didn't stop it.
-table Sent | query: Str      | fields: Str           | status: Int {
-  rate     | ""              | `"rates":{"OK":0.29}` | 201
-  void     | ""              | `"void":[1]`          | 201
-  preview  | "?preview=true" | `"rates":{"OK":0.29}` | 200
-  refused  | ""              | `"rates":{"ZZ":0.29}` | 404
-}
-
-type Sender = Int where 0 <= it < 2
-type KeyStep = send(Sender, is_long: Bool, Sent) | pass_a_day | replace_token
-type KeySteps = List<KeyStep> where it.size <= 12
-
-// The long key is more than an index's row can hold.
-fn key_text(is_long: Bool) -> Text {
-  if is_long { List.filled_by(1000, i => "{i * i}").join("") } else { "k" }
-}
-
-fn files_once_for_each_key(steps: [KeyStep]) {
-  with_closed_log(() => {
-    var senders = [clerk(), scenes.add_user("cy", "clerk")], is_voided = false
-
-    // For each key that has filed: what it sent, and its reply until that's a day old.
-    var used = Map<(Int, Bool), (Sent, Text?)>()
-    for step in steps {
-      match step {
-        :pass_a_day => {
-          move_clock(25h)
-          for _, edit first in used { first.1 = none }
-        }
-        :replace_token => senders[1] = scenes.with_new_token("cy", 2)
-        :send(who, is_long, sent) => {
-          reply = senders[who].with_header("idempotency-key", key_text(is_long))
-            .post("/quarters/2026-Q2/amendments{sent.query}", with_reason(sent.fields))
-          match used.get((who, is_long)) {
-            some((first, some(body))) if first == sent => expect reply.body == body
-            some(_) => expect reply.status() == 409 and reply.text_at("code") == "key_reused"
-            none => {
-              expect reply.status() == if sent is :void and is_voided { 404 } else { sent.status }
-              if reply.status() == 201 { used[(who, is_long)] = (sent, reply.body) }
-              if sent is :void { is_voided = true }
-            }
-          }
-        }
-      }
-    }
-
-    expect listed("2026-Q2") == used.size
-  })
-}
-
-test "a clerk's key files one amendment, whatever is sent with it and whenever" (steps: KeySteps) {
-  set_time_limit(5m)
-  files_once_for_each_key(steps)
-}
-
-test "a day after any request, its key is free just if it filed nothing" {
-  (first, is_long) = (each(Sent.all), each(false, true))
-  later = Sent.all.map(sent => KeyStep.send(1, is_long, sent))
-  files_once_for_each_key([KeyStep.send(1, is_long, first), :pass_a_day, :replace_token] + later)
-}
-
-test "two late retries at once file nothing" {
-  with_closed_log(() => {
-    expect setting_rate(clerk(), "a", `"TX":0.25`).status() == 201
-    move_clock(25h)
-    statuses = simulate(
-      only: [],
-      () => tasks.map_index(2, _ => setting_rate(clerk(), "a", `"TX":0.25`).status()),
-    )
-    expect statuses == [409, 409] and listed("2026-Q2") == 1
   })
 }

@@ -1,29 +1,15 @@
+import error
 import keys { KeyChecks }
-import tasks
-import server/scenarios { Reply, kill, start }
+import server/scenarios { kill, start }
 import server/test_db
 import ./scenes {
   add_driver, add_map, add_truck, clerk, close_quarter, crossing, fill, log, reading, set_rate,
   submit, with_server,
 }
-import ./stalls
-import ./trips { may_trip, with_log }
+import ./trips { may_trip, round_trip, two_fills, with_log, with_round_trip }
 
 with scenarios
 with Keys, KeyChecks = scenes.fake_keys()
-
-// 600 miles on 100 gallons, all bought in Texas, and 360 of those miles in Oklahoma.
-fn round_trip() -> List<Text> {
-  [
-    fill("full_fill", "2026-09-30T20:00:00Z", "1000", "TX", "150"),
-    reading("trip_start", "2026-10-05T08:00:00Z", "1000", "TX"),
-    crossing("2026-10-05T10:00:00Z", "1120", "TX", "OK"),
-    fill("reefer_fill", "2026-10-05T13:00:00Z", "1300", "OK", "40"),
-    crossing("2026-10-05T16:00:00Z", "1480", "OK", "TX"),
-    fill("full_fill", "2026-10-05T18:00:00Z", "1600", "TX", "100"),
-    reading("trip_end", "2026-10-05T18:30:00Z", "1600", "TX"),
-  ]
-}
 
 test "fuel bought here and burned there is refunded here and owed there" {
   with_server(() => {
@@ -76,15 +62,6 @@ test "a trip that nobody reported is missing, even if the truck filled up before
   })
 }
 
-// The round trip, with 2026-Q3 closed and 2026-Q4 ready to close.
-fn with_round_trip(scene: fn()) {
-  with_log(round_trip(), () => {
-    expect set_rate("2026-Q4", "KS", "0.20").status() == 204
-    expect close_quarter("2026-Q3").status() == 200
-    scene()
-  })
-}
-
 test "quarters close in order, once they're over and have their rates" {
   with_log(round_trip(), priced: [], () => {
     expect close_quarter("2027-Q1").text_at("code") == "quarter_not_over"
@@ -132,18 +109,6 @@ test "a closed quarter never changes" {
   })
 }
 
-test "a jump that races the close either stops it or is refused" {
-  with_round_trip(() => {
-    ann = add_driver("ann")
-    jump = crossing("2026-12-01T00:00:00Z", "1600", "TX", "KS")
-    statuses = simulate(only: [], () => tasks.map_index(2, i => {
-      if i == 0 { close_quarter("2026-Q4").status() } else { ann.post(log, jump).status() }
-    }))
-
-    expect statuses == [200, 409] or statuses == [409, 201]
-  })
-}
-
 test "a tank that's burned across the quarter's end is taxed once, where it was burned" {
   with_round_trip(() => {
     submit([
@@ -171,14 +136,6 @@ test "the database itself refuses to change a closed report" {
 
     expect clerk().get("/quarters/2026-Q3").text_at("status") == "closed"
   })
-}
-
-// 900 miles from Texas, with no reading at any border.
-fn two_fills(second_in: Str) -> List<Text> {
-  [
-    fill("full_fill", "2026-07-02T08:00:00Z", "1000", "TX", "100"),
-    fill("full_fill", "2026-07-03T12:00:00Z", "1900", second_in, "150"),
-  ]
 }
 
 test "a quarter with no border readings doesn't close" {
@@ -254,50 +211,6 @@ test "a missing leg with no miles has to be accepted too" {
   with_log(readings, () => {
     expect close_quarter("2026-Q3").text_at("code") == "missing_legs"
     expect close_quarter("2026-Q3", accepting: "0").text_at("status") == "closed"
-  })
-}
-
-test "a missing leg that races the close isn't filed on the figure from before it" {
-  with_log(two_fills("OK"), () => {
-    ann = add_driver("ann")
-    late = reading("checkpoint", "2026-07-04T08:00:00Z", "2000", "KS")
-    replies = simulate(only: [], () => tasks.map_index(2, i => {
-      if i == 0 { close_quarter("2026-Q3", accepting: "900.0") } else { ann.post(log, late) }
-    }))
-
-    miles = clerk().get("/quarters/2026-Q3").json_at("unexplained_miles")
-    if replies[0].status() == 200 {
-      expect miles == "900.0" and replies[1].text_at("code") == "quarter_closed"
-    } else {
-      expect miles == "1000.0" and replies[0].text_at("code") == "missing_legs"
-    }
-  })
-}
-
-// The simulations above choose their own orders, and may never put the entry first.
-test "a missing leg or a jump stops a close that it's just ahead of, and is refused just behind one" {
-  is_entry_first = each(true, false)
-  (late, code, miles) = each(
-    (reading("checkpoint", "2026-07-04T08:00:00Z", "2000", "KS"), "missing_legs", "1000.0"),
-    (crossing("2026-07-04T08:00:00Z", "1900", "OK", "ME"), "region_jump", "900.0"),
-  )
-  with_log(two_fills("OK"), () => {
-    ann = add_driver("ann")
-    scenes.add_region("ME")
-    (entered, closed) = stalls.race_with_filing(
-      is_entry_first,
-      () => ann.post(log, late),
-      () => close_quarter("2026-Q3", accepting: "900.0"),
-    )
-
-    found = clerk().get("/quarters/2026-Q3")
-    if is_entry_first {
-      expect entered.status() == 201 and closed.text_at("code") == code
-      expect found.text_at("status") == "open" and found.json_at("unexplained_miles") == miles
-    } else {
-      expect closed.status() == 200 and entered.text_at("code") == "quarter_closed"
-      expect found.body == closed.body and found.json_at("unexplained_miles") == "900.0"
-    }
   })
 }
 

@@ -62,6 +62,20 @@ pub fn submit(bodies: [Text], to: Str = log) {
   for body in bodies { expect clerk().post(to, body).status() == 201 }
 }
 
+// How many amended returns the quarter has.
+pub fn count_returns(quarter: Str) -> Int {
+  clerk().get("/quarters/{quarter}/amendments").int_at("items.size")
+}
+
+// Returns one field of each of a quarter's lines, as in "OK 300.0, TX 300.0".
+pub fn by_region(quarter: Str, field: Str) -> Text {
+  found = clerk().get("/quarters/{quarter}")
+  lines = List.filled_by(found.int_at("regions.size"), at => "regions.{at}")
+  lines
+    .map(line => found.text_at("{line}.region") + " " + found.json_at("{line}.{field}"))
+    .join(", ")
+}
+
 // These return the reply, which may be a refusal.
 
 pub fn set_rate(quarter: Str, region: Str, rate: Str) -> Reply {

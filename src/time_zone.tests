@@ -1,35 +1,14 @@
 import keys { KeyChecks }
-import tasks
 import time
-import server/scenarios { Reply, anonymous, kill, move_clock, start }
+import server/scenarios { anonymous, kill, move_clock, start }
 import ./scenes {
-  add_driver, add_map, add_truck, adding, amend_quarter, clerk, close_quarter, crossing, fill, log,
-  reading, set_rate, set_zone, submit, with_server,
+  add_driver, add_truck, adding, amend_quarter, by_region, clerk, close_quarter, fill, log, reading,
+  set_rate, set_zone, submit, with_server,
 }
-import ./trips { with_log }
+import ./trips { evening_receipt, evening_trip, with_log }
 
 with scenarios
 with Keys, KeyChecks = scenes.fake_keys()
-
-// Entry 3 is from 9 in the evening on June 30 in Chicago.
-fn evening_trip() -> List<Text> {
-  [
-    fill("full_fill", "2026-06-30T12:00:00Z", "1000", "TX", "100"),
-    crossing("2026-06-30T17:00:00Z", "1300", "TX", "OK"),
-    fill("full_fill", "2026-07-01T02:00:00Z", "1600", "OK", "100"),
-  ]
-}
-
-fn shown(quarter: Str) -> Reply { clerk().get("/quarters/{quarter}") }
-
-// Returns one field of each of a quarter's lines, as in "OK 300.0, TX 300.0".
-fn by_region(quarter: Str, field: Str) -> Text {
-  found = shown(quarter)
-  lines = List.filled_by(found.int_at("regions.size"), at => "regions.{at}")
-  lines
-    .map(line => found.text_at("{line}.region") + " " + found.json_at("{line}.{field}"))
-    .join(", ")
-}
 
 fn expect_utc_figures() {
   expect clerk().get("/time_zone").body == `{"name":"UTC"}`
@@ -43,7 +22,9 @@ fn expect_chicago_figures() {
   expect by_region("2026-Q2", "miles") == "OK 300.0, TX 300.0"
   expect by_region("2026-Q2", "refundable") == "OK 9.50, TX 10.00"
   expect by_region("2026-Q3", "miles") == ""
-  for total in ["owed", "refundable"] { expect shown("2026-Q3").json_at(total) == "0.00" }
+  for total in ["owed", "refundable"] {
+    expect clerk().get("/quarters/2026-Q3").json_at(total) == "0.00"
+  }
 }
 
 test "open quarters follow the zone at once, and it outlasts a restart" {
@@ -96,10 +77,6 @@ test "east of UTC, a quarter ends earlier" {
 
 fn set_clock(to: Str) {
   move_clock((time.parse(to) else panic("that's no time")) - Clock.now())
-}
-
-fn evening_receipt() -> Text {
-  fill("partial_fill", "2026-07-01T01:00:00Z", "1550", "OK", "30")
 }
 
 test "the zone decides when a quarter is over, what its close freezes and what may amend it" {
@@ -164,7 +141,7 @@ test "the earliest entry that's accepted has a quarter, in any zone" {
     submit([fill("full_fill", "1970-01-01T00:00:00Z", "0", "TX", "10")])
     expect set_rate("1970-Q1", "TX", "0.20").status() == 204
     expect close_quarter("1970-Q1").json_at("refundable") == "2.00"
-    expect shown("9998-Q4").status() == 200
+    expect clerk().get("/quarters/9998-Q4").status() == 200
   })
 }
 
@@ -209,28 +186,5 @@ test "an empty quarter that was left open takes no entry from the closed one aft
     expect close_quarter("2026-Q3").json_at("refundable") == "19.50"
     set_zone("America/Chicago")
     expect close_quarter("2026-Q2").json_at("regions") == "[]"
-  })
-}
-
-test "a receipt is filed once, even if it races a close and a change of zone" {
-  with_log(evening_trip(), () => {
-    ann = add_driver("ann")
-    replies = simulate(only: [], () => tasks.map_index(3, i => match i {
-      0 => close_quarter("2026-Q2")
-      1 => clerk().put("/time_zone", `{"name":"America/Chicago"}`)
-      else => ann.post(log, evening_receipt())
-    }))
-
-    expect replies[0].status() == 200 and replies[1].status() == 204
-    expect close_quarter("2026-Q3").status() == 200
-    bought = ["2026-Q2", "2026-Q3"].map(quarter => by_region(quarter, "bought_gallons")).join("; ")
-    if replies[2].status() == 201 {
-      expect bought is "OK 130.000, TX 100.000; " | "TX 100.000; OK 130.000, TX 0.000"
-    } else {
-      expect replies[2].text_at("code") == "quarter_closed" and bought == "OK 100.000, TX 100.000; "
-    }
-
-    // The period that the close kept is the one that it reported on.
-    expect amend_quarter("2026-Q2", `"rates":{"OK":0.19}`).json_at("returns.0.changes") == `{}`
   })
 }
