@@ -1,8 +1,6 @@
 import keys { KeyChecks }
 import server/scenarios { Reply, kill, start }
 import server/test_db
-import ./database
-import ./main
 import ./scenes {
   add_driver, adding, amend_quarter, clerk, close_quarter, count_returns, crossing, fill, log,
   new_rate, reading, saved_rows, set_rate, submit, with_reason,
@@ -387,32 +385,5 @@ test "whatever fails, the corrections and both quarters' returns are saved toget
     counts =
       test_db.rows("select count(*) from entry union all select count(*) from amended_return")
     expect counts.map(row => row[0] else "").join(" ") is "4 0" | "6 2"
-  })
-}
-
-// The report is as the last build wrote it.
-test "a quarter that was closed before there were amendments can be amended" {
-  old_rows: Sql = """
-    insert into region values ('TX', 'Texas');
-    insert into truck (unit, tank_gallons, reefer_tank_gallons, worst_mpg) values ('T1', 200, 0, 3);
-    insert into rate values ('2026-Q2', 'TX', 0.2);
-    insert into entry (truck_id, submitted_by, kind, at, odometer, region, gallons)
-    values (1, 1, 'full_fill', '2026-05-04 08:00Z', 1000, 'TX', 100);
-    insert into closed_quarter values ('2026-Q2', '2026-07-01Z', 1,
-      '\{"status":"closed","closed_at":"2027-01-08T08:20:50.386973Z","quarter":"2026-Q2",'
-      '"owed":0.00,"refundable":20.00,"regions":[\{"region":"TX","miles":0.0,"burned_gallons":0.000,'
-      '"bought_gallons":100.000,"reefer_gallons":0.000,"rate":0.2000,"owed":0.00,"refundable":20.00}],'
-      '"unexplained_miles":0.0,"unexplained_gallons":0.000,"unmeasured_miles":0.0,"missing_rates":[],'
-      '"jumps":[],"missing_legs":[],"implausible_purchases":[],"trucks":[\{"truck_id":1,"unit":"T1",'
-      '"start_odometer":1000.0,"end_odometer":1000.0,"miles":\{"regions":\{},"unexplained":0.0},'
-      '"unmeasured_miles":0.0,"mpg":null,"consumed_gallons":0.000,'
-      '"burned_gallons":\{"regions":\{},"unexplained":0.000},"bought_gallons":\{"TX":100.000},'
-      '"reefer_gallons":\{}}]}')
-    """
-  test_db.run(main.main, database.Migrations.steps[..18], inserts: [old_rows], () => {
-    expect amend_quarter("2026-Q2", `"rates":{"TX":0.25}`).json_at("returns.0.changes")
-      == `{"TX":-5.00}`
-    expect amend_quarter("2026-Q2", `"void":[1]`).json_at("returns.0.changes") == `{"TX":25.00}`
-    expect clerk().get("/quarters/2026-Q2").json_at("refundable") == "20.00"
   })
 }

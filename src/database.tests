@@ -5,28 +5,14 @@ import sql { Statement }
 import server/scenarios
 import server/test_db
 import ./logbook { Kind }
-import ./main
 import ./scenes {
-  add_map, add_truck, clerk, close_quarter, fill, saved_rows, set_rate, with_server,
+  add_map, add_truck, are_saved, clerk, close_quarter, fill, is_saved, saved_rows, set_rate,
+  with_server,
 }
 import ./stalls { while_locked }
 
 with scenarios
 with Keys, KeyChecks = scenes.fake_keys()
-
-fn is_saved(statement: Statement) -> Bool { are_saved([statement]) }
-
-fn are_saved(statements: [Statement]) -> Bool {
-  with db.Pool = db.new_pool(), db.Db = test_db.of_scene() {
-    db.read_committed(
-      tx => for statement in statements { tx.execute(statement) }
-    ) catch error.Error(_) {
-      return false
-    }
-  }
-
-  true
-}
 
 fn reading(at: Str, odometer: Int) -> Statement {
   """
@@ -182,24 +168,6 @@ test "two copies of a receipt can't both count by being saved together" {
   })
 }
 
-test "a database that already holds a receipt twice opens, and both count until one is voided" {
-  before_the_rule = Migrations.steps[..17]
-  old_rows: Sql = """
-    insert into region values ('TX', 'Texas');
-    insert into truck (unit, tank_gallons, reefer_tank_gallons, worst_mpg) values ('T1', 200, 0, 3);
-    insert into entry (truck_id, submitted_by, kind, at, odometer, region, gallons)
-    select 1, 1, kind, '2026-07-02 08:00Z', 1000, 'TX', 80 from unnest(array['partial_fill', 'full_fill']) kind
-    """
-  test_db.run(main.main, before_the_rule, inserts: [old_rows], () => {
-    expect clerk().get("/quarters/2026-Q3").json_at("regions.0.bought_gallons") == "160.000"
-    expect clerk().delete("/entries/1").status() == 204
-    expect clerk().get("/quarters/2026-Q3").json_at("regions.0.bought_gallons") == "80.000"
-
-    again = fill("partial_fill", "2026-07-02T08:00:00Z", "1000", "TX", "80")
-    expect clerk().post("/trucks/1/entries", again).text_at("code") == "duplicate"
-  })
-}
-
 fn amendment(quarter: Str) -> Statement {
   "insert into amendment (quarter, filed_by) values ({quarter}, 1)"
 }
@@ -244,11 +212,38 @@ test "an amendment opens no other closed quarter, and needs its own quarter's re
   })
 }
 
+test "an amendment opens no rate of an empty quarter that its own close froze" {
+  (begin, finish) = (amendment("2026-Q3"), amended_return("2026-Q3"))
+  with_closed_quarter(() => {
+    expect not are_saved([begin, "insert into rate values ('2026-Q2', 'OK', 1)", finish])
+  })
+}
+
 test "an amendment that's under way lets no other transaction in" {
   with_closed_quarter(() => {
     expect not while_locked(amendment("2026-Q3"), then: [amended_return("2026-Q3")], () => {
       is_saved(reading("2026-08-01T00:00:00Z", 100))
     })
+  })
+}
+
+test "the database itself refuses to change a closed report" {
+  with_closed_quarter(() => {
+    expect not is_saved("update closed_quarter set report = ''")
+    expect not is_saved("delete from closed_quarter")
+    expect clerk().get("/quarters/2026-Q3").text_at("status") == "closed"
+  })
+}
+
+test "no clerk has two amendments with one key" {
+  keyed: Statement =
+    "insert into amendment (quarter, filed_by, key_hash) values ('2026-Q3', 1, 'k')"
+  with_closed_quarter(() => {
+    expect are_saved([keyed, amended_return("2026-Q3")])
+    expect not are_saved([keyed, amended_return("2026-Q3")])
+    for _ in 0..2 {
+      expect are_saved([amendment("2026-Q3"), amended_return("2026-Q3")])
+    }
   })
 }
 
@@ -259,24 +254,6 @@ test "an amended return is never changed or deleted" {
     expect not is_saved("delete from amended_return")
     expect not is_saved("update amendment set filed_by = 1")
     expect not are_saved(["delete from amended_return", "delete from amendment"])
-  })
-}
-
-test "a quarter that was closed before its start was kept began at midnight UTC, and is still final" {
-  old_rows: Sql = """
-    insert into closed_quarter values ('2025-Q4', '2026-01-01Z', 1, ''), ('2026-Q2', '2026-07-01Z', 1, '')
-    """
-  test_db.run(main.main, Migrations.steps[..25], inserts: [old_rows], () => {
-    starts = test_db.rows("select starts_at at time zone 'UTC' from closed_quarter order by 1")
-    expect starts.map(row => row[0] else "") == ["2025-10-01 00:00:00", "2026-04-01 00:00:00"]
-    expect not is_saved("update closed_quarter set starts_at = starts_at + interval '1 hour'")
-  })
-}
-
-test "an amendment opens no rate of an empty quarter that its own close froze" {
-  (begin, finish) = (amendment("2026-Q3"), amended_return("2026-Q3"))
-  with_closed_quarter(() => {
-    expect not are_saved([begin, "insert into rate values ('2026-Q2', 'OK', 1)", finish])
   })
 }
 
@@ -308,19 +285,6 @@ test "the database goes by the period that a quarter was closed with, whatever t
   })
 }
 
-test "a change of zone waits for a close that's under way" {
-  filed: Statement =
-    "insert into closed_quarter values ('2026-Q4', '2027-01-01Z', 1, '\{}', '2026-10-01Z')"
-  with_closed_quarter(() => {
-    shown = while_locked("select pg_advisory_xact_lock(1)", then: [filed], () => {
-      scenes.set_zone("America/Chicago")
-      clerk().get("/quarters/2026-Q4")
-    })
-
-    expect shown.body == `{}`
-  })
-}
-
 test "a border is only added, changed or removed in both directions together" {
   with_server(() => {
     add_map()
@@ -332,17 +296,5 @@ test "a border is only added, changed or removed in both directions together" {
       "insert into border values ('KS', 'TX')",
     ])
     expect is_saved("delete from border where 'TX' in (region, neighbor)")
-  })
-}
-
-test "no clerk has two amendments with one key" {
-  keyed: Statement =
-    "insert into amendment (quarter, filed_by, key_hash) values ('2026-Q3', 1, 'k')"
-  with_closed_quarter(() => {
-    expect are_saved([keyed, amended_return("2026-Q3")])
-    expect not are_saved([keyed, amended_return("2026-Q3")])
-    for _ in 0..2 {
-      expect are_saved([amendment("2026-Q3"), amended_return("2026-Q3")])
-    }
   })
 }

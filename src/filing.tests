@@ -1,7 +1,5 @@
-import error
 import keys { KeyChecks }
 import server/scenarios { kill, start }
-import server/test_db
 import ./scenes {
   add_driver, add_map, add_truck, clerk, close_quarter, crossing, fill, log, reading, set_rate,
   submit, with_server,
@@ -124,17 +122,6 @@ test "a tank that's burned across the quarter's end is taxed once, where it was 
     next = clerk().get("/quarters/2027-Q1")
     expect next.json_at("trucks.0.burned_gallons.regions") == `{"TX":20.000,"OK":60.000}`
     expect next.json_at("trucks.0.miles.regions") == `{"OK":100.0}`
-  })
-}
-
-test "the database itself refuses to change a closed report" {
-  with_round_trip(() => {
-    with db.Pool = db.new_pool(), db.Db = test_db.of_scene() {
-      expect db.execute("update closed_quarter set report = ''") fails error.Error { .. }
-      expect db.execute("delete from closed_quarter") fails error.Error { .. }
-    }
-
-    expect clerk().get("/quarters/2026-Q3").text_at("status") == "closed"
   })
 }
 

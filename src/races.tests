@@ -1,12 +1,13 @@
 // A close or an amendment, with another write at the same time.
 import keys { KeyChecks }
+import sql { Statement }
 import tasks
 import server/scenarios
 import ./scenes {
   add_driver, adding, amend_quarter, by_region, clerk, close_quarter, count_returns, crossing, log,
-  new_rate, reading, set_rate, submit,
+  new_rate, reading, set_rate, submit, with_server,
 }
-import ./stalls { race_with_filing }
+import ./stalls { race_with_filing, while_locked }
 import ./trips {
   evening_receipt, evening_trip, july_fill, kansas_trip, late_receipt, two_fills, with_closed_log,
   with_log, with_round_trip,
@@ -94,6 +95,19 @@ test "a receipt is filed once, even if it races a close and a change of zone" {
 
     // The period that the close kept is the one that it reported on.
     expect amend_quarter("2026-Q2", `"rates":{"OK":0.19}`).json_at("returns.0.changes") == `{}`
+  })
+}
+
+test "a change of zone waits for a close that's under way" {
+  filed: Statement =
+    "insert into closed_quarter values ('2026-Q4', '2027-01-01Z', 1, '\{}', '2026-10-01Z')"
+  with_server(() => {
+    shown = while_locked("select pg_advisory_xact_lock(1)", then: [filed], () => {
+      scenes.set_zone("America/Chicago")
+      clerk().get("/quarters/2026-Q4")
+    })
+
+    expect shown.body == `{}`
   })
 }
 

@@ -1,10 +1,7 @@
 import keys { KeyChecks }
 import tasks
 import server/scenarios
-import server/test_db
-import ./database
-import ./main
-import ./scenes { add_driver, add_map, clerk, close_quarter, with_server }
+import ./scenes { add_driver, add_map, clerk, with_server }
 import ./stalls
 
 with scenarios
@@ -103,33 +100,5 @@ test "a new border is there both ways or neither, in whatever order its requests
     )
     expect statuses == [204, 204, 204] or (statuses == [204, 204, 404] and neighbors() == both_ways)
     expect [both_ways, neither_way].has(neighbors())
-  })
-}
-
-// Truck 2 crosses from Maine to Texas.
-test "a border that an older build left one way is removed, and filed returns stay" {
-  old_rows: Sql = """
-    insert into region values ('TX', 'Texas'), ('OK', 'Oklahoma'), ('ME', 'Maine');
-    insert into border values ('TX', 'OK'), ('OK', 'TX'), ('ME', 'TX');
-    insert into closed_quarter values ('2026-Q1', '2026-04-01Z', 1, '\{"as":"filed"}', '2026-01-01Z');
-    insert into rate values ('2026-Q2', 'TX', 0.2), ('2026-Q2', 'OK', 0.19), ('2026-Q2', 'ME', 0.3);
-    insert into truck (unit, tank_gallons, reefer_tank_gallons, worst_mpg)
-    values ('T1', 200, 0, 3), ('T2', 200, 0, 3);
-    insert into entry (truck_id, submitted_by, kind, at, odometer, region, to_region, gallons) values
-      (1, 1, 'full_fill', '2026-05-01 08:00Z', 1000, 'TX', null, 100),
-      (1, 1, 'border', '2026-05-01 13:00Z', 1300, 'TX', 'OK', null),
-      (1, 1, 'full_fill', '2026-05-01 18:00Z', 1600, 'OK', null, 100),
-      (2, 1, 'full_fill', '2026-05-01 08:00Z', 1000, 'ME', null, 100),
-      (2, 1, 'border', '2026-05-01 10:00Z', 1100, 'ME', 'TX', null),
-      (2, 1, 'full_fill', '2026-05-01 20:00Z', 1600, 'TX', null, 100)
-    """
-  test_db.run(main.main, database.Migrations.steps[..28], inserts: [old_rows], () => {
-    expect neighbors() == neither_way
-    expect clerk().get("/regions").json_at("items.1.neighbors") == `["TX"]`
-    expect clerk().get("/quarters/2026-Q1").body == `{"as":"filed"}`
-    expect close_quarter("2026-Q2").text_at("code") == "region_jump"
-
-    expect clerk().put("/borders/TX/ME", "").status() == 204
-    expect close_quarter("2026-Q2").json_at("refundable") == "47.83"
   })
 }

@@ -1,7 +1,9 @@
 // Helpers for tests that run the real server beside an empty database, on a simulated network and
 // clock. The clock starts on 2027-03-01.
+import error
 import json
 import keys { FakeKeys }
+import sql { Statement }
 import server/db { Schema }
 import server/scenarios { Reply, StoredRow, TestClient, as_user }
 import server/test_db
@@ -121,6 +123,22 @@ pub fn prepare_writes() -> TestClient {
 
 // Every row of the program's own tables.
 pub fn saved_rows() -> List<StoredRow> { test_db.read_rows() }
+
+// These send statements of the test's own, in one transaction.
+
+pub fn is_saved(statement: Statement) -> Bool { are_saved([statement]) }
+
+pub fn are_saved(statements: [Statement]) -> Bool {
+  with db.Pool = db.new_pool(), db.Db = test_db.of_scene() {
+    db.read_committed(
+      tx => for statement in statements { tx.execute(statement) }
+    ) catch error.Error(_) {
+      return false
+    }
+  }
+
+  true
+}
 
 // These make an entry's body.
 
