@@ -5,7 +5,9 @@ import ./scenes {
   add_driver, adding, amend_quarter, clerk, close_quarter, count_returns, crossing, fill, log,
   new_rate, reading, saved_rows, set_rate, submit, with_reason,
 }
-import ./trips { july_fill, kansas_trip, late_receipt, long_may_trip, with_closed_log, with_log }
+import ./trips {
+  july_fill, kansas_trip, late_receipt, long_may_trip, may_trip, with_closed_log, with_log,
+}
 
 with scenarios
 with Keys, KeyChecks = scenes.fake_keys()
@@ -192,6 +194,19 @@ test "a correction reaches past an unchanged quarter and an open one" {
   })
 }
 
+test "a border that has been removed stops an amendment, until it's put back" {
+  with_log(may_trip(), () => {
+    expect close_quarter("2026-Q2").status() == 200
+    expect clerk().delete("/borders/TX/OK").status() == 204
+    refused = amend_quarter("2026-Q2", `"rates":{"TX":0.25}`)
+    expect refused.status() == 409 and refused.text_at("code") == "region_jump"
+
+    expect clerk().put("/borders/TX/OK", "").status() == 204
+    filed = amend_quarter("2026-Q2", `"rates":{"TX":0.25}`)
+    expect filed.int_at("returns.0.number") == 1 and filed.json_at("returns.0.due") == "-2.50"
+  })
+}
+
 fn accepting(quarter: Str, miles: Str) -> Text {
   ",\"accept_unexplained_miles\":\{\"{quarter}\":{miles}}"
 }
@@ -357,6 +372,22 @@ test "a preview shows what would be filed, and saves nothing" {
 
     expect preview(adding([late_receipt()])).text_at("code") == "duplicate"
     expect preview(new_rate).int_at("returns.0.number") == 2
+  })
+}
+
+test "an empty quarter is amended once it's closed itself, and a preview's ids aren't used again" {
+  late = adding([fill("partial_fill", "2026-03-01T08:00:00Z", "1000", "TX", "10")])
+  with_log(may_trip(), () => {
+    expect close_quarter("2026-Q2").status() == 200
+    expect amend_quarter("2026-Q1", late).text_at("code") == "quarter_not_closed"
+
+    expect close_quarter("2026-Q1").status() == 200
+    shown = clerk().post("/quarters/2026-Q1/amendments?preview=true", with_reason(late))
+    expect shown.int_at("returns.0.corrections.add.0.id") == 4
+    filed = amend_quarter("2026-Q1", late)
+    expect filed.int_at("returns.0.corrections.add.0.id") == 5
+    expect filed.int_at("returns.size") == 1 and filed.text_at("returns.0.quarter") == "2026-Q1"
+    expect filed.json_at("returns.0.due") == "-2.00"
   })
 }
 

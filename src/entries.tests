@@ -3,6 +3,7 @@ import tasks
 import server/scenarios
 import server/two_worlds
 import ./scenes { add_driver, add_map, add_truck, clerk, crossing, fill, reading, with_server }
+import ./trips
 
 with scenarios
 with Keys, KeyChecks = scenes.fake_keys()
@@ -33,6 +34,15 @@ test "an entry has to make sense" {
     expect ann.post(log, receipt).text_at("at").starts_with("2027-01-05T08:00:00")
     expect clerk().post(log, receipt).text_at("code") == "duplicate"
     expect clerk().get(log).int_at("items.size") == 1
+  })
+}
+
+test "a driver's clock may be up to ten minutes ahead" {
+  trips.with_log(trips.may_trip(), () => {
+    for (ahead, status) in [(11m, 400), (9m, 201)] {
+      body = reading("checkpoint", "{Clock.now() + ahead}", "1600", "OK")
+      expect clerk().post(scenes.log, body).status() == status
+    }
   })
 }
 

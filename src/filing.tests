@@ -125,6 +125,20 @@ test "a tank that's burned across the quarter's end is taxed once, where it was 
   })
 }
 
+test "a flagged purchase doesn't stop a close, and counts as bought and as burned" {
+  with_log(may_trip(), () => {
+    submit([fill("full_fill", "2026-05-02T08:00:00Z", "1900", "OK", "500")])
+    closed = close_quarter("2026-Q2")
+    expect closed.int_at("implausible_purchases.size") == 1
+    expect closed.int_at("implausible_purchases.0.purchase.id") == 4
+    expect closed.json_at("implausible_purchases.0.room") == "110.000"
+    expect closed.text_at("regions.0.region") == "OK"
+    expect closed.json_at("regions.0.burned_gallons") == "550.000"
+    expect closed.json_at("regions.0.bought_gallons") == "600.000"
+    expect closed.text_at("status") == "closed" and closed.json_at("refundable") == "19.50"
+  })
+}
+
 test "a quarter with no border readings doesn't close" {
   with_log(two_fills("OK"), () => {
     refused = close_quarter("2026-Q3")
@@ -198,6 +212,23 @@ test "a missing leg with no miles has to be accepted too" {
   with_log(readings, () => {
     expect close_quarter("2026-Q3").text_at("code") == "missing_legs"
     expect close_quarter("2026-Q3", accepting: "0").text_at("status") == "closed"
+  })
+}
+
+test "fuel that was burned on an earlier quarter's missing leg needs nothing accepted" {
+  with_log(may_trip(), () => {
+    submit([
+      reading("checkpoint", "2026-06-30T08:00:00Z", "2200", "TX"),
+      fill("full_fill", "2026-07-01T08:00:00Z", "2200", "TX", "100"),
+    ])
+    expect close_quarter("2026-Q2").text_at("code") == "missing_legs"
+    expect close_quarter("2026-Q2", accepting: "600.0").status() == 200
+
+    closed = close_quarter("2026-Q3")
+    expect closed.text_at("status") == "closed"
+    expect closed.json_at("unexplained_gallons") == "100.000"
+    expect closed.json_at("unexplained_miles") == "0.0"
+    expect closed.json_at("owed") == "0.00" and closed.json_at("refundable") == "20.00"
   })
 }
 

@@ -5,7 +5,7 @@ import ./scenes {
   add_driver, add_truck, adding, amend_quarter, by_region, clerk, close_quarter, fill, log, reading,
   set_rate, set_zone, submit, with_server,
 }
-import ./trips { evening_receipt, evening_trip, with_log }
+import ./trips { evening_receipt, evening_trip, may_trip, with_log }
 
 with scenarios
 with Keys, KeyChecks = scenes.fake_keys()
@@ -177,6 +177,31 @@ test "after a move east, a closed quarter's last hours aren't counted again" {
     expect amend_quarter("2026-Q3", `"rates":{"OK":0.19}`).status() == 201
     filed = amend_quarter("2026-Q2", adding([evening_receipt()]))
     expect filed.int_at("returns.size") == 1 and filed.json_at("returns.0.due") == "0.15"
+  })
+}
+
+// Truck 2 buys fuel at 8 in the evening on December 31 in Chicago.
+fn with_new_years_fill(scene: fn()) {
+  with_log(may_trip(), priced: ["2025-Q4", "2026-Q1"], () => {
+    submit([fill("partial_fill", "2026-01-01T02:00:00Z", "100", "TX", "10")], to: add_truck("T2"))
+    scene()
+  })
+}
+
+test "after a move west, the hours since a closed year's end stay in the next one" {
+  with_new_years_fill(() => {
+    expect close_quarter("2025-Q4").json_at("refundable") == "0.00"
+    set_zone("America/Chicago")
+    expect clerk().get("/quarters/2026-Q1").json_at("refundable") == "2.00"
+  })
+}
+
+test "after a move east, a closed year's last hours aren't counted again" {
+  with_new_years_fill(() => {
+    set_zone("America/Chicago")
+    expect close_quarter("2025-Q4").json_at("refundable") == "2.00"
+    set_zone("UTC")
+    expect clerk().get("/quarters/2026-Q1").json_at("regions") == "[]"
   })
 }
 

@@ -165,3 +165,19 @@ test "a retry that waits gets the first reply, whether that came earlier or is w
     expect ann.get(log).int_at("items.size") == 2
   })
 }
+
+test "a write that waits is saved even if its sender hangs up" {
+  with_log(may_trip(), () => {
+    july = reading("checkpoint", "2026-07-02T08:00:00Z", "1700", "OK")
+    while_locked("select pg_advisory_xact_lock(1)", 5s, () => {
+      expect clerk().with_timeout(1s).post(log, july).end is not :status(_)
+      for _ in 0..3 {
+        _ = tasks.sleep(1s)
+        expect clerk().get(log).int_at("items.size") == 3
+      }
+    })
+
+    _ = tasks.sleep(1s)
+    expect clerk().get(log).int_at("items.size") == 4
+  })
+}
