@@ -7,7 +7,7 @@ import ./scenes {
   add_driver, adding, amend_quarter, by_region, clerk, close_quarter, count_returns, crossing, log,
   new_rate, reading, set_rate, submit, with_server,
 }
-import ./stalls { race_with_filing, while_locked }
+import ./stalls { overlapping, race_with_filing, while_locked }
 import ./trips {
   evening_receipt, evening_trip, july_fill, kansas_trip, late_receipt, two_fills, with_closed_log,
   with_log, with_round_trip,
@@ -108,6 +108,18 @@ test "a change of zone waits for a close that's under way" {
     })
 
     expect shown.body == `{}`
+  })
+}
+
+test "a close waits for a change of zone that's under way" {
+  with_log(evening_trip(), () => {
+    (moved, closed) = overlapping(
+      "lock table time_zone in share mode",
+      () => clerk().put("/time_zone", `{"name":"America/Chicago"}`),
+      () => close_quarter("2026-Q2"),
+    )
+
+    expect moved.status() == 204 and closed.json_at("refundable") == "19.50"
   })
 }
 

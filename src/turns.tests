@@ -7,7 +7,7 @@ import ./scenes {
   Write, add_driver, add_truck, amend_quarter, clerk, close_quarter, log, new_rate, reading,
   with_reason, with_server,
 }
-import ./stalls { staggered, while_locked }
+import ./stalls { overlapping, staggered, while_locked }
 import ./trips { may_trip, with_log }
 
 with scenarios
@@ -147,6 +147,30 @@ test "a driver is shut out at once while their writes wait, and none of those is
     expect replaced.end is :status(201) and statuses == [401, 401, 401]
     expect clerk().get(log).int_at("items.size") == 3
   })
+}
+
+// Nothing else shows that a route has asked for the lock, since the database's triggers take it
+// too.
+test "a write to entries, rates or the zone has the lock on writes before it holds its token" {
+  write = each(Write.add_entry, Write.void_entry, Write.put_rate, Write.put_zone)
+  with_server(() => {
+    cy = scenes.prepare_writes()
+    (reply, replaced) = overlapping(
+      "select pg_advisory_xact_lock(1)",
+      () => cy.call(write.method, write.path, write.body),
+      () => clerk().post("/accounts/2/token", ""),
+    )
+
+    expect replaced.status() == 201 and reply.status() == 401
+  })
+}
+
+test "a close or an amendment that's malformed doesn't wait for another copy's lock" {
+  with_server(() => while_locked("select pg_advisory_xact_lock(1)", 5s, () => {
+    hasty = clerk().with_timeout(2s)
+    expect hasty.post("/quarters/2026-Q2/close", `{"preview":true}`).end is :status(400)
+    expect hasty.post("/quarters/2026-Q2/amendments", `{"reason":"none"}`).end is :status(400)
+  }))
 }
 
 test "a retry that waits gets the first reply, whether that came earlier or is waiting too" {
