@@ -13,3 +13,7 @@ limits src/main.stet
 
   // One file adds the routes that save, so none can ignore a query name.
   only src/writes may use http.Router.writes
+
+  // A route's `writes.Lock` says who takes the lock on writes.
+  only src/writes may use src/books.lock_for_writing
+  only src/filing, src/amendments may use src/books.lock_for_closing

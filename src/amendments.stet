@@ -22,7 +22,7 @@ import ./writes
 pub fn add_routes(edit router: http.Router<Login>) {
   // The reply is one more copy of each report, so this needs more memory than the close did.
   router.with(http.Options { cpu: 10s, memory: 2 << 30, time_limit: 5m }, group => {
-    writes.add(edit group, "POST /quarters/:quarter/amendments", amend, :for_closing, query: [
+    writes.add(edit group, "POST /quarters/:quarter/amendments", amend, :left_to_handler, query: [
       "preview",
     ])
     group.query("GET /quarters/:quarter/amendments", list_returns)

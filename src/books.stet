@@ -4,6 +4,8 @@
 // alone. So a write either is in the closed report or comes after it. It's an advisory lock because
 // those are granted in turn, while a steady stream of drivers could keep a close from ever locking
 // a row.
+//
+// `writes.Lock` says where each kind of route takes it.
 import error
 import server/db { Tx }
 import server/row
@@ -15,38 +17,35 @@ import ./time_zone
 // The triggers in database.stet have this number too.
 const lock_key = 1
 
-// Call this before changing anything that's dated `at`. It stays open until the transaction ends.
-// The database makes the same check, but its refusal is a 500.
-pub fn hold_open(edit tx: Tx, at: Moment) {
-  lock_for_writing(edit tx)
+// Only writes.stet calls this. It returns false if it may not wait, and a close or an amendment has
+// the lock or has asked for it. It's a read, as a caller's `admit` has to be.
+pub fn lock_for_writing(edit tx: Tx, may_wait: Bool) -> Bool {
+  row.required(
+    if may_wait {
+      tx.one<Bool>("select true from pg_advisory_xact_lock_shared({lock_key})")
+    } else {
+      tx.one<Bool>("select pg_try_advisory_xact_lock_shared({lock_key})")
+    }
+  )
+}
+
+pub fn lock_for_closing(edit tx: Tx) { tx.execute("select pg_advisory_xact_lock({lock_key})") }
+
+// Call this before changing anything that's dated `at`. In a route that's `:for_writing`, the
+// answer holds until the transaction ends. The database makes the same check, but its refusal is
+// a 500.
+pub fn check_open(edit tx: Tx, at: Moment) {
   if at < open_since(edit tx) { fail frozen() }
 }
 
 // The same, for a quarter's rates.
-pub fn hold_rates_open(edit tx: Tx, quarter: Quarter) {
-  lock_for_writing(edit tx)
+pub fn check_rates_open(edit tx: Tx, quarter: Quarter) {
   if not closed_from(edit tx, quarter).is_empty() { fail frozen() }
 }
 
 fn frozen() -> error.Error {
   error.conflict("that quarter, or a later one, is closed", code: "quarter_closed")
 }
-
-pub fn lock_for_writing(edit tx: Tx) {
-  tx.execute("select pg_advisory_xact_lock_shared({lock_key})")
-}
-
-// These two take that lock by a read, as a caller's `admit` has to.
-pub fn wait_to_write(edit tx: Tx) {
-  _ = tx.one<Int>("select 1 from pg_advisory_xact_lock_shared({lock_key})")
-}
-
-// Returns false, without waiting, if a close or an amendment has the lock or has asked for it.
-pub fn can_write_now(edit tx: Tx) -> Bool {
-  row.required(tx.one<Bool>("select pg_try_advisory_xact_lock_shared({lock_key})"))
-}
-
-pub fn lock_for_closing(edit tx: Tx) { tx.execute("select pg_advisory_xact_lock({lock_key})") }
 
 pub fn open_since(edit tx: Tx) -> Moment {
   tx.one<Moment>("select ends_at from {access.closings()} order by ends_at desc limit 1")

@@ -51,7 +51,7 @@ fn NewEntry.validate(self, now: Moment) {
 
 fn add_entry(writer: Writer, edit tx: Tx, truck_id: Int, new: NewEntry) -> Created<Entry> {
   check_entry(edit tx, truck_id, new)
-  books.hold_open(edit tx, new.at)
+  books.check_open(edit tx, new.at)
   Created(insert(edit tx, access.entries_to_edit(writer), writer.account_id(), truck_id, new))
 }
 
@@ -107,7 +107,7 @@ fn duplicate() -> error.Error {
 
 fn void_entry(writer: Writer, edit tx: Tx, id: Int) {
   entry = error.found(tx.find<Entry>(access.entries_to_edit(writer), id))
-  books.hold_open(edit tx, entry.at)
+  books.check_open(edit tx, entry.at)
   mark_voided(edit tx, access.entries_to_edit(writer), writer.account_id(), id)
 }
 

@@ -26,7 +26,7 @@ pub fn add_routes(edit router: http.Router<Login>) {
       edit group,
       "POST /quarters/:quarter/close",
       close,
-      :for_closing,
+      :left_to_handler,
       query: ["accept_unexplained_miles"],
       key: :ignored,
     )

@@ -21,7 +21,7 @@ data NewRate is Json { per_gallon: TaxRate }
 
 fn put_rate(clerk: Clerk, edit tx: Tx, quarter: Quarter, region: Code, new: NewRate) {
   if not regions.exists(edit tx, region) { fail error.not_found() }
-  books.hold_rates_open(edit tx, quarter)
+  books.check_rates_open(edit tx, quarter)
   save(clerk, edit tx, quarter, region, new.per_gallon)
 }
 

@@ -8,11 +8,12 @@ import server/http { SignedIn }
 import server/row
 import server/verbs { Verbs }
 import ./access { Clerk, Login }
-import ./books
 import ./writes
 
 pub fn add_routes(edit router: http.Router<Login>) {
   router.query("GET /time_zone", show_zone)
+
+  // It needs the lock so that, once it has answered, no close that read the last zone is under way.
   writes.add(edit router, "PUT /time_zone", put_zone, :for_writing)
 }
 
@@ -27,8 +28,6 @@ fn put_zone(clerk: Clerk, edit tx: Tx, new: Setting) {
     code: "unknown_time_zone",
   )
 
-  // Once this has been answered, no close that read the last zone is still under way.
-  books.lock_for_writing(edit tx)
   tx.execute("update {access.time_zone_to_edit(clerk)} set name = {new.name}")
 }
 

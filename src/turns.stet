@@ -29,14 +29,20 @@ pub fn in_line(write: fn() -> http.Response fails error.Error) -> http.Response 
   }
 }
 
-// `at_once` fails with `busy` if it would have to wait, and `in_turn` is then run in its place.
+// If `at_once` fails with `would_wait()`, then `in_turn` joins the line in its place.
 pub fn at_once_or_in_line(
   at_once: fn() -> http.Response fails error.Error,
   in_turn: fn() -> http.Response fails error.Error,
 ) -> http.Response {
-  tasks.limit_waits(usual_time_limit, at_once) catch error.Error { code: "busy", .. } {
+  tasks.limit_waits(usual_time_limit, at_once) catch error.Error { cause: :declined(_), .. } {
     in_line(in_turn)
   }
+}
+
+// No client gets this. It's an Error because a caller's `admit` can fail with nothing else, and no
+// other failure of this program has its cause.
+pub fn would_wait() -> error.Error {
+  error.new_with_cause(503, "the lock on writes isn't free", :declined("lock"))
 }
 
 // For any other write. It can still wait for a truck or a token that an amendment holds.
@@ -44,6 +50,7 @@ pub fn among_others(write: fn() -> http.Response fails error.Error) -> http.Resp
   semaphore.with_permit(Others, forever, write) catch tasks.CancelReason(_) { fail busy() }
 }
 
-pub fn busy() -> error.Error {
+// The answer to a write that gets no turn, as when the line is full.
+fn busy() -> error.Error {
   error.with_retry_after(error.unavailable("too many writes are waiting", code: "busy"), 10s)
 }

@@ -12,9 +12,16 @@ import ./access { Login }
 import ./books
 import ./turns
 
-// How a route's handler takes the lock in books.stet. One that takes it for writing has no time
-// limit, since any number of closes may be ahead of it.
-pub type Lock = not_needed | for_writing | for_closing
+// What a route needs of the lock on writes, which books.stet explains.
+pub type Lock =
+  // It changes no entry, rate or zone, and files no return.
+  | not_needed
+  // It changes an entry, a rate or the zone. `add` takes the lock, and the handler has it
+  // throughout. It has no time limit, since any number of closes may be ahead of it.
+  | for_writing
+  // It files a return. `add` only puts it in line, and the handler calls `books.lock_for_closing`.
+  // That lets it refuse a bad request without stopping every driver, and prove that it locks first.
+  | left_to_handler
 
 // This is `router.change`, except that it refuses any query name that isn't in `query`, and waits
 // for its turn with no connection to the database.
@@ -41,21 +48,11 @@ pub inline fn add<W: Caller<Login>, A: record of Input, O: Searchable + Outcome 
     sent = repeats.key_sent(call, use)
     match lock {
       :not_needed => turns.among_others(() => save<W, A, O>(call, sent, use, handler))
-      :for_closing => turns.in_line(() => save<W, A, O>(call, sent, use, handler))
       :for_writing => turns.at_once_or_in_line(
-        () => save<AtOnce<W>, A, O>(
-          call,
-          sent,
-          use,
-          (held, tx, ..inputs) => handler(held.caller, edit tx, ..inputs),
-        ),
-        () => save<InTurn<W>, A, O>(
-          call,
-          sent,
-          use,
-          (held, tx, ..inputs) => handler(held.caller, edit tx, ..inputs),
-        ),
+        () => save_locked<W, AtOnce, A, O>(call, sent, use, handler),
+        () => save_locked<W, InTurn, A, O>(call, sent, use, handler),
       )
+      :left_to_handler => turns.in_line(() => save<W, A, O>(call, sent, use, handler))
     }
   }))
 }
@@ -74,26 +71,40 @@ inline fn save<W: Caller<Login>, A: record of Input, O: Searchable + Outcome of 
   )
 }
 
-// These callers have the lock on writes before they hold a token or a key. So one who waits keeps
+inline fn save_locked<W: Caller<Login>, P: Patience, A: record of Input, O: Searchable + Outcome of Recorded>(
+  call: http.Call<W.By>,
+  key: repeats.Key?,
+  use: repeats.Use,
+  handler: pure fn(W, edit Tx, ..A) -> O fails error.Error allowing marks.InTx,
+) -> http.Response {
+  save<Locked<W, P>, A, O>(
+    call,
+    key,
+    use,
+    (locked, tx, ..inputs) => handler(locked.caller, edit tx, ..inputs),
+  )
+}
+
+// This caller has the lock on writes before they hold a token or a key. So one who waits keeps
 // neither a new token nor their own retry waiting too.
-check AtOnce<W> { caller: W }
-check InTurn<W> { caller: W }
+check Locked<W, P> { caller: W }
 
-AtOnce<W: Caller<Login>> is Caller<Login> {
+Locked<W: Caller<Login>, P: Patience> is Caller<Login> {
   checks = W.checks
-  fn admit(take by: W.By, given: W.Given, edit tx: Tx) -> AtOnce<W> {
-    if not books.can_write_now(edit tx) { fail turns.busy() }
-    AtOnce { caller: W.Tx.within(edit tx, same => W.admit(by, given, edit same)) }
+  fn admit(take by: W.By, given: W.Given, edit tx: Tx) -> Locked<W, P> {
+    if not books.lock_for_writing(edit tx, P.may_wait) { fail turns.would_wait() }
+    Locked { caller: W.Tx.within(edit tx, same => W.admit(by, given, edit same)) }
   }
 }
 
-InTurn<W: Caller<Login>> is Caller<Login> {
-  checks = W.checks
-  fn admit(take by: W.By, given: W.Given, edit tx: Tx) -> InTurn<W> {
-    books.wait_to_write(edit tx)
-    InTurn { caller: W.Tx.within(edit tx, same => W.admit(by, given, edit same)) }
-  }
-}
+// This is a type, since `admit` is given nothing but the request.
+trait Patience { const may_wait: Bool }
+
+type AtOnce {}
+AtOnce is Patience { may_wait = false }
+
+type InTurn {}
+InTurn is Patience { may_wait = true }
 
 fn unknown_name(target: Str, known: [Text]) -> Text? {
   url.parse_query(try target.cut('?').1).first_where(param => not known.has(param.name))?.name
