@@ -12,10 +12,10 @@ import ./access { Clerk, Login }
 import ./books
 import ./corrections { Corrections }
 import ./figures { Figures }
-import ./filing
 import ./quarter { Quarter }
 import ./regions { Code }
 import ./report { Report }
+import ./tax_return { MilesInJson }
 import ./units { Miles, Usd }
 import ./writes
 
@@ -34,18 +34,10 @@ const max_corrections = 200
 
 type Reason = Text where 1 <= it.char_count() <= 500
 
-// It's written as it is for a close.
-type Figure = RawJson
-  where filing.is_figure(it.text()), "must be a number, 0 or more, with at most one decimal place"
-
 data NewAmendment is Json {
   reason: Reason,
   corrections: format.Flat<corrections.Wanted>,
-  accept_unexplained_miles: Map<Quarter, Figure> = Map(),
-}
-
-fn NewAmendment.accepted(self, quarter: Quarter) -> Miles? {
-  Miles.read((try @accept_unexplained_miles.get(quarter)).text())
+  accept_unexplained_miles: Map<Quarter, MilesInJson> = Map(),
 }
 
 // An amended return, without its report.
@@ -161,7 +153,7 @@ fn rework(
   claim before file(_, _, _, heading, final) {
     heading.quarter == quarter
       and last books.period(_, quarter) returned period
-      and last filing.draft(_, _, period) returned found
+      and last tax_return.draft(_, _, period) returned found
       and identical(found, final)
   }
 
@@ -172,15 +164,15 @@ fn rework(
   // None is filed with a missing leg, unless the clerk accepted just those miles for this quarter.
   claim before file(_, _, _, _, final) {
     final.missing_legs.is_empty()
-      or (new.accept_unexplained_miles.get(quarter) is some(figure)
-        and Miles.read(figure.text()) == some(final.unexplained_miles))
+      or (new.accept_unexplained_miles.get(quarter) is some(written)
+        and Miles.read(written.text()) == some(final.unexplained_miles))
   }
 
   // The corrected quarter always gets a return, and a later one does just if its figures differ.
   claim if succeeds {
     last latest(_, _, quarter) returned previous
       and last books.period(_, quarter) returned period
-      and last filing.draft(_, _, period) returned final
+      and last tax_return.draft(_, _, period) returned final
       and (result is none)
         == (quarter != amendment.corrections.quarter
           and figures.are_same(previous.report, figures.of(final)))
@@ -193,7 +185,7 @@ fn rework(
   claim if mode.preview { file never called }
 
   previous = latest(clerk.staff, edit tx, quarter)
-  final = filing.draft(clerk.staff, edit tx, books.period(edit tx, quarter))
+  final = tax_return.draft(clerk.staff, edit tx, books.period(edit tx, quarter))
   next = figures.of(final)
   is_later = quarter != amendment.corrections.quarter
   if is_later and not figures.differ(previous.report, next) { return none }
@@ -211,7 +203,8 @@ fn rework(
   }
 
   if mode.preview { return encode(heading, final) }
-  if filing.refusal(final, new.accepted(quarter)) is some(found) {
+  accepted = new.accept_unexplained_miles.get(quarter)?.text()
+  if tax_return.refusal(final, accepted) is some(found) {
     fail error.conflict("{quarter.year}-Q{quarter.number}: {found.reason}", code: found.code)
   }
 
@@ -249,11 +242,7 @@ fn file(
   heading: Heading,
   take final: Report,
 ) -> RawJson {
-  // It keeps every rule that an original does.
-  proved require final.jumps.is_empty()
-  proved require final.owed is not none and final.refundable is not none
-  proved require final.adds_up() and final.is_taxed()
-  proved require final.quarter == heading.quarter
+  proved require tax_return.is_fit_to_file(final, heading.quarter)
 
   body = encode(heading, final)
   tx.execute("""
@@ -273,7 +262,7 @@ fn latest(clerk: Staff<Login>, edit tx: Tx, quarter: Quarter) -> Filed {
     order by number desc limit 1
     """)
   if body is some(text) { return read_back<Filed>(text) }
-  original = row.required(filing.filed(clerk, edit tx, quarter))
+  original = row.required(tax_return.filed(clerk, edit tx, quarter))
   Filed { number: 0, report: read_back<Figures>(original) }
 }
 

@@ -220,6 +220,10 @@ test "accepted miles are written as they are for a close, even where they'd be i
       ).status() == 400
     }
 
+    why = "must be a number, 0 or more, with at most one decimal place"
+    expect amend_quarter("2026-Q2", new_rate + accepting("2026-Q2", "900.00")).contains(why)
+    expect close_quarter("2026-Q2", accepting: "900.00").contains(why)
+
     expect amend_quarter("2026-Q2", new_rate + `,"accept_unexplained_miles":{"2026-Q5":900}`)
         .status()
       == 400

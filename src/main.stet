@@ -18,13 +18,14 @@ import ./entries
 import ./filing
 import ./rates
 import ./regions
+import ./tax_return
 import ./time_zone
 import ./trucks
 import ./turns
 
 // Only a close files an original, so none is filed without its lock and its checks.
 claim never uses filing.file except [filing.close]
-claim never uses access.closed_quarters except [filing.filed]
+claim never uses access.closed_quarters except [tax_return.filed]
 claim never uses access.closed_quarters_to_edit except [filing.file]
 
 // The same goes for an amended return, and nothing else opens a closed quarter to corrections.
