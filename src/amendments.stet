@@ -117,7 +117,7 @@ fn amend(
     fail error.conflict("the quarter isn't closed", code: "quarter_not_closed")
   }
 
-  id = begin(clerk, edit tx, quarter, request.header("idempotency-key"))
+  id = use_key_and_begin(clerk, edit tx, quarter, request.header("idempotency-key"))
   made = corrections.apply(clerk, edit tx, books.period(edit tx, quarter), new.corrections.value)
   amendment = Amendment { id, filed_at: Clock.now(), corrections: made }
 
@@ -205,7 +205,7 @@ fn rework(
   if mode.preview { return encode(heading, final) }
   accepted = new.accept_unexplained_miles.get(quarter)?.text()
   if tax_return.refusal(final, accepted) is some(found) {
-    fail error.conflict("{quarter.year}-Q{quarter.number}: {found.reason}", code: found.code)
+    fail error.conflict("{quarter.sentence()}: {found.reason}", code: found.code)
   }
 
   file(clerk, edit tx, amendment.id, heading, final)
@@ -214,9 +214,9 @@ fn rework(
 // Returns the amendment's id. Its row has the database take corrections to the quarter, from this
 // transaction alone, until a return is filed.
 //
-// The library forgets a key after a day, so the row keeps it for good. It's hashed because it may
-// be too long for an index.
-fn begin(clerk: Clerk, edit tx: Tx, quarter: Quarter, key: Str?) -> Int {
+// The row also uses up the key for good, since the library forgets one after a day. It's hashed
+// because it may be too long for an index.
+fn use_key_and_begin(clerk: Clerk, edit tx: Tx, quarter: Quarter, key: Str?) -> Int {
   id = tx.execute_one<Int>("""
     insert into {access.amendments_to_edit(clerk)} (quarter, filed_by, key_hash)
     values ({quarter}, {clerk.account_id()}, sha256(convert_to({key}, 'UTF8')))

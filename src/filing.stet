@@ -88,7 +88,7 @@ fn close(
   if first_open_entry_before(clerk.staff, edit tx, period) is some(entry) {
     open = books.quarter_at(edit tx, entry.at)
     fail error.conflict(
-      "{open.year}-Q{open.number} isn't closed, and has entry {entry.id} of truck {entry.truck_id}",
+      "{open.sentence()} isn't closed, and has entry {entry.id} of truck {entry.truck_id}",
       code: "earlier_quarter_open",
     )
   }

@@ -31,9 +31,9 @@ claim never uses access.closed_quarters_to_edit except [filing.file]
 // The same goes for an amended return, and nothing else opens a closed quarter to corrections.
 claim never uses amendments.file except [amendments.rework]
 claim never uses amendments.rework except [amendments.amend]
-claim never uses amendments.begin except [amendments.amend]
+claim never uses amendments.use_key_and_begin except [amendments.amend]
 claim never uses access.amended_returns_to_edit except [amendments.file]
-claim never uses access.amendments_to_edit except [amendments.begin]
+claim never uses access.amendments_to_edit except [amendments.use_key_and_begin]
 
 fn add_routes(edit router: http.Router<Login>) {
   accounts.add_routes(edit router)

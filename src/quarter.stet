@@ -1,4 +1,5 @@
 // A calendar quarter, written as 2027-Q1.
+import error { Sentence }
 import time { Date }
 import zone { Zone }
 
@@ -22,6 +23,10 @@ pub Quarter is FromText {
     if quarter.text() == text { quarter } else { none }
   }
 }
+
+// The same as `text`, for an error's message. That may hold numbers and Sentences, but no other
+// text.
+pub fn Quarter.sentence(self) -> Sentence { "{@year}-Q{@number}" }
 
 // The next quarter's is one more.
 pub fn Quarter.index(self) -> Int { @year * 4 + @number }
