@@ -7,6 +7,7 @@ limits src/main.stet
 
   // One file says which rows a statement can reach. Plain SQL can reach any (stet doc POSTGRES).
   only src/access may use server/tables
+  only src/log_rules may use src/access.lock_log
   only src/tax_return may use src/access.closed_quarters
   only src/filing may use src/access.closed_quarters_to_edit
   only src/amendments may use src/access.amendments_to_edit, src/access.amended_returns_to_edit

@@ -12,8 +12,6 @@ import server/row_ids
 import server/tables
 import server/verbs
 import ./calendar { Period }
-import ./regions { Code }
-import ./units { Odometer, Purchase }
 
 // ## Callers
 // A handler that takes a Staff or a Clerk is for clerks alone. Only a Clerk or a Writer can write.
@@ -157,35 +155,11 @@ fn live_entries() -> sql.Rows<Entries> { Entries.rows().where("voided_at is null
 
 pub fn fleet_log(_: Staff<Login>) -> sql.Rows<Entries> { live_entries() }
 
-// Whether a reading fits between the truck's earlier and later ones, whoever submitted those.
-// This locks the truck, so the answer holds until the transaction ends. The database makes the same
-// check, but its refusal is a 500.
-pub fn keeps_odometer_rising(edit tx: Tx, truck_id: Int, at: Moment, odometer: Odometer) -> Bool {
+// Locks a truck until the transaction ends, and returns its log, whoever submitted each entry. A
+// driver mustn't see those, so only log_rules.stet may call this.
+pub fn lock_log(edit tx: Tx, truck_id: Int) -> sql.Rows<Entries> {
   tx.execute("select id from {Trucks.rows()} where id = {truck_id} for update")
-  log = live_entries().where("truck_id = {truck_id}")
-  earlier = tx.one<Odometer>(
-    "select odometer from {log} where at < {at} order by at desc, odometer desc limit 1"
-  )
-  later =
-    tx.one<Odometer>("select odometer from {log} where at > {at} order by at, odometer limit 1")
-  (earlier else odometer) <= odometer <= (later else odometer)
-}
-
-// Whether the truck has this receipt as any kind of fill, whoever submitted it. Call this after
-// `keeps_odometer_rising`, whose lock keeps the answer true. The database makes this check too.
-pub fn has_receipt(
-  edit tx: Tx,
-  truck_id: Int,
-  at: Moment,
-  odometer: Odometer,
-  region: Code,
-  gallons: Purchase,
-) -> Bool {
-  found = tx.one<Int>("""
-    select id from {live_entries()} where truck_id = {truck_id} and at = {at}
-      and odometer = {odometer} and region = {region} and gallons = {gallons} limit 1
-    """)
-  found is not none
+  live_entries().where("truck_id = {truck_id}")
 }
 
 pub type Rates {}

@@ -4,13 +4,13 @@ import format
 import json { Json }
 import sql { Row }
 import server/db { Page, Tx }
-import server/http { Created, MaybeStaff, Staff }
+import server/http { Created, MaybeStaff }
 import server/owned
-import server/row_ids { Id }
 import server/verbs { Verbs }
-import ./access { Clerk, Entries, Login, Trucks, Writer }
+import ./access { Clerk, Entries, Login, Writer }
 import ./books
 import ./calendar { Period }
+import ./log_rules
 import ./logbook { Entry, Kind }
 import ./regions { Code }
 import ./trucks { Truck }
@@ -26,7 +26,7 @@ pub fn add_routes(edit router: http.Router<Login>) {
 // How far ahead of the server's a driver's clock may be.
 const clock_allowance = 10m
 
-data NewEntry is Json {
+pub data NewEntry is Json {
   kind: Kind,
   at: Moment,
   odometer: Odometer,
@@ -83,26 +83,14 @@ fn check_entry(edit tx: Tx, truck_id: Int, new: NewEntry) {
 type Log = sql.Writable<Entries, sql.Everyone>
 
 fn insert(edit tx: Tx, log: Log, account_id: Int, truck_id: Int, new: NewEntry) -> Entry {
-  if not access.keeps_odometer_rising(edit tx, truck_id, new.at, new.odometer) {
-    fail error.conflict("the truck's odometer would run backward", code: "odometer_backward")
-  }
-
-  if new.gallons is some(gallons)
-      and access.has_receipt(edit tx, truck_id, new.at, new.odometer, new.region, gallons) {
-    fail duplicate()
-  }
-
+  log_rules.lock_and_check(edit tx, truck_id, new)
   added = tx.execute_one<Entry>("""
     insert into {log} (truck_id, submitted_by, kind, at, odometer, region, to_region, gallons)
     values ({truck_id}, {account_id}, {new.kind}, {new.at}, {new.odometer},
       {new.region}, {new.to_region}, {new.gallons})
     on conflict do nothing returning *
     """)
-  added else fail duplicate()
-}
-
-fn duplicate() -> error.Error {
-  error.conflict("that is already in the log", code: "duplicate")
+  added else fail log_rules.duplicate()
 }
 
 fn void_entry(writer: Writer, edit tx: Tx, id: Int) {
@@ -148,41 +136,4 @@ fn list_entries(
   _ = error.found(tx.find<Truck>(access.trucks(), truck_id))
   rows = access.entries_of(user).where("truck_id = {truck_id} and at >= {filter.since}")
   tx.page<Listed>(rows, "at, odometer, id", paging.page())
-}
-
-// Returns a truck's log from its last full tank before the quarter to its first entry after it. If
-// that tank may have been filled between trips, it starts where the earlier one ended. It has all
-// or none of each moment's entries, so a handover is never cut in two.
-pub fn log_around(
-  clerk: Staff<Login>,
-  edit tx: Tx,
-  truck_id: Id<Trucks>,
-  period: Period,
-) -> List<Entry> {
-  claim if succeeds {
-    logbook.is_in_order(result) and logbook.follows_trips(result)
-  }
-
-  log = access.fleet_log(clerk).where("truck_id = {truck_id}")
-  last_full = tx.one<Moment>("""
-    select at from {log} where at < {period.start} and kind = {Kind.full_fill}
-    order by at desc limit 1
-    """)
-    else Moment.epoch()
-  last_mark = tx.one<Entry>("""
-    select * from {log} where at < {last_full} and kind = any({logbook.trip_marks})
-    order by at desc, odometer desc, id desc limit 1
-    """)
-  first = if last_mark is some(mark) and mark.kind is :trip_end { mark.at } else { last_full }
-  next = tx.one<Moment>("select at from {log} where at >= {period.end} order by at limit 1")
-  var rows = tx.all<Entry>("""
-    select * from {log} where at between {first} and {next else period.end}
-    order by at, odometer, id
-    """)
-  logbook.order_handovers(edit rows)
-  found = logbook.follow_trips(rows)
-
-  // A proof can't see what a query returns, and every figure in a report relies on this.
-  if logbook.runs_backward(found) { panic("the database keeps each truck's odometer rising") }
-  found
 }

@@ -4,9 +4,10 @@ import error { Sentence }
 import json { RawJson }
 import server/db { Tx }
 import server/http { Staff }
-import ./access { Login }
+import server/row_ids { Id }
+import ./access { Login, Trucks }
 import ./calendar { Period }
-import ./entries
+import ./logbook { Entry, Kind }
 import ./quarter { Quarter }
 import ./rates
 import ./regions
@@ -28,9 +29,7 @@ pub fn draft(clerk: Staff<Login>, edit tx: Tx, period: Period) -> Report {
   }
 
   claim before report.review(truck, log, _, reviewed) {
-    reviewed == period
-      and last entries.log_around(_, _, truck.id, period) returned found
-      and found == log
+    reviewed == period and last log_around(_, _, truck.id, period) returned found and found == log
   }
 
   // Nothing that a review found is dropped on the way to the report.
@@ -57,11 +56,48 @@ pub fn draft(clerk: Staff<Login>, edit tx: Tx, period: Period) -> Report {
       any each in reviews { identical(each, found) }
     }
 
-    log = entries.log_around(clerk, edit tx, truck.id, period)
+    log = log_around(clerk, edit tx, truck.id, period)
     reviews.push(report.review(truck, log, borders, period))
   }
 
   report.build(period.quarter, reviews, rates.list_rates(clerk, edit tx, period.quarter))
+}
+
+// Returns a truck's log from its last full tank before the quarter to its first entry after it. If
+// that tank may have been filled between trips, it starts where the earlier one ended. It has all
+// or none of each moment's entries, so a handover is never cut in two.
+fn log_around(
+  clerk: Staff<Login>,
+  edit tx: Tx,
+  truck_id: Id<Trucks>,
+  period: Period,
+) -> List<Entry> {
+  claim if succeeds {
+    logbook.is_in_order(result) and logbook.follows_trips(result)
+  }
+
+  log = access.fleet_log(clerk).where("truck_id = {truck_id}")
+  last_full = tx.one<Moment>("""
+    select at from {log} where at < {period.start} and kind = {Kind.full_fill}
+    order by at desc limit 1
+    """)
+    else Moment.epoch()
+  last_mark = tx.one<Entry>("""
+    select * from {log} where at < {last_full} and kind = any({logbook.trip_marks})
+    order by at desc, odometer desc, id desc limit 1
+    """)
+  first = if last_mark is some(mark) and mark.kind is :trip_end { mark.at } else { last_full }
+  next = tx.one<Moment>("select at from {log} where at >= {period.end} order by at limit 1")
+  var rows = tx.all<Entry>("""
+    select * from {log} where at between {first} and {next else period.end}
+    order by at, odometer, id
+    """)
+  logbook.order_handovers(edit rows)
+  found = logbook.follow_trips(rows)
+
+  // A proof can't see what a query returns, and every figure in a report relies on this.
+  if logbook.runs_backward(found) { panic("the database keeps each truck's odometer rising") }
+  found
 }
 
 // Returns the JSON of the quarter's original return, or none if it isn't closed.
