@@ -31,16 +31,22 @@ pub fn lock_for_writing(edit tx: Tx, may_wait: Bool) -> Bool {
 
 pub fn lock_for_closing(edit tx: Tx) { tx.execute("select pg_advisory_xact_lock({lock_key})") }
 
-// Call this before changing anything that's dated `at`. In a route that's `:for_writing`, the
-// answer holds until the transaction ends. The database makes the same check, but its refusal is
-// a 500.
-pub fn check_open(edit tx: Tx, at: Moment) {
-  if at < open_since(edit tx) { fail frozen() }
+// What a write may change. A route that's `:for_writing` has the open quarters, and an amendment
+// has its own. Each holds the lock, so a check stays true until the transaction ends. The database
+// makes the same checks, but its refusal is a 500.
+pub type Scope = open_quarters | amended(Period)
+
+// Call this before adding or voiding an entry that's dated `at`.
+pub fn Scope.check_entry(self, edit tx: Tx, at: Moment) {
+  match self {
+    :open_quarters => if at < open_since(edit tx) { fail frozen() }
+    :amended(period) => error.check(period.has(at), "the entry is dated outside the quarter")
+  }
 }
 
-// The same, for a quarter's rates.
-pub fn check_rates_open(edit tx: Tx, quarter: Quarter) {
-  if not closed_from(edit tx, quarter).is_empty() { fail frozen() }
+// Call this before setting a rate. An amendment can't name any quarter's but its own.
+pub fn Scope.check_rates(self, edit tx: Tx, quarter: Quarter) {
+  if self is :open_quarters and not closed_from(edit tx, quarter).is_empty() { fail frozen() }
 }
 
 fn frozen() -> error.Error {

@@ -42,7 +42,7 @@ pub fn apply(clerk: Clerk, edit tx: Tx, period: Period, wanted: Wanted) -> Corre
   }
 
   for region, rate in wanted.rates {
-    rates.correct(clerk, edit tx, period.quarter, region, rate) catch e {
+    rates.set(clerk, edit tx, :amended(period), period.quarter, region, rate) catch e {
       fail error.with_field(e, "rates.{region}")
     }
   }

@@ -8,7 +8,7 @@ import server/http { Created, MaybeStaff }
 import server/owned
 import server/verbs { Verbs }
 import ./access { Clerk, Entries, Login, Writer }
-import ./books
+import ./books { Scope }
 import ./calendar { Period }
 import ./log_rules
 import ./logbook { Entry, Kind }
@@ -50,39 +50,38 @@ fn NewEntry.validate(self, now: Moment) {
 }
 
 fn add_entry(writer: Writer, edit tx: Tx, truck_id: Int, new: NewEntry) -> Created<Entry> {
-  check_entry(edit tx, truck_id, new)
-  books.check_open(edit tx, new.at)
-  Created(insert(edit tx, access.entries_to_edit(writer), writer.account_id(), truck_id, new))
+  log = access.entries_to_edit(writer)
+  Created(add(edit tx, log, :open_quarters, writer.account_id(), truck_id, new))
 }
 
 pub data LateEntry { truck_id: Int, entry: format.Flat<NewEntry> }
 pub LateEntry is Json
 
 // Adds an entry to the quarter that's being amended.
-pub fn add_late(clerk: Clerk, edit tx: Tx, amended: Period, late: LateEntry) -> Entry {
-  new = late.entry.value
-  check_entry(edit tx, late.truck_id, new)
-  check_dated_in(amended, new.at)
-  insert(edit tx, access.entries_to_amend(clerk), clerk.account_id(), late.truck_id, new)
+pub fn add_late(clerk: Clerk, edit tx: Tx, period: Period, late: LateEntry) -> Entry {
+  log = access.entries_to_amend(clerk)
+  add(edit tx, log, :amended(period), clerk.account_id(), late.truck_id, late.entry.value)
 }
 
-fn check_dated_in(amended: Period, at: Moment) {
-  error.check(amended.has(at), "the entry is dated outside the quarter")
-}
+type Log = sql.Writable<Entries, sql.Everyone>
 
 // A crossing between regions with no border is still recorded, so that the report can show it.
-fn check_entry(edit tx: Tx, truck_id: Int, new: NewEntry) {
+fn add(
+  edit tx: Tx,
+  log: Log,
+  scope: Scope,
+  account_id: Int,
+  truck_id: Int,
+  new: NewEntry,
+) -> Entry {
   _ = error.found(tx.find<Truck>(access.trucks(), truck_id))
   new.validate(Clock.now())
   error.check(regions.exists(edit tx, new.region), "region is unknown", code: "unknown_region")
   if new.to_region is some(code) {
     error.check(regions.exists(edit tx, code), "to_region is unknown", code: "unknown_region")
   }
-}
 
-type Log = sql.Writable<Entries, sql.Everyone>
-
-fn insert(edit tx: Tx, log: Log, account_id: Int, truck_id: Int, new: NewEntry) -> Entry {
+  scope.check_entry(edit tx, new.at)
   log_rules.lock_and_check(edit tx, truck_id, new)
   added = tx.execute_one<Entry>("""
     insert into {log} (truck_id, submitted_by, kind, at, odometer, region, to_region, gallons)
@@ -95,14 +94,14 @@ fn insert(edit tx: Tx, log: Log, account_id: Int, truck_id: Int, new: NewEntry) 
 
 fn void_entry(writer: Writer, edit tx: Tx, id: Int) {
   entry = error.found(tx.find<Entry>(access.entries_to_edit(writer), id))
-  books.check_open(edit tx, entry.at)
+  Scope.open_quarters.check_entry(edit tx, entry.at)
   mark_voided(edit tx, access.entries_to_edit(writer), writer.account_id(), id)
 }
 
 // Voids an entry in the quarter that's being amended.
-pub fn void_late(clerk: Clerk, edit tx: Tx, amended: Period, id: Int) {
+pub fn void_late(clerk: Clerk, edit tx: Tx, period: Period, id: Int) {
   listed = error.found(tx.find<Listed>(access.entries_to_amend(clerk), id))
-  check_dated_in(amended, listed.entry.value.at)
+  Scope.amended(period).check_entry(edit tx, listed.entry.value.at)
 
   // The update's own 404 would only come with a later statement, and be blamed on that.
   if listed.voided_at is not none { fail error.not_found("the entry is already voided") }

@@ -6,7 +6,7 @@ import server/db { Tx }
 import server/http { Staff }
 import server/verbs { Verbs }
 import ./access { Clerk, Login }
-import ./books
+import ./books { Scope }
 import ./quarter { Quarter }
 import ./regions { Code }
 import ./units { TaxRate }
@@ -20,18 +20,19 @@ pub fn add_routes(edit router: http.Router<Login>) {
 data NewRate is Json { per_gallon: TaxRate }
 
 fn put_rate(clerk: Clerk, edit tx: Tx, quarter: Quarter, region: Code, new: NewRate) {
-  if not regions.exists(edit tx, region) { fail error.not_found() }
-  books.check_rates_open(edit tx, quarter)
-  save(clerk, edit tx, quarter, region, new.per_gallon)
+  set(clerk, edit tx, :open_quarters, quarter, region, new.per_gallon)
 }
 
-// Sets a rate in the quarter that's being amended.
-pub fn correct(clerk: Clerk, edit tx: Tx, quarter: Quarter, region: Code, per_gallon: TaxRate) {
+pub fn set(
+  clerk: Clerk,
+  edit tx: Tx,
+  scope: Scope,
+  quarter: Quarter,
+  region: Code,
+  per_gallon: TaxRate,
+) {
   if not regions.exists(edit tx, region) { fail error.not_found() }
-  save(clerk, edit tx, quarter, region, per_gallon)
-}
-
-fn save(clerk: Clerk, edit tx: Tx, quarter: Quarter, region: Code, per_gallon: TaxRate) {
+  scope.check_rates(edit tx, quarter)
   tx.execute("""
     insert into {access.rates_to_edit(clerk)} (quarter, region, per_gallon)
     values ({quarter}, {region}, {per_gallon})

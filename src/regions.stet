@@ -6,6 +6,7 @@ import server/db { Tx }
 import server/http { SignedIn }
 import server/verbs { Verbs }
 import ./access { Clerk, Login }
+import ./jumps { Borders }
 import ./writes
 
 pub fn add_routes(edit router: http.Router<Login>) {
@@ -80,7 +81,7 @@ fn remove_border(clerk: Clerk, edit tx: Tx, one: Code, other: Code) {
 
 data Border is Row { region: Code, neighbor: Code }
 
-pub fn all_borders(edit tx: Tx) -> Set<(Code, Code)> {
+pub fn all_borders(edit tx: Tx) -> Borders {
   borders = tx.all<Border>("select region, neighbor from {access.borders()}")
   Set.of(borders.map(border => (border.region, border.neighbor)))
 }
