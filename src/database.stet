@@ -1,4 +1,19 @@
 // The tables. `stet test` checks every statement in the program against them.
+//
+// The steps are a history, so some of their functions have since been replaced. This is how closed
+// quarters are frozen today. Its functions are all in the step freeze_quarters_as_closed, apart
+// from hold_entry_open, which only calls hold_open.
+// - Each write to an entry or a rate shares the lock in books.stet, whoever sends it, and has to be
+//   at read committed (lock_for_writing).
+// - No entry is added or voided if it's dated before a closed quarter's end. That's the trigger
+//   entry_is_open, by hold_open.
+// - No rate changes in a closed quarter or before one. That's the trigger rate_is_open, by
+//   hold_rate_open.
+// - The exception is an amendment's own quarter, until it files a return (being_amended). The rule
+//   amendment_has_a_return keeps it from being committed before then, so no other transaction is
+//   ever let in.
+//
+// Every step from db_rules, and every trigger and constraint, is still in force.
 import server/db
 import server/db_rules
 import server/idempotency_sql
@@ -93,8 +108,8 @@ pub Migrations is db.Schema {
     db_rules.on_update("closed_quarter_is_final", "closed_quarter", "false"),
     db_rules.on_delete("closed_quarter_is_kept", "closed_quarter", "false"),
 
-    // These triggers take the lock in books.stet, whoever writes. A step from db_rules would let a
-    // write slip in while a close is reading the log, and have all drivers commit one at a time.
+    // Its two triggers and hold_entry_open still run. Its hold_open and hold_rate_open don't, since
+    // freeze_quarters_as_closed has replaced them.
     db.step(
       "freeze_closed_quarters",
       """
@@ -143,7 +158,7 @@ pub Migrations is db.Schema {
     db_rules.on_delete("entry_is_kept", "entry", "false"),
 
     // Only a new entry can break this, since none is ever edited or restored. Triggers run in order
-    // of name, so this takes its lock after the one above, as the handlers do.
+    // of name, so this takes its lock after entry_is_open has taken its own, as the handlers do.
     db.step(
       "keep_odometer_rising",
       """
@@ -238,8 +253,7 @@ pub Migrations is db.Schema {
       "exists (select 1 from amended_return where amendment_id = new.id and quarter = new.quarter)",
     ),
 
-    // An amendment lets its own quarter be corrected until it files a return. The rule above keeps
-    // it from being committed before then, so no other transaction is ever let in.
+    // None of this still runs, since freeze_quarters_as_closed has replaced hold_open again.
     db.step(
       "let_amendments_correct",
       """
@@ -272,8 +286,11 @@ pub Migrations is db.Schema {
         """,
     ),
 
-    // These work out no quarter's dates. An entry goes by those that were closed, and a rate by its
-    // quarter's name, which sorts in order of time.
+    // This is today's freeze. It works out no quarter's dates. An entry goes by those that were
+    // closed, and a rate by its quarter's name, which sorts in order of time.
+    //
+    // A step from db_rules would let a write slip in while a close is reading the log, and have all
+    // drivers commit one at a time.
     db.step(
       "freeze_quarters_as_closed",
       """
