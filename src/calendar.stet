@@ -41,6 +41,8 @@ pub fn period(quarter: Quarter, home: Zone, closed: [Period]) -> Period {
 }
 
 // Returns the quarter whose report counts a moment. Near a quarter's edge, its date doesn't say.
+// Trying each in turn needs no second rule for the edges, which could disagree with `period`. It's
+// only a few hundred tries, and only for the message of a close that's refused.
 pub fn quarter_at(moment: Moment, home: Zone, closed: [Period]) -> Quarter {
   claim period(result, home, closed).has(moment)
 

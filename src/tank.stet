@@ -155,19 +155,17 @@ pub proof fn what_fit_is_not_flagged(truck: Truck, log: [Entry], levels: [Int], 
   if at > 0 { what_fit_is_not_flagged(truck, log, levels, at - 1) }
 }
 
-// Nobody gets away with buying more than the miles since a full tank could have burned, beyond 5%
-// of the tank and a thousandth of a gallon for each leg.
-pub proof fn excess_is_flagged(truck: Truck, log: [Entry], full: Int, at: Int) {
+// The tank never has more room than the miles since a full one could have burned, beyond 5% of the
+// tank and a thousandth of a gallon for each leg. Unlike the proof below, this limits the `room`
+// that a flag shows.
+pub proof fn room_is_limited(truck: Truck, log: [Entry], full: Int, at: Int) {
   require logbook.is_in_order(log), 0 <= full < at < log.size
   require log[full].kind is :full_fill and log[full].gallons is not none
 
   spec allowance = truck.tank_gallons.units / 20 + (at - full)
   claim could_burn(truck, tractor_room_at(truck, log, at) - allowance, log[full], log[at])
-  claim if log[at].kind is not :reefer_fill and log[at].gallons is some(gallons) {
-    is_too_large(truck, log, at) or could_burn(truck, gallons.units - allowance, log[full], log[at])
-  }
 
-  if at > full + 1 { excess_is_flagged(truck, log, full, at - 1) }
+  if at > full + 1 { room_is_limited(truck, log, full, at - 1) }
 }
 
 // The thousandths of a gallon that this entry put in the tractor's tank without being flagged.
@@ -177,8 +175,8 @@ spec fn unflagged(truck: Truck, log: [Entry], at: Int) -> Int {
   (entry.gallons else 0).units
 }
 
-// Nor can anyone get away with it a little at a time. The purchases since a full tank that aren't
-// flagged all fit within that same limit together.
+// Nobody gets away with buying more than that, at once or a little at a time. The purchases since a
+// full tank that aren't flagged all fit within that same limit together.
 pub proof fn split_excess_is_flagged(truck: Truck, log: [Entry], full: Int, last: Int) {
   require logbook.is_in_order(log), 0 <= full <= last < log.size
   require log[full].kind is :full_fill and log[full].gallons is not none

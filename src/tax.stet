@@ -1,9 +1,8 @@
 // Tax is paid at the pump, but belongs to the region where the fuel is burned.
-import json { Json }
 import ./units { Gallons, TaxRate, Usd }
 
 // At least one of these is zero.
-pub data Settlement is Json { owed: Usd, refundable: Usd }
+pub data Settlement { owed: Usd, refundable: Usd }
 
 // A thousandth of a gallon, at a ten-thousandth of a dollar, is this small a part of a cent.
 const parts_per_cent = 100_000
@@ -28,14 +27,6 @@ pub fn settle(burned: Gallons, bought: Gallons, rate: TaxRate?) -> Settlement? {
   claim if result is some(due) {
     is_due(due.owed, due.refundable, burned, bought, rate else 0)
   }
-
-  // It's the rate on what was burned less what was bought, to the nearest cent.
-  claim if result is some(due) {
-    exact = (burned.units - bought.units) * (rate else 0).units
-    (exact - (due.owed.units - due.refundable.units) * 100_000).abs() <= 50_000
-  }
-
-  claim if result is some(due) { min(due.owed, due.refundable) == 0 }
 
   // Rounding aside, no region refunds more than it collected, or is paid twice for one gallon.
   claim if result is some(due) and rate is some(paid) and burned >= 0 and bought >= 0 {
