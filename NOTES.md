@@ -30,29 +30,42 @@
     those who wait hold up no read, up to the limit in README.md.
 
 ## Other rules
-The log
+Requests
 - One database holds one carrier. Any driver may report for any truck.
+- An account is shut out by giving it a new token and not handing that over, though a read that had
+  begun can still finish. Account 1's is changed by ADMIN_TOKEN alone, and the route refuses it with
+  `token_is_a_setting`.
+- A write with a query name that it doesn't take gets a 400 that names it, and capitals matter. A close
+  also gets a 400 for any body but an empty one or `{}`. A 401 or a 403 comes first, and reads ignore
+  unknown names.
+- Times are sent with any offset, and shown in UTC.
+- An idempotency key lasts 24 hours, and a retry after that is carried out again. But a key that has
+  filed an amendment then gets a 409 with `key_reused`, as it does at any time with another body or for
+  a preview. It stays used when its clerk gets a new token. Keys are compared exactly, and a preview or
+  a refusal doesn't use one up.
+
+The log
 - Entries may arrive in any order. They're read by time, then odometer, then order of arrival. But a
   `trip_start` that arrived before a `trip_end` with the same time and odometer is read just after the
   last such `trip_end`. So a trip with no miles and no time leaves the truck on a trip. The listing
   of entries keeps ties in order of arrival.
 - An entry is refused if it makes the odometer run backward, repeats another or its receipt, or is
   dated before 1970 or over ten minutes ahead. A truck whose odometer is replaced is registered anew.
-- A database from before rule 6 may hold one receipt as two kinds of fill. Both count until one is
-  voided.
+- A fill is a `duplicate` if the truck has an unvoided fill of any kind with the same time, odometer,
+  region and gallons. If two real receipts are that alike, give them different times.
 - An entry is corrected by voiding it and sending another. A voided one stays listed, and can't be
   restored.
 - There's no quota on what a driver may store.
-- Other drivers can't list a driver's entries. But `duplicate` confirms an exact guess at one,
-  `odometer_backward` can be used to find its reading and time, and gaps in ids count them.
-- An account is shut out by giving it a new token and not handing that over. For account 1 that's
-  refused with `token_is_a_setting`.
+- `duplicate` confirms an exact guess at another driver's entry, `odometer_backward` can be used to
+  find its reading and time, and gaps in ids count them.
 
 Miles
 - A leg is the road between two neighboring entries. It counts in the quarter where it ends.
 - A leg is missing, and its miles are unexplained, if it's too long for its time, if it ends in another
   region than it began in, or if the truck moved between trips. That's from a `trip_end` to the next
   `trip_start` or `border`, and on any leg that ends at a `trip_start`.
+- Part hours count in proportion toward a leg's longest length. An entry that ends a missing leg is
+  still accepted.
 - A jump is a leg, or a reported crossing, between regions with no border. It needn't have any
   miles, so a towed truck needs its crossings entered too.
 - A jump that runs over a quarter's end stops both quarters from closing.
@@ -67,7 +80,6 @@ Fuel
   stop this one's close.
 - `unmeasured_miles` are those that weren't between two full tanks by the quarter's end. No tax is
   worked out for miles before a truck's first full tank, so start each log with one.
-- A purchase is credited in the quarter and region where it was made.
 - An implausible purchase counts as bought and as burned until it's voided, and doesn't stop a close.
 - A purchase is flagged if it's more than its tank had room for. Each leg adds what it could have
   burned at the truck's `worst_mpg`, rounded up to a thousandth, until the whole tank is room. A fill
@@ -80,12 +92,16 @@ Fuel
   separate claim.
 
 The time zone
-- A name is matched exactly, capitals included. An old one such as `US/Central` is accepted, and reads
-  back as it was sent.
-- If the clocks show midnight twice, a quarter begins at the first.
+- It's the home terminal's, and serves every truck, wherever that is.
+- A name is matched exactly, capitals included, and any other gets a 400 with `unknown_time_zone`. An old
+  one such as `US/Central` is accepted, and reads back as it was sent.
+- Quarters begin on the first of January, April, July and October, with any daylight saving. If the
+  clocks show midnight twice, a quarter begins at the first.
+- The zones' rules are built into the program, so a change in the law needs a build with newer ones.
 - 1970-Q1 begins at midnight UTC in every zone, since the earliest entries have no other quarter.
-- If the zone changes after a close, the hours between the two midnights count where the close put
-  them. So if Q2 was closed in UTC, a receipt from 9 in the evening on June 30 in Chicago stays in Q3.
+- Open quarters follow a new zone at once. A closed one keeps the start and end that it was closed with,
+  for amendments too, and an open one beside it meets it there. So if Q2 was closed in UTC, a receipt
+  from 9 in the evening on June 30 in Chicago stays in Q3.
 
 Closing
 - Each region's amount is rounded once for the whole fleet, with half a cent going away from zero.
@@ -93,6 +109,12 @@ Closing
   amounts and the totals are null. Rates don't carry over to the next quarter.
 - A close freezes every entry and rate up to the quarter's end, so earlier quarters that have entries
   close first. Closing a quarter again returns the original report, even after an amendment.
+- `earlier_quarter_open` names the earliest unvoided entry that's in the way, its truck, and the quarter
+  whose report counts it, as in `2016-Q2 isn't closed, and has entry 4 of truck 2`. A tie in time goes
+  to the lowest id.
+- `missing_legs` gives the unexplained miles in its message. They have to be accepted even if they're 0.
+  Accepting changes no figure and overrides no other refusal. With no missing leg, or in a quarter
+  that's already closed, the figure is ignored.
 - `accept_unexplained_miles` is plain digits, with at most one after the point. So `900.00`, `9e2` and
   an empty figure each get a 400, even where a good one would be ignored. That goes for the numbers
   in an amendment's body too.
@@ -101,24 +123,28 @@ Closing
   be filed with the borders as they were before it.
 
 Amending
-- An amendment corrects one quarter. So a mistake that spans two takes several, and the returns in
-  between may need miles accepted.
+- An amendment corrects one quarter, and its entries have to be dated in that. So a mistake that spans
+  two takes several, and the returns in between may need miles accepted.
+- The quarter has to be closed itself, even if it's empty and a later close froze it, or the code is
+  `quarter_not_closed`.
 - Voids apply first, then additions in order, then rates. A refusal's message starts with the
   correction that failed, counting from 0, as in `void[0]`, `add[1]` or `rates.OK`.
-- As in an open quarter, an unknown entry, truck or rate's region is a 404. So is an entry that's
-  already voided, or that's listed twice.
-- The quarter always gets an amended return. A later closed quarter gets one if its unexplained miles
-  or gallons, or any region's miles, gallons or amounts, differ from its latest return. A region with
-  no line counts as zeros. A later quarter that gets none isn't checked, and needs no miles accepted.
+- A correction is refused as it would be in an open quarter, so an unknown entry, truck or rate's region
+  is a 404. So is an entry that's already voided, or that's listed twice.
+- The figures that get a later quarter a return are its unexplained miles and gallons, and each region's
+  miles, gallons and amounts. A region with no line counts as zeros. A later quarter that gets none
+  isn't checked, and needs no miles accepted.
 - A later return isn't amended if only its flags change. So if a correction gives it an implausible
   purchase, or a missing leg with no miles or fuel, its latest return doesn't list that.
-- If two returns would be refused, the earlier quarter's refusal is given, whatever its code.
+- Each return is refused as a close would be, with its quarter in the message, and its miles are
+  accepted afresh each time. If two would be refused, the earlier quarter's refusal is given.
+- A preview isn't stopped by jumps, missing rates or missing legs. While a return lacks a rate, its
+  `changes` and `due` are null.
+- An amended return also has its `quarter`, `number`, `reason`, `filed_by` (an account's id), `filed_at`
+  and `corrections`. Its `changes` are in what's owed less what's refundable, and leave out zeros.
 - Every quarter is worked out by the rules, borders and tank sizes as they are now. So a border that
   has since been removed stops an amendment, and a quarter that was closed under older rules can get
   an amended return that the corrections didn't cause.
-- An empty quarter that a later close froze has to be closed itself before it can be amended.
-- A key that has filed an amendment is refused for a preview too, and stays used when its clerk gets a
-  new token. Keys are compared exactly.
 - The ids of a preview's added entries are never used again, so filing gives them others.
 
 Waiting
@@ -129,3 +155,9 @@ Waiting
   can go between any two of its writes.
 - Any other write can wait for a truck that an amendment corrects, or for its clerk's token. A copy of
   the server runs four such writes at once, and each gets a 503 after 30 seconds.
+
+Databases from older builds
+- One from before rule 6 may hold one receipt as two kinds of fill. Both count until one is voided.
+- The key of an amendment that was filed before rule 12 lasts only 24 hours.
+- An upgrade removes any border that runs only one way, and changes no filed return.
+- After an upgrade, a build with no time zones can't close a quarter or start again.
